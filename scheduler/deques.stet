@@ -1,0 +1,75 @@
+// The workers' deques, each behind a lock of its own.
+//
+// An operation holds one lock, and the compiler doesn't let it take another. A thief therefore
+// carries its loot from the victim's deque to its own in a private ring, holding no lock on the
+// way. That's why workers that rob each other can't deadlock.
+
+import ./ring { Capacity, Ring }
+
+// `awaited` means that the tasks were stored, and that a thief has found this deque empty since
+// tasks were last stored in it. That thief may be resting, so the caller has to wake it.
+pub type Stored = quietly | awaited
+
+// A List of LockedDeques provides this, and `owner` picks one of them.
+pub port Deques<Task: Plain> {
+  // Adds a task as the newest, or returns none if the deque is full.
+  push(owner: Int, task: Task) -> Stored?
+
+  // Removes the newest task, whose data is the likeliest to be in its owner's cache.
+  pop(owner: Int) -> Task?
+
+  // Moves the older half of the tasks, rounded up, into `loot`, which has to have room for them.
+  steal_half(owner: Int, edit loot: Ring<Task>)
+
+  // Moves all of `loot` into the deque, which has to have room for it.
+  unload(owner: Int, edit loot: Ring<Task>) -> Stored
+}
+
+// Keeping `is_awaited` under the deque's own lock lets a push learn that it should wake somebody
+// without touching anything that all of the workers share.
+pub locked type LockedDeque<Task: Plain> { tasks: Ring<Task>, is_awaited: Bool = false }
+
+pub fn LockedDeque.new(capacity: Capacity) -> LockedDeque<Task> {
+  LockedDeque { tasks: Ring<Task>.new(capacity) }
+}
+
+pub LockedDeque<Task> is Deques<Task> {
+  fn push(edit self, _owner: Int, task: Task) -> Stored? {
+    claim never allocates
+    claim (result is none) == (old @tasks.size == @tasks.capacity())
+    claim if result is none { @is_awaited == old @is_awaited }
+    claim if result is some(stored) { (stored is :awaited) == old @is_awaited }
+
+    if @tasks.push(task) { @answer_thieves() } else { none }
+  }
+
+  fn pop(edit self, _owner: Int) -> Task? {
+    claim never allocates
+    claim (result is none) == (old @tasks.size == 0)
+
+    @tasks.pop()
+  }
+
+  fn steal_half(edit self, _owner: Int, edit loot: Ring<Task>) {
+    claim never allocates
+    claim @tasks.size == old @tasks.size / 2
+    claim @tasks.size + loot.size == old @tasks.size + old loot.size
+    claim if old @tasks.size == 0 { @is_awaited }
+
+    if @tasks.size == 0 { @is_awaited = true }
+    @tasks.move_oldest(@tasks.size - @tasks.size / 2, edit loot)
+  }
+
+  fn unload(edit self, _owner: Int, edit loot: Ring<Task>) -> Stored {
+    claim never allocates
+    claim loot.size == 0 and @tasks.size == old @tasks.size + old loot.size
+    claim (result is :awaited) == old @is_awaited
+
+    loot.move_oldest(loot.size, edit @tasks)
+    @answer_thieves()
+  }
+}
+
+fn LockedDeque.answer_thieves(edit self) -> Stored {
+  if replace(edit @is_awaited, false) { :awaited } else { :quietly }
+}
