@@ -1,0 +1,11 @@
+// What a batch's tasks have in common: the data that they all read, and the code that runs one.
+pub trait Job: Copy + Owned {
+  // Describes one task, such as a range of stars. It's plain, so a deque can hold it in place.
+  type Task: Plain
+
+  // Runs one task on the thread whose number is `worker`. It hands over its results through a
+  // locked port, and adds children to the batch with `spawn`.
+  //
+  // Careful: if the deque is full, the child runs inside the call of `spawn`, on the same stack.
+  concurrent nonblocking run(self, worker: Int, task: Self.Task, spawn: fn(Self.Task))
+}
