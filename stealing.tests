@@ -1,3 +1,6 @@
+import sim
+import tasks
+
 // Records which worker ran each task, in the order that they finished.
 locked port Journal = Runs { record, runs }
 
@@ -72,4 +75,100 @@ test "each batch returns with all of its tasks and their children run once" {
   batches = run_in_turn(options, forests)
   for i, forest in forests { expect batches[i].ran_each_once(forest) }
   expect Journal.runs() == []
+}
+
+type FewWorkers = Int where 2 <= it <= 4
+type SmallCapacity = Int where 1 <= it <= 4
+
+// Each entry picks a task's parent from the earlier tasks, or makes it a root.
+type Shape = List<u8?> where it.size <= 12
+
+fn forest_of(shape: Shape) -> Forest {
+  var parents = List<Int?>()
+  for task, pick in shape {
+    parents.push(if task > 0 { pick.map(n => Int(n) % task) } else { none })
+  }
+
+  Forest { parents }
+}
+
+test "any two batches run exactly once each, however the threads interleave" (
+  workers: FewWorkers,
+  capacity: SmallCapacity,
+  first: Shape,
+  second: Shape,
+) {
+  forests = [forest_of(first), forest_of(second)]
+  batches = simulate(only: [], () => run_in_turn(Options { workers, capacity }, forests))
+  for i, forest in forests { expect batches[i].ran_each_once(forest) }
+  expect Journal.runs() == []
+}
+
+test "a tree that overflows its deques runs exactly once, however the threads interleave" {
+  forests = [binary_tree(31), flat(7)]
+  batches = simulate(only: [], () => run_in_turn(Options { workers: 3, capacity: 3 }, forests))
+  for i, forest in forests { expect batches[i].ran_each_once(forest) }
+}
+
+test "a deadline doesn't cut a batch short" {
+  forests = [binary_tree(15), flat(6), binary_tree(7)]
+  batches = simulate(only: [], () => {
+    deadline = 1ms * Sim.below(20)
+    tasks.limit_waits(deadline, () => run_in_turn(Options { workers: 3, capacity: 4 }, forests))
+  })
+
+  for i, forest in forests { expect batches[i].ran_each_once(forest) }
+}
+
+locked port Room = Headcount { arrive, present }
+
+type Headcount { count: Int = 0 }
+
+fn Headcount.arrive(edit self) { @count += 1 }
+fn Headcount.present(self) -> Int { @count }
+
+// No guest leaves until they've all arrived, so a meeting only ends if each gets its own thread.
+type Meeting { guests: Int }
+type MeetingTask = invite_everyone | attend
+
+Meeting is Job {
+  Task = MeetingTask
+
+  fn run(self, worker: Int, task: MeetingTask, spawn: fn(MeetingTask)) {
+    match task {
+      :invite_everyone => for _ in 0..@guests { spawn(:attend) }
+      :attend => {
+        Room.arrive()
+        wait_for_guests(@guests)
+        Journal.record(Run { task: 0, worker })
+      }
+    }
+  }
+}
+
+// The simulator lets a spinning core make about 1,000 calls before it switches to another, and may
+// hold that one back until some time has passed. So this needs both many looks and the delay.
+fn wait_for_guests(guests: Int) {
+  for _ in 0..20_000 {
+    if Room.present() == guests { return }
+    sim.block_core(1s)
+  }
+
+  panic("a guest's task was left waiting")
+}
+
+Meeting is Driver {
+  Job = Meeting
+  Result = Report
+
+  fn drive(self, run_batch: fn(Frozen<Meeting>, [MeetingTask]) -> Report) -> Report {
+    run_batch(Frozen.of(self), [:invite_everyone])
+  }
+}
+
+test "no worker stays at rest while a task is waiting" with Room = Headcount {} {
+  workers = each(2, 4)
+  report = simulate(only: [], () => with_pool(Options { workers }, Meeting { guests: workers }))
+  expect Journal.runs().map(run => run.worker).sorted() == List.filled_by(workers, i => i)
+  expect report.stolen >= workers - 1
 }
