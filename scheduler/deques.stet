@@ -27,7 +27,14 @@ pub port Deques<Task: Plain> {
 
 // Keeping `is_awaited` under the deque's own lock lets a push learn that it should wake somebody
 // without touching anything that all of the workers share.
-pub locked type LockedDeque<Task: Plain> { tasks: Ring<Task>, is_awaited: Bool = false }
+pub locked type LockedDeque<Task: Plain> {
+  tasks: Ring<Task>,
+  is_awaited: Bool = false,
+
+  // The deques lie side by side in a List. Without this they'd share cache lines, which processors
+  // fetch in pairs, and each worker's pushes and pops would slow its neighbors'.
+  padding: [u8; 128] = [0; 128],
+}
 
 pub fn LockedDeque.new(capacity: Capacity) -> LockedDeque<Task> {
   LockedDeque { tasks: Ring<Task>.new(capacity) }
