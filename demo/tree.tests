@@ -1,0 +1,53 @@
+// With so few places, generated stars often share a coordinate, or lie exactly on one another.
+type Place = (i8, i8, Bool)
+
+fn star_at(place: Place) -> Star {
+  Star { position: Vector { x: F32(place.0), y: F32(place.1), z: F32(Int(place.2)) }, mass: 1.0 }
+}
+
+fn stars_under(nodes: [Node], at: Int) -> List<Node> {
+  var found = List<Node>()
+  for i in at..Int(nodes[at].after) {
+    if nodes[i].after == i + 1 { found.push(nodes[i]) }
+  }
+
+  found
+}
+
+fn check_tree(given: [Star]) {
+  var stars = copy given
+  nodes = build(edit stars)
+  expect stars.size == given.size
+  expect given.all(star => stars.count(s => s == star) == given.count(s => s == star))
+  expect nodes.is_empty() == stars.is_empty()
+  if nodes.is_empty() { return }
+
+  expect stars_under(nodes, 0).map(node => node.center) == stars.map(star => star.position)
+  for at, node in nodes {
+    inside = stars_under(nodes, at)
+    expect node.mass == F32(inside.size)
+
+    var sum = Vector {}
+    for star in inside { sum = sum.plus(star.center) }
+    expect sum.times(1.0 / node.mass).minus(node.center).length() < 0.001
+    expect inside.all(star => {
+      star.center.minus(node.center).length_squared() <= node.opening_distance_squared
+    })
+  }
+}
+
+test "each cell has the mass and the center of its stars" (places: List<Place>) {
+  check_tree(places.map(star_at))
+}
+
+test "the same goes for a deep tree, and for many stars at one point" {
+  check_tree(List.filled_by(200, i => star_at((i8(i * 37 % 101), i8(i * i % 23), i % 3 == 0))))
+  check_tree(List.filled(20, star_at((1, 2, true))))
+}
+
+test "a key interleaves the coordinates' bits" {
+  bit = each(0..grid_bits)
+  value = F32(1 << bit)
+  expect key_of(Vector { x: value }) == 1 << (3 * bit)
+  expect key_of(Vector { y: value, z: value }) == 6 << (3 * bit)
+}
