@@ -90,7 +90,6 @@ fn Worker.run_all_in_reach(edit self, job: J) {
 }
 
 fn Worker.run(edit self, job: J, task: J.Task) {
-  // allow(may-not-terminate): it ends if the job's tasks do, and is no deeper than their family tree.
   job.run(@index, task, child => @spawn(job, child))
 }
 

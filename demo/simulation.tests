@@ -1,0 +1,49 @@
+import ./galaxies
+import ./star { Vector }
+
+// The same steps in a plain loop, with no scheduler.
+fn plain_run(start: [Star], steps: Int) -> List<Star> {
+  var stars = copy start
+  for _ in 0..steps {
+    nodes = tree.build(edit stars)
+    groups = List.filled_by(group_count(stars), group => pull_on_group(nodes, stars, group))
+    move(edit stars, Forces { groups })
+  }
+
+  stars
+}
+
+test "the stars end up exactly where one thread puts them, however the threads interleave" {
+  stars = galaxies.about_to_collide(70)
+  options = Options { workers: 3, capacity: each(1, 256) }
+  outcome = simulate(only: [], () => Simulation { stars, steps: 2 }.run(options))
+  expect outcome.stars == plain_run(stars, 2)
+  expect outcome.steps.all(step => step.report.tasks_run() == 5)
+}
+
+test "verifying notices a force that's off by one bit" {
+  var stars = galaxies.about_to_collide(40)
+  nodes = tree.build(edit stars)
+  var forces = Forces { groups: List.filled_by(3, group => pull_on_group(nodes, stars, group)) }
+  field = Field { stars, nodes }
+  expect field.agrees_with(forces)
+  edit z = forces.groups[2][7].acceleration.z
+  z = F32.from_bits(z.bits() ^ 1)
+  expect not field.agrees_with(forces)
+}
+
+test "a planet goes around its sun in the time that Kepler gave" {
+  sun = Star { position: Vector {}, mass: 4.0 }
+  planet = Star { position: Vector { x: 4.0 }, velocity: Vector { y: 1.0 }, mass: 0.0001 }
+
+  // Half an orbit takes 4 pi.
+  outcome = Simulation { stars: [sun, planet], steps: 251 }.run(Options { workers: 2 })
+  expect outcome.stars.any(star => star.position.minus(Vector { x: -4.0 }).length() < 0.15)
+}
+
+test "the busiest star takes several times the work of a straggler" {
+  outcome =
+    Simulation { stars: galaxies.about_to_collide(1000), steps: 1 }.run(Options { workers: 2 })
+  (fewest, most) = outcome.steps[0].interactions
+  expect most > 5 * fewest
+}
