@@ -1,0 +1,75 @@
+// Collides two galaxies, and shows how the scheduler shared out the work.
+
+import cli
+import cores
+import stealing { Options, WorkerCount }
+import ./galaxies
+import ./picture
+import ./simulation { Simulation, Step }
+
+// A tree has fewer than two nodes for each star, and numbers them with u32s.
+type StarCount = Int where 1 <= it <= 1 << 31
+type Positive = Int where 1 <= it <= Size.max_items()
+
+// Collides two galaxies, and shows how the work was shared among the threads.
+data Arguments {
+  stars: StarCount = 50_000,
+  steps: Positive = 12,
+  workers: WorkerCount?,     // threads, or one for each core if it's left out
+  capacity: Positive = 256,  // the most tasks that can wait in each worker's deque
+  verify: Bool,              // work out the forces again on one thread, and compare them
+}
+
+Arguments is cli.Cli {}
+
+fn main() -> u8 {
+  arguments = cli.read<Arguments>("galaxies") catch e { return cli.report(e) }
+  workers = arguments.workers else cores.count()
+  stars = galaxies.about_to_collide(arguments.stars)
+  simulation = Simulation { stars, steps: arguments.steps, verifies: arguments.verify }
+  outcome = simulation.run(Options { workers, capacity: arguments.capacity })
+
+  Console.print(picture.draw(outcome.stars))
+  print_steps(outcome.steps, workers)
+  if not arguments.verify { return 0 }
+  if outcome.steps.find_where(step => not step.is_verified) is some(i) {
+    Log.line("the forces of step {i + 1} differ from a single thread's")
+    return 1
+  }
+
+  Console.print("Every force matches a single thread's, bit for bit.")
+  0
+}
+
+fn print_steps(steps: [Step], workers: Int) {
+  print_row(["step", "popped", "stolen", "inline", "work/star", "forces ms", "total ms", "busy"])
+  for i, step in steps {
+    print_row([
+      "{i + 1}",
+      "{step.report.popped}",
+      "{step.report.stolen}",
+      "{step.report.run_inline}",
+      "{step.interactions.0}-{step.interactions.1}",
+      (step.batch_time.float_seconds() * 1000.0).to_fixed(1),
+      (step.total_time.float_seconds() * 1000.0).to_fixed(1),
+      percent(step.busy, step.batch_time * workers),
+    ])
+  }
+
+  busy = steps.sum(step => step.busy)
+  in_batches = steps.sum(step => step.batch_time)
+  total = steps.sum(step => step.total_time)
+  threads = workers.with_noun("thread", "threads")
+  Console.print("The run took {total.float_seconds().to_fixed(2)} s on {threads}.")
+  (of_batches, of_run) = (percent(busy, in_batches * workers), percent(busy, total * workers))
+  Console.print("Time spent on forces: {of_batches} during the batches, {of_run} overall.")
+}
+
+fn print_row(cells: [Text]) {
+  Console.print(cells.map(cell => cell.pad_start(11)).join(""))
+}
+
+fn percent(part: Duration, whole: Duration) -> Text {
+  if whole == 0s { return "-" }
+  "{(100.0 * part.float_seconds() / whole.float_seconds()).to_fixed(0)}%"
+}

@@ -1,0 +1,31 @@
+#!/bin/sh
+# Runs the demo at its full size on real threads.
+set -e
+
+dir=$(mktemp -d)
+trap 'rm -r "$dir"' EXIT
+stet build demo/main.stet -o "$dir/galaxies"
+
+# Prints the picture, which is the part of the output that has no timings.
+picture() { sed '/popped/,$d' "$1"; }
+
+"$dir/galaxies" --workers 1 > "$dir/alone"
+[ "$(picture "$dir/alone" | wc -l)" -eq 32 ]
+
+for options in "--workers 4" "--workers 3 --capacity 1" "--workers 32 --capacity 5"; do
+  timeout 60 "$dir/galaxies" --verify $options > "$dir/shared"
+  grep -q 'bit for bit' "$dir/shared"
+  [ "$(picture "$dir/shared")" = "$(picture "$dir/alone")" ]
+
+  # Each of the 12 steps ran a task for every 16 of the 50,000 stars, and some tasks were stolen.
+  awk '$1 ~ /^[0-9]+$/ { steps++; stolen += $3; if ($2 + $3 + $4 != 3125) wrong++ }
+       END { exit !(steps == 12 && stolen > 0 && !wrong) }' "$dir/shared"
+done
+
+"$dir/galaxies" --stars 1 --verify | grep -q 'bit for bit'
+
+for options in "--stars 0" "--workers 257" "--capacity 0"; do
+  status=0
+  "$dir/galaxies" $options 2> /dev/null || status=$?
+  [ "$status" -eq 2 ]
+done
