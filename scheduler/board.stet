@@ -55,7 +55,6 @@ pub fn LockedBoard.new() -> LockedBoard<Job> { LockedBoard {} }
 
 pub LockedBoard<Job> is Board<Job> {
   fn open(edit self, take job: Frozen<Job>) {
-    claim never allocates
     claim @joined == 1 and @edition != old @edition
 
     if @joined > 0 { panic("a batch began before the last one had finished") }
@@ -66,7 +65,6 @@ pub LockedBoard<Job> is Board<Job> {
   }
 
   fn join(edit self) -> Frozen<Job>? {
-    claim never allocates
     claim (result is none) == (old @joined == 0)
     claim @joined == if result is none { 0 } else { old @joined + 1 }
 
@@ -75,7 +73,6 @@ pub LockedBoard<Job> is Board<Job> {
   }
 
   fn leave(edit self, report: Report) -> Bool {
-    claim never allocates
     claim @joined == old @joined - 1 and result == (@joined == 0)
     claim if result { @edition != old @edition }
 

@@ -8,7 +8,9 @@ pub type Capacity = Size where it >= 1
 // optional only so that there's something to fill it with before its first item arrives.
 pub type Ring<T: Plain> { slots: List<T?>, head: Size = 0, pub readonly size: Size = 0 }
   where head < slots.size, size <= slots.size
-  claim every position in 0..@size { @item(position) is not none }
+  claim every slot, item in @slots {
+    if @head <= slot < @head + @size or slot < @head + @size - @slots.size { item is not none }
+  }
 
 pub fn Ring.new(capacity: Capacity) -> Ring<T> {
   claim result.size == 0 and result.capacity() == capacity
@@ -56,20 +58,16 @@ pub fn Ring.move_oldest(edit self, count: Size, edit to: Ring<T>) {
   claim every i in 0..count { identical(to.item(old to.size + i), (old self).item(i)) }
 
   for moved in 0..count {
-    invariant @size == old @size - moved and to.size == old to.size + moved
-    invariant @capacity() == (old self).capacity() and to.capacity() == (old to).capacity()
-    invariant every i in 0..@size { identical(@item(i), (old self).item(moved + i)) }
+    invariant to.size == old to.size + moved and to.capacity() == (old to).capacity()
     invariant every i in 0..old to.size { identical(to.item(i), (old to).item(i)) }
-    invariant every i in 0..moved { identical(to.item(old to.size + i), (old self).item(i)) }
+    invariant every i in 0..moved { identical(to.item(old to.size + i), @item(i)) }
 
-    spec before = self
-    prove @item(0) is not none
-    to.slots[to.slot_of(to.size)] = @slots[@head]
+    to.slots[to.slot_of(to.size)] = @slots[@slot_of(moved)]
     to.size += 1
-    @head = @slot_of(1)
-    @size -= 1
-    prove every i in 0..@size { identical(@item(i), before.item(i + 1)) }
   }
+
+  @head = @slot_of(count)
+  @size -= count
 }
 
 // Returns the slot of the item that has `position` older ones before it.

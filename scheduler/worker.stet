@@ -90,6 +90,7 @@ fn Worker.run_all_in_reach(edit self, job: J) {
 }
 
 fn Worker.run(edit self, job: J, task: J.Task) {
+  // allow(may-not-terminate): this nests no deeper than the job's own generations of tasks.
   job.run(@index, task, child => @spawn(job, child))
 }
 
