@@ -44,6 +44,9 @@ pub LockedDeque<Task> is Deques<Task> {
   fn push(edit self, _owner: Int, task: Task) -> Stored? {
     claim never allocates
     claim (result is none) == (old @tasks.size == @tasks.capacity())
+    claim @tasks.size == old @tasks.size + Int(result is not none)
+    claim if result is not none { identical(@tasks.item(old @tasks.size), some(task)) }
+    claim @tasks.matches(0, old @tasks, 0, old @tasks.size)
     claim if result is none { @is_awaited == old @is_awaited }
     claim if result is some(stored) { (stored is :awaited) == old @is_awaited }
 
@@ -53,14 +56,19 @@ pub LockedDeque<Task> is Deques<Task> {
   fn pop(edit self, _owner: Int) -> Task? {
     claim never allocates
     claim (result is none) == (old @tasks.size == 0)
+    claim @tasks.size == max(old @tasks.size - 1, 0)
+    claim identical(result, (old @tasks).item(@tasks.size))
+    claim @tasks.matches(0, old @tasks, 0, @tasks.size)
 
     @tasks.pop()
   }
 
   fn steal_half(edit self, _owner: Int, edit loot: Ring<Task>) {
     claim never allocates
-    claim @tasks.size == old @tasks.size / 2
-    claim @tasks.size + loot.size == old @tasks.size + old loot.size
+    spec taken = old @tasks.size - old @tasks.size / 2
+    claim @tasks.size == old @tasks.size - taken and loot.size == old loot.size + taken
+    claim loot.matches(old loot.size, old @tasks, 0, taken)
+    claim @tasks.matches(0, old @tasks, taken, @tasks.size)
     claim if old @tasks.size == 0 { @is_awaited }
 
     if @tasks.size == 0 { @is_awaited = true }
@@ -70,6 +78,8 @@ pub LockedDeque<Task> is Deques<Task> {
   fn unload(edit self, _owner: Int, edit loot: Ring<Task>) -> Stored {
     claim never allocates
     claim loot.size == 0 and @tasks.size == old @tasks.size + old loot.size
+    claim @tasks.matches(0, old @tasks, 0, old @tasks.size)
+    claim @tasks.matches(old @tasks.size, old loot, 0, old loot.size)
     claim (result is :awaited) == old @is_awaited
 
     loot.move_oldest(loot.size, edit @tasks)

@@ -85,3 +85,8 @@ pub spec fn Ring.item(self, position: Int) -> T? {
     if @head + position < @slots.size { @head + position } else { @head + position - @slots.size }
   ]
 }
+
+// Whether the `count` items from `start` on are the same as those of `other` from `other_start` on.
+pub spec fn Ring.matches(self, start: Int, other: Ring<T>, other_start: Int, count: Int) -> Bool {
+  every i in 0..count { identical(@item(start + i), other.item(other_start + i)) }
+}
