@@ -12,3 +12,12 @@
 5. No thread rests while tasks are waiting that it could steal.
 6. The scheduler allocates nothing after startup.
 7. The forces match a single-threaded run exactly, bit for bit.
+
+## Other rules that a user would notice
+- A batch's first tasks all go to the calling thread's deque. Those that don't fit run on the spot.
+- A cancel or a deadline never cuts a batch short. The helper threads stop once they're idle, and
+  the calling thread runs any later batches alone, so a driver should test `tasks.is_canceled()`.
+- A report counts a task as stolen only if the thief ran it at once. The rest of the loot is counted
+  as moved, and each of those tasks is then popped or stolen again.
+- The demo exits with 1 if `--verify` finds a difference, and with 2 for a bad argument. Its timings
+  leave out the verifying.
