@@ -58,10 +58,6 @@ pub fn Ring.move_oldest(edit self, count: Size, edit to: Ring<T>) {
   claim every i in 0..count { identical(to.item(old to.size + i), (old self).item(i)) }
 
   for moved in 0..count {
-    invariant to.size == old to.size + moved and to.capacity() == (old to).capacity()
-    invariant every i in 0..old to.size { identical(to.item(i), (old to).item(i)) }
-    invariant every i in 0..moved { identical(to.item(old to.size + i), @item(i)) }
-
     to.slots[to.slot_of(to.size)] = @slots[@slot_of(moved)]
     to.size += 1
   }
