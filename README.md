@@ -119,7 +119,7 @@ fn main() {
 - A deque never holds more than its capacity, and refuses a task only when it's full.
 - A push, a pop or a theft loses no task, repeats none, and keeps the rest in order. A thief gets
   the older half, rounded up.
-- A thief that finds a deque empty marks it, and the next push there learns of the mark.
+- A thief that finds a deque empty marks it, and whoever next stores a task there learns of it.
 - A batch is declared finished exactly when the last worker leaves it, and can't be joined until
   the next begins.
 

@@ -90,7 +90,15 @@ pub LockedBoard<Job> is Board<Job> {
     if @is_closed { none } else { @edition }
   }
 
-  fn announce_tasks(edit self) { @edition +%= 1 }
+  fn announce_tasks(edit self) {
+    claim @joined == old @joined and @edition != old @edition
 
-  fn close(edit self) { @is_closed = true }
+    @edition +%= 1
+  }
+
+  fn close(edit self) {
+    claim @joined == old @joined
+
+    @is_closed = true
+  }
 }

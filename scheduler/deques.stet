@@ -59,6 +59,7 @@ pub LockedDeque<Task> is Deques<Task> {
     claim @tasks.size == max(old @tasks.size - 1, 0)
     claim identical(result, (old @tasks).item(@tasks.size))
     claim @tasks.matches(0, old @tasks, 0, @tasks.size)
+    claim @is_awaited == old @is_awaited
 
     @tasks.pop()
   }
@@ -69,7 +70,7 @@ pub LockedDeque<Task> is Deques<Task> {
     claim @tasks.size == old @tasks.size - taken and loot.size == old loot.size + taken
     claim loot.matches(old loot.size, old @tasks, 0, taken)
     claim @tasks.matches(0, old @tasks, taken, @tasks.size)
-    claim if old @tasks.size == 0 { @is_awaited }
+    claim @is_awaited == (old @is_awaited or old @tasks.size == 0)
 
     if @tasks.size == 0 { @is_awaited = true }
     @tasks.move_oldest(@tasks.size - @tasks.size / 2, edit loot)
