@@ -1,5 +1,6 @@
 import sim
 import tasks
+import ./scheduler/signals { Signal }
 
 // Records which worker ran each task, in the order that they finished.
 locked port Journal = Runs { record, runs }
@@ -118,6 +119,14 @@ test "a deadline doesn't cut a batch short" {
   })
 
   for i, forest in forests { expect batches[i].ran_each_once(forest) }
+}
+
+test "workers that only come and go don't wake each other" {
+  before = Signal.news.count()
+  _ = simulate(only: [], () => run_in_turn(Options { workers: 3 }, [flat(0), flat(0)]))
+
+  // Each batch is announced once, and so is the closing of the pool.
+  expect Signal.news.count() == before + 3
 }
 
 locked port Room = Headcount { arrive, present }

@@ -21,24 +21,21 @@ pub fn Report.add(edit self, other: Report) {
   @moved += other.moved
 }
 
+pub type Joining<Job: Copy + Owned> =
+  | joined(Frozen<Job>)
+  | finished(Report)  // No batch is under way, and this is the report on the latest.
+  | closed            // There will be no more batches.
+
 pub port Board<Job: Copy + Owned> {
   // Begins a batch, which the caller has then joined.
   open(take job: Frozen<Job>)
 
-  // Joins the batch and returns its job, or returns none if no batch is under way.
-  join() -> Frozen<Job>?
+  // Joins the batch, if one is under way.
+  join() -> Joining<Job>
 
-  // Leaves the batch, and returns true if that finished it.
-  leave(report: Report) -> Bool
+  // Leaves the batch, and returns the whole batch's report if that finished it.
+  leave(report: Report) -> Report?
 
-  // The report on the latest batch, which is complete once that has finished.
-  report() -> Report
-
-  // A number that changes whenever a resting worker should look again, or none once the pool is
-  // closed. A worker reads it before it looks for tasks, so it can't miss what comes afterward.
-  news() -> u64?
-
-  announce_tasks()
   close()
 }
 
@@ -46,7 +43,6 @@ pub locked type LockedBoard<Job: Copy + Owned> {
   job: Frozen<Job>? = none,
   joined: Size = 0,
   total: Report = Report {},
-  edition: u64 = 0,
   is_closed: Bool = false,
 }
   claim (@job is none) == (@joined == 0)
@@ -55,45 +51,31 @@ pub fn LockedBoard.new() -> LockedBoard<Job> { LockedBoard {} }
 
 pub LockedBoard<Job> is Board<Job> {
   fn open(edit self, take job: Frozen<Job>) {
-    claim @joined == 1 and @edition != old @edition
+    claim @joined == 1
 
     if @joined > 0 { panic("a batch began before the last one had finished") }
     @job = job
     @joined = 1
     @total = Report {}
-    @edition +%= 1
   }
 
-  fn join(edit self) -> Frozen<Job>? {
-    claim (result is none) == (old @joined == 0)
-    claim @joined == if result is none { 0 } else { old @joined + 1 }
+  fn join(edit self) -> Joining<Job> {
+    claim (result is :joined(_)) == (old @joined > 0)
+    claim @joined == if result is :joined(_) { old @joined + 1 } else { 0 }
 
-    if @job is not none { @joined += 1 }
-    @job
+    job = @job else return if @is_closed { :closed } else { :finished(@total) }
+    @joined += 1
+    :joined(job)
   }
 
-  fn leave(edit self, report: Report) -> Bool {
-    claim @joined == old @joined - 1 and result == (@joined == 0)
-    claim if result { @edition != old @edition }
+  fn leave(edit self, report: Report) -> Report? {
+    claim @joined == old @joined - 1 and (result is not none) == (@joined == 0)
 
     @total.add(report)
     @joined -= 1
-    if @joined > 0 { return false }
+    if @joined > 0 { return none }
     @job = none
-    @edition +%= 1
-    true
-  }
-
-  fn report(self) -> Report { @total }
-
-  fn news(self) -> u64? {
-    if @is_closed { none } else { @edition }
-  }
-
-  fn announce_tasks(edit self) {
-    claim @joined == old @joined and @edition != old @edition
-
-    @edition +%= 1
+    @total
   }
 
   fn close(edit self) {

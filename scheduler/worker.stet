@@ -6,13 +6,14 @@ import ./board { Board, Report }
 import ./deques { Deques, Stored }
 import ./job { Job }
 import ./ring { Capacity, Ring }
+import ./signals { Signal }
 
 pub type Worker<J: Job> {
   index: Int,
   pool_size: Int,
   loot: Ring<J.Task>,
   victims: random.Rng,
-  bell: tasks.Notify,  // Resting workers wait on this for the board's news to change.
+  bell: tasks.Notify,  // Resting workers wait on this for a signal.
   report: Report = Report {},
 } where 0 <= index < pool_size
 
@@ -24,55 +25,69 @@ pub fn Worker.new(index: Int, pool_size: Int, capacity: Capacity, bell: tasks.No
 // Runs a batch, and returns once all of its tasks and their children have finished.
 pub fn Worker.lead(edit self, job: Frozen<J>, roots: [J.Task]) -> Report {
   Board<J>.open(job)
-  var seen = Board<J>.news()
-  @bell.wake_all()
+  @announce(:news)
+  var seen = news_for_leader()
   for task in roots { @spawn(job.value, task) }
   @run_all_in_reach(job.value)
-  @leave()
 
   loop {
+    if Board<J>.leave(@take_report()) is some(report) { return report }
+
     // A cancel ends the rest at once, but mustn't end the batch, so a canceled leader spins.
-    if not @rest(seen) {
-      while Board<J>.news() == seen {}
+    if not @rest_until(() => news_for_leader() != seen) {
+      while news_for_leader() == seen {}
     }
 
-    seen = Board<J>.news()
-    if not @join_and_work() { return Board<J>.report() }
-    @leave()
+    seen = news_for_leader()
+    match Board<J>.join() {
+      :joined(_) => @run_all_in_reach(job.value)
+      :finished(report) => return report
+      :closed => panic("the pool closed during a batch")
+    }
   }
 }
+
+fn news_for_leader() -> Int { Signal.news.count() +% Signal.finish.count() }
 
 // Tells the helpers that there will be no more batches.
 pub fn Worker.dismiss_helpers(self) {
   Board<J>.close()
-  @bell.wake_all()
+  @announce(:news)
 }
 
 // Helps with each batch, until the pool is closed or the thread is canceled. It has no tasks when
 // it rests, so it can stop there without losing any.
 pub fn Worker.help(edit self) {
-  while Board<J>.news() is some(seen) {
-    if @join_and_work() { @leave() }
-    if not @rest(seen) { return }
+  loop {
+    // This is read before looking for tasks, so that none that come afterward are missed.
+    seen = Signal.news.count()
+
+    // The worker lets go of the job before it leaves, so that the driver can then edit the job
+    // without a copy.
+    has_joined = match Board<J>.join() {
+      :joined(job) => {
+        @run_all_in_reach(job.value)
+        true
+      }
+      :finished(_) => false
+      :closed => return
+    }
+
+    if has_joined and Board<J>.leave(@take_report()) is not none { @announce(:finish) }
+    if not @rest_until(() => Signal.news.count() != seen) { return }
   }
 }
 
-// Returns false if no batch is under way. This is apart from `leave` so that the worker has let go
-// of the job by the time that the batch finishes, and the driver can edit it without a copy.
-fn Worker.join_and_work(edit self) -> Bool {
-  job = Board<J>.join() else return false
-  @run_all_in_reach(job.value)
-  true
+fn Worker.take_report(edit self) -> Report { replace(edit @report, Report {}) }
+
+fn Worker.announce(self, signal: Signal) {
+  signal.raise()
+  @bell.wake_all()
 }
 
-fn Worker.leave(edit self) {
-  has_finished = Board<J>.leave(replace(edit @report, Report {}))
-  if has_finished { @bell.wake_all() }
-}
-
-// Sleeps until the news differs from `seen`. Returns false if it's canceled first.
-fn Worker.rest(self, seen: u64?) -> Bool {
-  @bell.wait_until(forever, () => Board<J>.news() != seen)
+// Returns false if the thread is canceled first.
+fn Worker.rest_until(self, has_news: nonblocking fn() -> Bool) -> Bool {
+  @bell.wait_until(forever, has_news)
 }
 
 // Runs tasks until this worker's deque is empty and it has found every other one empty too.
@@ -125,8 +140,5 @@ fn Worker.steal(edit self) -> J.Task? {
 }
 
 fn Worker.wake_thieves(self, stored: Stored) {
-  if stored is :awaited {
-    Board<J>.announce_tasks()
-    @bell.wake_all()
-  }
+  if stored is :awaited { @announce(:news) }
 }

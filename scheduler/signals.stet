@@ -1,0 +1,21 @@
+// Counts of events, which a worker can read without a lock to learn that something has changed.
+//
+// The whole process shares them, and they only rise. So a new count is just a reason to look again
+// at the locked state, and an unchanged one means that there's no need to.
+
+import serving
+
+pub type Signal =
+  | news    // There may be tasks to take, or the pool may have closed.
+  | finish  // A batch has finished.
+
+const counters = serving.Counters.new(Signal.all.size)
+
+pub inline fn Signal.count(self) -> Int { ProcessCounters.count(counters.id(Int(self))) }
+
+// Call this after making the change, so that whoever sees the new count will find it.
+pub fn Signal.raise(self) {
+  id = counters.id(Int(self))
+  if not ProcessCounters.take(id, 1, Int.max_value()) { panic("the process is out of counters") }
+  ProcessCounters.keep(id, 1)
+}
