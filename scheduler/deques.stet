@@ -15,6 +15,10 @@ pub port Deques<Task: Plain> {
   // Adds a task as the newest, or returns none if the deque is full.
   push(owner: Int, task: Task) -> Stored?
 
+  // Adds as many of a batch's first tasks as fit, and returns how many that was. It forgets any
+  // thief's mark, so the caller has to wake everyone.
+  deal(owner: Int, tasks: [Task]) -> Size
+
   // Removes the newest task, whose data is the likeliest to be in its owner's cache.
   pop(owner: Int) -> Task?
 
@@ -51,6 +55,11 @@ pub LockedDeque<Task> is Deques<Task> {
     claim if result is some(stored) { (stored is :awaited) == old @is_awaited }
 
     if @tasks.push(task) { @answer_thieves() } else { none }
+  }
+
+  fn deal(edit self, _owner: Int, tasks: [Task]) -> Size {
+    @is_awaited = false
+    @tasks.fill_from(tasks)
   }
 
   fn pop(edit self, _owner: Int) -> Task? {

@@ -41,3 +41,11 @@ test "two workers that rob each other at once neither deadlock nor lose a task" 
   simulate(only: [], () => cores.each(2, thief => for _ in 0..3 { rob(1 - thief, thief) }))
   expect (drain(0) + drain(1)).sorted() == [0, 1, 2, 3, 4, 5, 6, 7]
 }
+
+test "a deal stores as many tasks as fit, in order, and forgets the thieves' mark" {
+  rob(0, 1)
+  expect Deques<Int>.deal(0, [1, 2, 3]) == 3
+  expect Deques<Int>.push(0, 4) == :quietly
+  expect Deques<Int>.deal(0, [5, 6, 7, 8, 9, 10]) == 4
+  expect drain(0) == [1, 2, 3, 4, 5, 6, 7, 8]
+}

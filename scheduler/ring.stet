@@ -34,6 +34,17 @@ pub fn Ring.push(edit self, item: T) -> Bool {
   true
 }
 
+// Adds as many of the items as fit, in order, and returns how many that was.
+pub fn Ring.fill_from(edit self, items: [T]) -> Size {
+  count = min(items.size, @slots.size - @size)
+  for item in items[..count] {
+    @slots[@slot_of(@size)] = item
+    @size += 1
+  }
+
+  count
+}
+
 // Removes the newest item and returns it.
 pub fn Ring.pop(edit self) -> T? {
   claim never allocates

@@ -25,7 +25,7 @@ test "the slots that a move frees are used again" {
 }
 
 type Side = left | right
-type Step = push(Side) | pop(Side) | move_from(Side, u8)
+type Step = push(Side) | fill(Side, u8) | pop(Side) | move_from(Side, u8)
 type SmallCapacity = Int where 1 <= it <= 5
 
 test "two rings agree with two plain lists" (capacity: SmallCapacity, steps: List<Step>) {
@@ -37,6 +37,12 @@ test "two rings agree with two plain lists" (capacity: SmallCapacity, steps: Lis
         has_room = lists[Int(side)].size < capacity
         expect rings[Int(side)].push(item) == has_room
         if has_room { lists[Int(side)].push(item) }
+      }
+      :fill(side, count) => {
+        items = List.filled_by(count % 8, i => 8 * item + i)
+        fitting = items.first_items(capacity - lists[Int(side)].size)
+        expect rings[Int(side)].fill_from(items) == fitting.size
+        lists[Int(side)].extend(fitting)
       }
       :pop(side) => expect rings[Int(side)].pop() == lists[Int(side)].pop()
       :move_from(side, wanted) => {

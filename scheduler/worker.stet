@@ -24,10 +24,11 @@ pub fn Worker.new(index: Int, pool_size: Int, capacity: Capacity, bell: tasks.No
 
 // Runs a batch, and returns once all of its tasks and their children have finished.
 pub fn Worker.lead(edit self, job: Frozen<J>, roots: [J.Task]) -> Report {
+  dealt = @deal(roots)
   Board<J>.open(job)
   @announce(:news)
   var seen = news_for_leader()
-  for task in roots { @spawn(job.value, task) }
+  for task in roots[dealt..] { @spawn(job.value, task) }
   @run_all_in_reach(job.value)
 
   loop {
@@ -45,6 +46,19 @@ pub fn Worker.lead(edit self, job: Frozen<J>, roots: [J.Task]) -> Report {
       :closed => panic("the pool closed during a batch")
     }
   }
+}
+
+// Gives each deque an equal run of the roots, so that the workers needn't begin by stealing.
+// Returns how many of them fitted.
+fn Worker.deal(self, roots: [J.Task]) -> Size {
+  share = roots.size.ceil_div(@pool_size)
+  var dealt: Size = 0
+  for owner in 0..@pool_size {
+    if dealt == roots.size { break }
+    dealt += Deques<J.Task>.deal(owner, roots[dealt..].first_items(share))
+  }
+
+  dealt
 }
 
 fn news_for_leader() -> Int { Signal.news.count() +% Signal.finish.count() }
