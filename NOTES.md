@@ -14,7 +14,10 @@
 7. The forces match a single-threaded run exactly, bit for bit.
 
 ## Other rules that a user would notice
-- A batch's first tasks are dealt evenly among the deques. Those that don't fit run on the spot.
+- A batch's first tasks are dealt evenly among the deques. Those that don't fit wait in the
+  backlog. If that's full too, or there's only one worker, they go to the calling thread's deque, and
+  so run on the spot while it's full.
+- A task from the backlog is counted as popped or stolen, once it has reached a deque.
 - A cancel or a deadline never cuts a batch short. The helper threads stop once they're idle, and
   the calling thread runs any later batches alone, so a driver should test `tasks.is_canceled()`.
 - A report counts a task as stolen only if the thief ran it at once. The rest of the loot is counted

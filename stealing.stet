@@ -8,6 +8,7 @@ pub module
 
 import cores
 import tasks
+import ./scheduler/backlog { Backlog, LockedBacklog }
 import ./scheduler/board { Board, LockedBoard }
 import ./scheduler/deques { Deques, LockedDeque }
 import ./scheduler/job
@@ -47,9 +48,22 @@ pub type TaskOf<J: Job> = J.Task
 //
 // Only main's own task can call this, as with `cores.each`. So a task or a driver can't.
 pub fn with_pool<D: Driver>(options: Options, driver: D) -> D.Result uses tasks {
+  // A worker that's alone has nobody to share a backlog with.
+  with_pool_and_backlog(options, if options.workers > 1 { backlog_capacity } else { 0 }, driver)
+}
+
+// How many of a batch's first tasks the workers can reach, beyond those in their deques.
+const backlog_capacity = 65_536
+
+fn with_pool_and_backlog<D: Driver>(options: Options, backlog_size: Size, driver: D) -> D.Result {
   bell = tasks.Notify.new()
   deques = List.filled_by(options.workers, _ => LockedDeque<TaskOf<D.Job>>.new(options.capacity))
-  with Deques = take deques, Board = LockedBoard<D.Job>.new(), Outcome = Slot<D.Result> {} {
+  backlog = LockedBacklog<TaskOf<D.Job>>.new(backlog_size)
+  board = LockedBoard<D.Job>.new()
+  with Deques = take deques,
+      Backlog = take backlog,
+      Board = take board,
+      Outcome = Slot<D.Result> {} {
     cores.each(options.workers, index => {
       var worker = Worker<D.Job>.new(index, options.workers, options.capacity, bell)
       if index > 0 { return worker.help() }

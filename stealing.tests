@@ -105,6 +105,13 @@ test "any two batches run exactly once each, however the threads interleave" (
   expect Journal.runs() == []
 }
 
+test "a list that overflows the backlog runs exactly once, however the threads interleave" {
+  options = Options { workers: 2, capacity: each(1, 2) }
+  forests = [flat(13), flat(5)]
+  batches = simulate(only: [], () => with_pool_and_backlog(options, 3, InTurn { forests }))
+  for i, forest in forests { expect batches[i].ran_each_once(forest) }
+}
+
 test "a tree that overflows its deques runs exactly once, however the threads interleave" {
   forests = [binary_tree(31), flat(7)]
   batches = simulate(only: [], () => run_in_turn(Options { workers: 3, capacity: 3 }, forests))
@@ -137,8 +144,8 @@ fn Headcount.arrive(edit self) { @count += 1 }
 fn Headcount.present(self) -> Int { @count }
 
 // No guest leaves until they've all arrived, so a meeting only ends if each gets its own thread.
-type Meeting { guests: Int }
-type MeetingTask = invite_everyone | attend
+type Meeting { guests: Int, roots: List<MeetingTask> = [:invite_everyone] }
+type MeetingTask = invite_everyone | attend | pass_by
 
 Meeting is Job {
   Task = MeetingTask
@@ -146,6 +153,7 @@ Meeting is Job {
   fn run(self, worker: Int, task: MeetingTask, spawn: fn(MeetingTask)) {
     match task {
       :invite_everyone => for _ in 0..@guests { spawn(:attend) }
+      :pass_by => {}
       :attend => {
         Room.arrive()
         wait_for_guests(@guests)
@@ -171,7 +179,7 @@ Meeting is Driver {
   Result = Report
 
   fn drive(self, run_batch: fn(Frozen<Meeting>, [MeetingTask]) -> Report) -> Report {
-    run_batch(Frozen.of(self), [:invite_everyone])
+    run_batch(Frozen.of(self), @roots)
   }
 }
 
@@ -180,4 +188,12 @@ test "no worker stays at rest while a task is waiting" with Room = Headcount {} 
   report = simulate(only: [], () => with_pool(Options { workers }, Meeting { guests: workers }))
   expect Journal.runs().map(run => run.worker).sorted() == List.filled_by(workers, i => i)
   expect report.stolen >= workers - 1
+}
+
+test "a long task doesn't hold up the rest of a long list" with Room = Headcount {} {
+  // The first guest is the first root that fits in no deque.
+  roots: List<MeetingTask> = [:pass_by, :pass_by, :attend, :pass_by, :pass_by, :attend]
+  options = Options { workers: 2, capacity: 1 }
+  _ = simulate(only: [], () => with_pool(options, Meeting { guests: 2, roots }))
+  expect Journal.runs().map(run => run.worker).sorted() == [0, 1]
 }

@@ -8,6 +8,7 @@ import serving
 pub type Signal =
   | news    // There may be tasks to take, or the pool may have closed.
   | finish  // A batch has finished.
+  | stock   // Tasks have been added to the backlog.
 
 const counters = serving.Counters.new(Signal.all.size)
 

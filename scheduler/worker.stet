@@ -2,6 +2,7 @@
 
 import random
 import tasks
+import ./backlog { Backlog }
 import ./board { Board, Report }
 import ./deques { Deques, Stored }
 import ./job { Job }
@@ -11,15 +12,17 @@ import ./signals { Signal }
 pub type Worker<J: Job> {
   index: Int,
   pool_size: Int,
+  capacity: Capacity,
   loot: Ring<J.Task>,
   victims: random.Rng,
   bell: tasks.Notify,  // Resting workers wait on this for a signal.
   report: Report = Report {},
+  drained_stock: Int = 0,  // the count of `Signal.stock` when this worker found the backlog empty
 } where 0 <= index < pool_size
 
 pub fn Worker.new(index: Int, pool_size: Int, capacity: Capacity, bell: tasks.Notify) -> Worker<J> {
   loot = Ring<J.Task>.new(capacity.ceil_div(2))
-  Worker { index, pool_size, loot, victims: random.new(index), bell }
+  Worker { index, pool_size, capacity, loot, victims: random.new(index), bell }
 }
 
 // Runs a batch, and returns once all of its tasks and their children have finished.
@@ -28,7 +31,7 @@ pub fn Worker.lead(edit self, job: Frozen<J>, roots: [J.Task]) -> Report {
   Board<J>.open(job)
   @announce(:news)
   var seen = news_for_leader()
-  for task in roots[dealt..] { @spawn(job.value, task) }
+  @hand_out(job.value, roots[dealt..])
   @run_all_in_reach(job.value)
 
   loop {
@@ -59,6 +62,29 @@ fn Worker.deal(self, roots: [J.Task]) -> Size {
   }
 
   dealt
+}
+
+// Puts the roots that weren't dealt in the backlog. While that's full, the leader spawns them
+// itself.
+fn Worker.hand_out(edit self, job: J, roots: [J.Task]) {
+  var done: Size = 0
+  while done < roots.size {
+    done += @stock(roots[done..])
+    own = roots[done..].first_items(@capacity)
+    for task in own { @spawn(job, task) }
+    done += own.size
+  }
+}
+
+// Adds tasks to the backlog, and returns how many of them fitted.
+fn Worker.stock(self, tasks: [J.Task]) -> Size {
+  count = Backlog<J.Task>.stock(tasks)
+  if count > 0 {
+    Signal.stock.raise()
+    @announce(:news)
+  }
+
+  count
 }
 
 fn news_for_leader() -> Int { Signal.news.count() +% Signal.finish.count() }
@@ -104,13 +130,14 @@ fn Worker.rest_until(self, has_news: nonblocking fn() -> Bool) -> Bool {
   @bell.wait_until(forever, has_news)
 }
 
-// Runs tasks until this worker's deque is empty and it has found every other one empty too.
+// Runs tasks until this worker's deque is empty and it has found the backlog and every other deque
+// empty too.
 fn Worker.run_all_in_reach(edit self, job: J) {
   loop {
     if Deques<J.Task>.pop(@index) is some(task) {
       @report.popped += 1
       @run(job, task)
-    } else {
+    } else if not @draw() {
       task = @steal() else return
       @report.stolen += 1
       @run(job, task)
@@ -130,6 +157,20 @@ fn Worker.spawn(edit self, job: J, task: J.Task) {
     @report.run_inline += 1
     @run(job, task)
   }
+}
+
+// Refills this worker's empty deque from the backlog. Returns false if that's empty too.
+fn Worker.draw(edit self) -> Bool {
+  stock = Signal.stock.count()
+  if stock == @drained_stock { return false }
+  Backlog<J.Task>.draw(edit @loot)
+  if @loot.size == 0 {
+    @drained_stock = stock
+    return false
+  }
+
+  @wake_thieves(Deques<J.Task>.unload(@index, edit @loot))
+  true
 }
 
 // Tries each other worker once, from a random start so that thieves spread out. It returns one task

@@ -1,0 +1,38 @@
+// Tasks that no deque has been given yet, which any worker may draw on when its own is empty.
+//
+// Other threads can't read the list that a driver passes. If the leader kept the rest of a long
+// list to itself, everyone else would run dry whenever it met a long task.
+
+import ./ring { Ring }
+
+pub port Backlog<Task: Plain> {
+  // Adds as many of the tasks as fit, and returns how many that was. The first is the next to go.
+  stock(tasks: [Task]) -> Size
+
+  // Moves as many tasks into `loot` as it has room for, or else all that there are.
+  draw(edit loot: Ring<Task>)
+}
+
+// The list's room is only reserved, so it takes no memory until tasks are put there.
+pub locked type LockedBacklog<Task: Plain> { tasks: List<Task>, capacity: Size }
+  where tasks.size <= capacity
+
+pub fn LockedBacklog.new(capacity: Size) -> LockedBacklog<Task> {
+  var tasks = List<Task>()
+  tasks.reserve(capacity)
+  LockedBacklog { tasks, capacity }
+}
+
+pub LockedBacklog<Task> is Backlog<Task> {
+  fn stock(edit self, tasks: [Task]) -> Size {
+    count = min(tasks.size, @capacity - @tasks.size)
+    for task in reverse tasks[..count] { @tasks.push(task) }
+    count
+  }
+
+  fn draw(edit self, edit loot: Ring<Task>) {
+    kept = max(@tasks.size - (loot.capacity() - loot.size), 0)
+    _ = loot.fill_from(@tasks[kept..])
+    @tasks.truncate(kept)
+  }
+}
