@@ -17,6 +17,7 @@
 - A batch's first tasks are dealt evenly among the deques. Those that don't fit wait in the
   backlog. If that's full too, or there's only one worker, they go to the calling thread's deque, and
   so run on the spot while it's full.
+- A pool of one worker always runs its newest task first, so its order is the same on every run.
 - A task from the backlog is counted as popped or stolen, once it has reached a deque.
 - A cancel or a deadline never cuts a batch short. The helper threads stop once they're idle, and
   the calling thread runs any later batches alone, so a driver should test `tasks.is_canceled()`.

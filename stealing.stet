@@ -13,7 +13,7 @@ import ./scheduler/board { Board, LockedBoard }
 import ./scheduler/deques { Deques, LockedDeque }
 import ./scheduler/job
 import ./scheduler/ring
-import ./scheduler/worker { Worker }
+import ./scheduler/worker { Tuning, Worker }
 
 pub trait Job = job.Job
 pub type Report = board.Report
@@ -48,24 +48,23 @@ pub type TaskOf<J: Job> = J.Task
 //
 // Only main's own task can call this, as with `cores.each`. So a task or a driver can't.
 pub fn with_pool<D: Driver>(options: Options, driver: D) -> D.Result uses tasks {
-  // A worker that's alone has nobody to share a backlog with.
-  with_pool_and_backlog(options, if options.workers > 1 { backlog_capacity } else { 0 }, driver)
+  with_tuned_pool(options, Tuning {}, driver)
 }
 
-// How many of a batch's first tasks the workers can reach, beyond those in their deques.
-const backlog_capacity = 65_536
-
-fn with_pool_and_backlog<D: Driver>(options: Options, backlog_size: Size, driver: D) -> D.Result {
+fn with_tuned_pool<D: Driver>(options: Options, tuning: Tuning, driver: D) -> D.Result {
   bell = tasks.Notify.new()
   deques = List.filled_by(options.workers, _ => LockedDeque<TaskOf<D.Job>>.new(options.capacity))
-  backlog = LockedBacklog<TaskOf<D.Job>>.new(backlog_size)
+
+  // A worker that's alone has nobody to share a backlog with.
+  backlog_capacity = if options.workers > 1 { tuning.backlog_capacity } else { 0 }
+  backlog = LockedBacklog<TaskOf<D.Job>>.new(backlog_capacity)
   board = LockedBoard<D.Job>.new()
   with Deques = take deques,
       Backlog = take backlog,
       Board = take board,
       Outcome = Slot<D.Result> {} {
     cores.each(options.workers, index => {
-      var worker = Worker<D.Job>.new(index, options.workers, options.capacity, bell)
+      var worker = Worker<D.Job>.new(index, options.workers, options.capacity, tuning, bell)
       if index > 0 { return worker.help() }
       Outcome<D.Result>.put(driver.drive((job, roots) => worker.lead(job, roots)))
       worker.dismiss_helpers()

@@ -108,8 +108,32 @@ test "any two batches run exactly once each, however the threads interleave" (
 test "a list that overflows the backlog runs exactly once, however the threads interleave" {
   options = Options { workers: 2, capacity: each(1, 2) }
   forests = [flat(13), flat(5)]
-  batches = simulate(only: [], () => with_pool_and_backlog(options, 3, InTurn { forests }))
+  tuning = Tuning { backlog_capacity: 3 }
+  batches = simulate(only: [], () => with_tuned_pool(options, tuning, InTurn { forests }))
   for i, forest in forests { expect batches[i].ran_each_once(forest) }
+}
+
+type Few = Int where 0 <= it <= 3
+
+test "the same goes for any batches, when workers fill their deques and empty them again" (
+  workers: FewWorkers,
+  capacity: SmallCapacity,
+  limits: (Few, Few, Few),
+  shape: Shape,
+) {
+  tuning = Tuning { backlog_capacity: limits.0, pops_before_filling: limits.1, nesting: limits.2 }
+  forests = [forest_of(shape), binary_tree(15)]
+  options = Options { workers, capacity }
+  batches = simulate(only: [], () => with_tuned_pool(options, tuning, InTurn { forests }))
+  for i, forest in forests { expect batches[i].ran_each_once(forest) }
+  expect Journal.runs() == []
+}
+
+test "a worker that's alone always takes its newest task" {
+  forests = [binary_tree(7)]
+  tuning = Tuning { pops_before_filling: 0 }
+  batches = with_tuned_pool(Options { workers: 1 }, tuning, InTurn { forests })
+  expect batches[0].runs.map(run => run.task) == [0, 2, 6, 5, 1, 4, 3]
 }
 
 test "a tree that overflows its deques runs exactly once, however the threads interleave" {

@@ -22,6 +22,8 @@ pub port Deques<Task: Plain> {
   // Removes the newest task, whose data is the likeliest to be in its owner's cache.
   pop(owner: Int) -> Task?
 
+  pop_oldest(owner: Int) -> Task?
+
   // Moves the older half of the tasks, rounded up, into `loot`, which has to have room for them.
   steal_half(owner: Int, edit loot: Ring<Task>)
 
@@ -72,6 +74,8 @@ pub LockedDeque<Task> is Deques<Task> {
 
     @tasks.pop()
   }
+
+  fn pop_oldest(edit self, _owner: Int) -> Task? { @tasks.pop_oldest() }
 
   fn steal_half(edit self, _owner: Int, edit loot: Ring<Task>) {
     claim never allocates

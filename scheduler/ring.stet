@@ -58,6 +58,15 @@ pub fn Ring.pop(edit self) -> T? {
   @slots[@slot_of(@size)]
 }
 
+// Removes the oldest item and returns it.
+pub fn Ring.pop_oldest(edit self) -> T? {
+  if @size == 0 { return none }
+  item = @slots[@head]
+  @head = @slot_of(1)
+  @size -= 1
+  item
+}
+
 // Moves the `count` oldest items to the new end of `to`, in the same order.
 pub fn Ring.move_oldest(edit self, count: Size, edit to: Ring<T>) {
   require count <= @size, to.size + count <= to.capacity()

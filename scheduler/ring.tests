@@ -25,7 +25,7 @@ test "the slots that a move frees are used again" {
 }
 
 type Side = left | right
-type Step = push(Side) | fill(Side, u8) | pop(Side) | move_from(Side, u8)
+type Step = push(Side) | fill(Side, u8) | pop(Side) | pop_oldest(Side) | move_from(Side, u8)
 type SmallCapacity = Int where 1 <= it <= 5
 
 test "two rings agree with two plain lists" (capacity: SmallCapacity, steps: List<Step>) {
@@ -45,6 +45,11 @@ test "two rings agree with two plain lists" (capacity: SmallCapacity, steps: Lis
         lists[Int(side)].extend(fitting)
       }
       :pop(side) => expect rings[Int(side)].pop() == lists[Int(side)].pop()
+      :pop_oldest(side) => {
+        edit list = lists[Int(side)]
+        expect rings[Int(side)].pop_oldest() == list.first()
+        if not list.is_empty() { _ = list.remove(0) }
+      }
       :move_from(side, wanted) => {
         (from, to) = (Int(side), 1 - Int(side))
         count = min(Int(wanted), min(lists[from].size, capacity - lists[to].size))

@@ -9,6 +9,7 @@ pub type Signal =
   | news    // There may be tasks to take, or the pool may have closed.
   | finish  // A batch has finished.
   | stock   // Tasks have been added to the backlog.
+  | room    // A thief may have made room in a full deque.
 
 const counters = serving.Counters.new(Signal.all.size)
 

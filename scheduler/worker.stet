@@ -9,20 +9,49 @@ import ./job { Job }
 import ./ring { Capacity, Ring }
 import ./signals { Signal }
 
+// Users get the defaults. Tests make these small, to reach the same code with a few tasks.
+pub data Tuning {
+  // How many tasks the workers can reach beyond those in their deques.
+  backlog_capacity: Size = 65_536,
+
+  // A task that goes through a deque takes its lock twice, which can cost more than the task does.
+  // So a worker that has popped this many turns to its oldest. That unfolds a tree across its
+  // breadth until the deque is full, and from then on nearly all of the tasks run on the spot.
+  pops_before_filling: Size = 1024,
+
+  // A long chain of tasks would then use up the stack. So each time that they've nested this much
+  // deeper, the worker empties its deque into the backlog.
+  nesting: Size = 1024,
+}
+
 pub type Worker<J: Job> {
   index: Int,
   pool_size: Int,
   capacity: Capacity,
+  tuning: Tuning,
   loot: Ring<J.Task>,
   victims: random.Rng,
   bell: tasks.Notify,  // Resting workers wait on this for a signal.
   report: Report = Report {},
-  drained_stock: Int = 0,  // the count of `Signal.stock` when this worker found the backlog empty
+
+  // Whether the deque has refused a task since the worker's last pop, and the count of
+  // `Signal.room` at some moment before that.
+  was_full: Bool = false,
+  seen_room: Int = 0,
+
+  // The count of `Signal.stock` just before the worker last found the backlog empty.
+  drained_stock: Int = 0,
 } where 0 <= index < pool_size
 
-pub fn Worker.new(index: Int, pool_size: Int, capacity: Capacity, bell: tasks.Notify) -> Worker<J> {
+pub fn Worker.new(
+  index: Int,
+  pool_size: Int,
+  capacity: Capacity,
+  tuning: Tuning,
+  bell: tasks.Notify,
+) -> Worker<J> {
   loot = Ring<J.Task>.new(capacity.ceil_div(2))
-  Worker { index, pool_size, capacity, loot, victims: random.new(index), bell }
+  Worker { index, pool_size, capacity, tuning, loot, victims: random.new(index), bell }
 }
 
 // Runs a batch, and returns once all of its tasks and their children have finished.
@@ -71,7 +100,7 @@ fn Worker.hand_out(edit self, job: J, roots: [J.Task]) {
   while done < roots.size {
     done += @stock(roots[done..])
     own = roots[done..].first_items(@capacity)
-    for task in own { @spawn(job, task) }
+    for task in own { @spawn(job, task, @tuning.nesting) }
     done += own.size
   }
 }
@@ -134,35 +163,72 @@ fn Worker.rest_until(self, has_news: nonblocking fn() -> Bool) -> Bool {
 // empty too.
 fn Worker.run_all_in_reach(edit self, job: J) {
   loop {
-    if Deques<J.Task>.pop(@index) is some(task) {
+    if @pop() is some(task) {
       @report.popped += 1
-      @run(job, task)
+      @run(job, task, @tuning.nesting)
     } else if not @draw() {
       task = @steal() else return
       @report.stolen += 1
-      @run(job, task)
+      @run(job, task, @tuning.nesting)
     }
   }
 }
 
-fn Worker.run(edit self, job: J, task: J.Task) {
-  // allow(may-not-terminate): this nests no deeper than the job's own generations of tasks.
-  job.run(@index, task, child => @spawn(job, child))
+fn Worker.pop(edit self) -> J.Task? {
+  @was_full = false
+  if @should_fill() { Deques<J.Task>.pop_oldest(@index) } else { Deques<J.Task>.pop(@index) }
 }
 
-fn Worker.spawn(edit self, job: J, task: J.Task) {
-  if Deques<J.Task>.push(@index, task) is some(stored) {
-    @wake_thieves(stored)
-  } else {
-    @report.run_inline += 1
-    @run(job, task)
+// It only fills its deque on purpose while the backlog is empty, and so has room for `make_room`. A
+// worker that's alone has no backlog, and always takes its newest task.
+fn Worker.should_fill(self) -> Bool {
+  @report.popped >= @tuning.pops_before_filling and @pool_size > 1 and @has_drained_backlog()
+}
+
+// `levels` is how many more generations can run on the spot before the worker makes room.
+fn Worker.run(edit self, job: J, task: J.Task, levels: Size) {
+  // allow(may-not-terminate): this nests no deeper than the job's own generations of tasks.
+  job.run(@index, task, child => @spawn(job, child, levels))
+}
+
+inline fn Worker.spawn(edit self, job: J, task: J.Task, levels: Size) {
+  if not @is_still_full() and @push(task) { return }
+  @report.run_inline += 1
+  if levels == 0 { @make_room() }
+  @run(job, task, if levels == 0 { @tuning.nesting } else { levels - 1 })
+}
+
+// Only a theft can make room behind the worker's back, so it can tell without the lock.
+inline fn Worker.is_still_full(self) -> Bool { @was_full and Signal.room.count() == @seen_room }
+
+// Returns false if the deque is full.
+fn Worker.push(edit self, task: J.Task) -> Bool {
+  if @was_full { @seen_room = Signal.room.count() }
+  stored = Deques<J.Task>.push(@index, task)
+  @was_full = stored is none
+  if stored is some(how) { @wake_thieves(how) }
+  not @was_full
+}
+
+// Moves this worker's tasks to the backlog, as far as they fit.
+fn Worker.make_room(edit self) {
+  while @pop() is some(task) {
+    if @stock([task]) == 0 {
+      if not @push(task) {
+        panic("a deque had no room for the task that it had just given up")
+      }
+
+      return
+    }
   }
 }
 
+fn Worker.has_drained_backlog(self) -> Bool { Signal.stock.count() == @drained_stock }
+
 // Refills this worker's empty deque from the backlog. Returns false if that's empty too.
 fn Worker.draw(edit self) -> Bool {
+  if @has_drained_backlog() { return false }
   stock = Signal.stock.count()
-  if stock == @drained_stock { return false }
   Backlog<J.Task>.draw(edit @loot)
   if @loot.size == 0 {
     @drained_stock = stock
@@ -182,6 +248,7 @@ fn Worker.steal(edit self) -> J.Task? {
     victim = (start + offset) % @pool_size
     if victim == @index { continue }
     Deques<J.Task>.steal_half(victim, edit @loot)
+    if @loot.size == @loot.capacity() { Signal.room.raise() }
     task = @loot.pop() else continue
     if @loot.size > 0 {
       @report.moved += @loot.size

@@ -72,6 +72,36 @@ fn check(options: Options, load: Load) {
   Console.print("{options} {load}: {report} in {Clock.monotonic() - start}")
 }
 
+// A binary tree, in which each subtree of 4,096 leaves also has a long chain of tasks.
+type Chains { count: Int, length: Int }
+type ChainTask = split(Int) | link(Int)
+
+Chains is Job {
+  Task = ChainTask
+
+  fn run(self, _worker: Int, task: ChainTask, spawn: fn(ChainTask)) {
+    match task {
+      :split(1) => {}
+      :split(count) => {
+        if count == 4096 { spawn(:link(@length)) }
+        spawn(:split(count / 2))
+        spawn(:split(count / 2))
+      }
+      :link(1) => {}
+      :link(left) => spawn(:link(left - 1))
+    }
+  }
+}
+
+Chains is Driver {
+  Job = Chains
+  Result = Report
+
+  fn drive(self, run_batch: fn(Frozen<Chains>, [ChainTask]) -> Report) -> Report {
+    run_batch(Frozen.of(self), [:split(@count)])
+  }
+}
+
 fn main() {
   for workers in [1, 2, 4, 16] {
     for capacity in [1, 7, 256] {
@@ -82,4 +112,13 @@ fn main() {
   }
 
   check(Options { workers: 256 }, Load { batches: 3, roots: 1, tasks_per_root: 300_000 })
+
+  // This is more than the deques and the backlog hold.
+  check(Options { workers: 4 }, Load { batches: 2, roots: 300_000, tasks_per_root: 1 })
+
+  // A worker that has filled its deque on purpose mustn't run a whole chain on its stack.
+  chains = Chains { count: 16 * 4096, length: 4_000_000 }
+  report = stealing.with_pool(Options { workers: 2, capacity: 64 }, chains)
+  if report.tasks_run() != 2 * chains.count - 1 + 16 * chains.length { panic("a chain broke") }
+  Console.print("{report}")
 }

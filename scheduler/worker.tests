@@ -1,0 +1,65 @@
+// These play both workers of a pool on one thread, so each step's outcome is known.
+
+import ./backlog { LockedBacklog }
+import ./deques { LockedDeque }
+
+with Deques = List.filled_by(2, _ => LockedDeque<Int>.new(4)), Backlog = LockedBacklog<Int>.new(5)
+
+// A task is a number of generations, each of which has one child.
+type Chain {}
+
+Chain is Job {
+  Task = Int
+
+  fn run(self, _worker: Int, task: Int, spawn: fn(Int)) {
+    if task > 1 { spawn(task - 1) }
+  }
+}
+
+fn new_worker(index: Int, tuning: Tuning = Tuning {}) -> Worker<Chain> {
+  Worker<Chain>.new(index, 2, 4, tuning, tasks.Notify.new())
+}
+
+fn spawn_all(edit worker: Worker<Chain>, chains: [Int]) {
+  for chain in chains { worker.spawn(Chain {}, chain, worker.tuning.nesting) }
+}
+
+test "a task runs on the spot only until a theft or a pop has made room" {
+  var owner = new_worker(0), thief = new_worker(1)
+  spawn_all(edit owner, [1; 6])
+  expect owner.report.run_inline == 2
+  expect thief.steal() is not none
+  spawn_all(edit owner, [1; 2])
+  expect owner.report.run_inline == 2
+  spawn_all(edit owner, [1; 2])
+  expect owner.report.run_inline == 4
+  expect owner.pop() is not none
+  spawn_all(edit owner, [1; 2])
+  expect owner.report.run_inline == 5
+}
+
+test "a worker that has popped many tasks takes its oldest, unless there's a backlog" {
+  var worker = new_worker(0, Tuning { pops_before_filling: 3 })
+  spawn_all(edit worker, [1, 2, 3, 4])
+  expect worker.pop() == 4
+  worker.report.popped = 3
+  expect worker.pop() == 1
+  _ = worker.stock([9])
+  expect worker.pop() == 3
+}
+
+test "a chain stops nesting once the deque has been emptied into the backlog" {
+  var worker = new_worker(0, Tuning { nesting: 10 })
+  spawn_all(edit worker, [1, 1, 1, 1, 100])
+  expect worker.report.run_inline == 11
+  worker.run_all_in_reach(Chain {})
+  expect worker.report == Report { popped: 93, run_inline: 11 }
+}
+
+test "a task that the backlog has no room for stays in its deque" {
+  var worker = new_worker(0)
+  expect worker.stock([1, 1, 1]) == 3
+  spawn_all(edit worker, [1, 2, 3, 4])
+  worker.make_room()
+  expect [worker.pop(), worker.pop(), worker.pop()] == [some(2), some(1), none]
+}
