@@ -1,5 +1,7 @@
 // Works out the pull on a group of stars, by walking the tree for all of them at once.
 
+import hint
+import masks
 import ./star { Star, Vector }
 import ./tree { Node }
 
@@ -38,32 +40,46 @@ pub simd fn pull_on_group(nodes: [Node], stars: [Star], group: Size) -> GroupPul
     (x[lane], y[lane], z[lane]) = (position.x, position.y, position.z)
   }
 
-  var at: u32 = 0
+  var at: Size = 0
   while at < nodes.size {
     node = nodes[at]
-    var must_open: u32 = 0
+    var dx = copy zeros
+    var dy = copy zeros
+    var dz = copy zeros
+    var squared = copy zeros
     for lane in 0..group_size {
-      dx = node.center.x - x[lane]
-      dy = node.center.y - y[lane]
-      dz = node.center.z - z[lane]
-      distance_squared = dx.mul_add(dx, dy.mul_add(dy, dz * dz))
-      is_walking = rejoins_at[lane] <= at
-      is_near = distance_squared < node.opening_distance_squared
-      counts = is_walking & (not is_near)
-      must_open |= u32(is_walking & is_near)
-
-      softened = distance_squared + softening * softening
-      strength = node.mass / (softened * softened.sqrt())
-      ax[lane] = if counts { dx.mul_add(strength, ax[lane]) } else { ax[lane] }
-      ay[lane] = if counts { dy.mul_add(strength, ay[lane]) } else { ay[lane] }
-      az[lane] = if counts { dz.mul_add(strength, az[lane]) } else { az[lane] }
-      rejoins_at[lane] = if counts { node.after } else { rejoins_at[lane] }
-
-      // Neither this sum nor the one below can wrap, as neither passes the number of nodes.
-      interactions[lane] +%= u32(counts)
+      dx[lane] = node.center.x - x[lane]
+      dy[lane] = node.center.y - y[lane]
+      dz[lane] = node.center.z - z[lane]
+      squared[lane] = dx[lane].mul_add(dx[lane], dy[lane].mul_add(dy[lane], dz[lane] * dz[lane]))
     }
 
-    at = if must_open != 0 { at +% 1 } else { node.after }
+    walking = masks.bitmask_x16(lane => rejoins_at[lane] < node.after)
+    near = walking & masks.bitmask_x16(lane => squared[lane] < node.opening_distance_squared)
+
+    // This has to stay a branch, so that the processor guesses the next node and doesn't wait for
+    // it.
+    if near == 0 {
+      at = node.after
+    } else {
+      hint.cold_path()
+      at += 1
+      if near == walking { continue }
+    }
+
+    for lane in 0..group_size {
+      is_near = squared[lane] < node.opening_distance_squared
+      counts = (rejoins_at[lane] < node.after) & (not is_near)
+      softened = squared[lane] + softening * softening
+      strength = node.mass / (softened * softened.sqrt())
+      ax[lane] = if counts { dx[lane].mul_add(strength, ax[lane]) } else { ax[lane] }
+      ay[lane] = if counts { dy[lane].mul_add(strength, ay[lane]) } else { ay[lane] }
+      az[lane] = if counts { dz[lane].mul_add(strength, az[lane]) } else { az[lane] }
+      rejoins_at[lane] = if counts { node.after } else { rejoins_at[lane] }
+
+      // This can't wrap, as it doesn't pass the number of nodes.
+      interactions[lane] +%= u32(counts)
+    }
   }
 
   var pulls = [Pull {}; group_size]
