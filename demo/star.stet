@@ -30,3 +30,23 @@ pub fn Vector.upper(self, other: Vector) -> Vector {
 }
 
 pub data Star { position: Vector, velocity: Vector = Vector {}, mass: F32 }
+
+// A box whose sides are parallel to the axes. It starts out holding nothing.
+pub data Bounds {
+  low: Vector = Vector { x: F32.infinity(), y: F32.infinity(), z: F32.infinity() },
+  high: Vector = Vector { x: -F32.infinity(), y: -F32.infinity(), z: -F32.infinity() },
+}
+
+pub fn Bounds.around(stars: [Star]) -> Bounds {
+  var bounds = Bounds {}
+  for star in stars {
+    bounds.add(Bounds { low: star.position, high: star.position })
+  }
+
+  bounds
+}
+
+pub fn Bounds.add(edit self, other: Bounds) {
+  @low = @low.lower(other.low)
+  @high = @high.upper(other.high)
+}

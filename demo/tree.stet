@@ -1,6 +1,7 @@
 // A Barnes-Hut octree. From far enough away, a cell of stars pulls like one mass at its center.
 
-import ./star { Star, Vector }
+import ./order { Order }
+import ./star { Bounds, Star, Vector }
 
 // A cell stands in for its stars once it's at least twice as far away as its farthest corner is
 // from its center of mass. This must stay below 1, or a star could be pulled by its own cell.
@@ -8,9 +9,6 @@ const opening_angle: F32 = 0.5
 
 // A cell with this many stars or fewer isn't divided.
 const leaf_size = 8
-
-// Three coordinates of this many bits fit in an Int.
-const grid_bits = 21
 
 // A cell or a single star. The tree is a list of these, with each cell just before its contents, so
 // a walk needs no stack: it goes on to the next node to open a cell, and to `after` to pass over
@@ -28,43 +26,12 @@ pub data Node {
 pub fn build(edit stars: List<Star>) -> List<Node> {
   var nodes = List<Node>()
   if stars.is_empty() { return nodes }
-  keys = sort_by_place(edit stars)
+  var order = Order.new()
+  order.sort(stars, Bounds.around(stars))
+  stars = List.filled_by(stars.size, position => stars[order.index_at(position)])
   nodes.reserve(2 * stars.size)
-  _ = add_cell(edit nodes, stars, keys)
+  _ = add_cell(edit nodes, stars, order.levels)
   nodes
-}
-
-// Sorts the stars along a Z-order curve, and returns their keys. Each three bits of a key say which
-// eighth of a cell the star is in, so the stars of any cell end up together.
-fn sort_by_place(edit stars: List<Star>) -> List<Int> {
-  var low = stars[0].position, high = low
-  for star in stars {
-    (low, high) = (low.lower(star.position), high.upper(star.position))
-  }
-
-  extent = high.minus(low)
-  scale = F32(1 << grid_bits) / max(extent.x, max(extent.y, extent.z))
-
-  var order =
-    List.filled_by(stars.size, i => (key_of(stars[i].position.minus(low).times(scale)), i))
-  order.sort_by_int(((key, _)) => key)
-  stars = order.map(((_, i)) => stars[i])
-  order.map(((key, _)) => key)
-}
-
-fn key_of(on_grid: Vector) -> Int {
-  Int(spread(on_grid.x) | (spread(on_grid.y) << 1) | (spread(on_grid.z) << 2))
-}
-
-// Rounds a coordinate down to the grid, and puts two zero bits between each of its bits. The clamp
-// is for the stars on the grid's far edge.
-fn spread(coordinate: F32) -> u64 {
-  var bits = u64(coordinate.to_int_clamped(0, (1 << grid_bits) - 1))
-  bits = (bits | (bits <<% 32)) & 0x001f_0000_0000_ffff
-  bits = (bits | (bits <<% 16)) & 0x001f_0000_ff00_00ff
-  bits = (bits | (bits <<% 8)) & 0x100f_00f0_0f00_f00f
-  bits = (bits | (bits <<% 4)) & 0x10c3_0c30_c30c_30c3
-  (bits | (bits <<% 2)) & 0x1249_2492_4924_9249
 }
 
 // What a cell needs to know of its stars. `moment` is the sum of their positions times their
@@ -79,9 +46,9 @@ fn Summary.add(edit self, other: Summary) {
 }
 
 // Adds the smallest cell that holds these stars, and everything inside it.
-// allow(may-not-terminate): each level uses up at least three of the keys' 63 bits.
-fn add_cell(edit nodes: List<Node>, stars: [Star], keys: [Int]) -> Summary {
-  require stars.size == keys.size, stars.size > 0
+// allow(may-not-terminate): each level is lower than the last.
+fn add_cell(edit nodes: List<Node>, stars: [Star], levels: [u8]) -> Summary {
+  require stars.size == levels.size + 1
 
   if stars.size == 1 { return add_star(edit nodes, stars[0]) }
   at = nodes.size
@@ -94,17 +61,15 @@ fn add_cell(edit nodes: List<Node>, stars: [Star], keys: [Int]) -> Summary {
     high: stars[0].position,
   }
 
-  differing_bits = u64(keys[0] ^ keys[keys.size - 1]).bit_width()
-  if stars.size <= leaf_size or differing_bits == 0 {
+  level = if stars.size <= leaf_size { 0 } else { levels.max() else 0 }
+  if level == 0 {
     for star in stars { total.add(add_star(edit nodes, star)) }
   } else {
-    shift = (differing_bits - 1) / 3 * 3
     var start = 0
-    while start < keys.size {
-      eighth = keys[start] >> shift
-      end = start + keys[start..].partition_point(key => key >> shift == eighth)
-      total.add(add_cell(edit nodes, stars[start..end], keys[start..end]))
-      start = end
+    while start < stars.size {
+      last = start + levels[start..].find_or_end(level)
+      total.add(add_cell(edit nodes, stars[start..last + 1], levels[start..last]))
+      start = last + 1
     }
   }
 

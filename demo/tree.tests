@@ -1,3 +1,6 @@
+import ./galaxies
+import ./plain_tree { plain_tree }
+
 // With so few places, generated stars often share a coordinate, or lie exactly on one another.
 type Place = (i8, i8, Bool)
 
@@ -14,7 +17,14 @@ fn stars_under(nodes: [Node], at: Int) -> List<Node> {
   found
 }
 
+fn is_plain(given: [Star]) -> Bool {
+  var stars = copy given
+  var plain_stars = copy given
+  build(edit stars) == plain_tree(edit plain_stars) and stars == plain_stars
+}
+
 fn check_tree(given: [Star]) {
+  expect is_plain(given)
   var stars = copy given
   nodes = build(edit stars)
   expect stars.size == given.size
@@ -45,9 +55,13 @@ test "the same goes for a deep tree, and for many stars at one point" {
   check_tree(List.filled(20, star_at((1, 2, true))))
 }
 
-test "a key interleaves the coordinates' bits" {
-  bit = each(0..grid_bits)
-  value = F32(1 << bit)
-  expect key_of(Vector { x: value }) == 1 << (3 * bit)
-  expect key_of(Vector { y: value, z: value }) == 6 << (3 * bit)
+test "stars that only the last bits of their keys tell apart are in the plain tree's order" (
+  places: List<Place>,
+) {
+  // The last star stretches the grid, until the others are a few of its steps apart.
+  expect is_plain(places.map(star_at) + [Star { position: Vector { x: 4e7 }, mass: 1.0 }])
+}
+
+test "so are the stars of two galaxies" {
+  expect is_plain(galaxies.about_to_collide(each(1, 15, 16, 17, 1500)))
 }
