@@ -35,6 +35,7 @@ const smaller = Galaxy {
 // Returns the stars of both galaxies, which are the same on every run.
 pub fn about_to_collide(count: Size) -> List<Star> {
   var rng = random.new(1), stars = List<Star>()
+  stars.reserve(count)
   in_smaller = count * 3 / 8
   larger.add_stars(count - in_smaller, edit rng, edit stars)
   smaller.add_stars(in_smaller, edit rng, edit stars)

@@ -2,31 +2,24 @@
 
 import hint
 import masks
-import ./star { Star, Vector }
-import ./tree { Node }
+import ./star { Vector }
+import ./tree { Group, Node, group_size }
 
 // Stars that are closer than this pull less, and not more, so that a near miss in a long step
 // doesn't fling them out.
 pub const softening: F32 = 0.1
-
-pub const group_size = 16
 
 // `interactions` counts the cells and stars that were added up, which is how much work it took.
 pub data Pull { acceleration: Vector = Vector {}, interactions: u32 = 0 }
 
 pub type GroupPulls = [Pull; group_size]
 
-pub fn group_count(stars: [Star]) -> Size { stars.size.ceil_div(group_size) }
-
-// Returns the pull on each star of a group, with one star in each vector lane. A short last group
-// fills its spare lanes with its last star.
+// Returns the pull on each star of a group, with one star in each vector lane.
 //
 // The group opens a cell if any of its stars has to, and the others sit out until the walk has left
 // that cell. So each star adds up just what it would on its own, in the same order, and gets the
 // same bits whichever stars it's grouped with and whichever thread runs it.
-pub simd fn pull_on_group(nodes: [Node], stars: [Star], group: Size) -> GroupPulls {
-  require group < group_count(stars)
-
+pub simd fn pull_on_group(nodes: [Node], stars: Group) -> GroupPulls {
   zeros = [F32(0); group_size]
   var x = copy zeros
   var y = copy zeros
@@ -36,7 +29,7 @@ pub simd fn pull_on_group(nodes: [Node], stars: [Star], group: Size) -> GroupPul
   var az = copy zeros
   var rejoins_at = [u32(0); group_size], interactions = [u32(0); group_size]
   for lane in 0..group_size {
-    position = stars[min(group * group_size + lane, stars.size - 1)].position
+    position = stars[lane].position
     (x[lane], y[lane], z[lane]) = (position.x, position.y, position.z)
   }
 

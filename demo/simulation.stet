@@ -1,14 +1,14 @@
 // Moves the stars, with one batch of the scheduler's for the forces of each step.
 
 import stealing { Driver, Job, Options, Report }
-import ./gravity { GroupPulls, Pull, group_count, group_size, pull_on_group }
-import ./star { Star }
-import ./tree { Node }
+import ./gravity { GroupPulls, Pull, pull_on_group }
+import ./star { Bounds, Star }
+import ./tree { Group, Tree, group_size }
 
 const time_step: F32 = 0.05
 
 // What the tasks of one step read.
-type Field { stars: List<Star>, nodes: List<Node> }
+type Field { tree: Tree }
 
 // A task is a range of groups of stars. Nobody knows in advance what one will cost.
 data Groups { start: Size, end: Size }
@@ -27,45 +27,69 @@ Field is Job {
     }
 
     started = Clock.monotonic()
-    pulls = pull_on_group(@nodes, @stars, groups.start)
-    Results.store(groups.start, pulls, Clock.monotonic() - started)
+    var stars = @tree.group(groups.start)
+    pulls = pull_on_group(@tree.nodes, stars)
+    for lane, edit star in stars { move(edit star, pulls[lane]) }
+    tally = Tally.of(stars, pulls, Clock.monotonic() - started)
+    Results.store(groups.start, stars, pulls, tally)
   }
+}
+
+// One step of the leapfrog method, in which the velocities are half a step behind the positions.
+fn move(edit star: Star, pull: Pull) {
+  star.velocity = star.velocity.plus(pull.acceleration.times(time_step))
+  star.position = star.position.plus(star.velocity.times(time_step))
+}
+
+// What's known of some groups once they've moved. It doesn't depend on the order they're added in.
+data Tally {
+  bounds: Bounds = Bounds {},
+  fewest_interactions: u32 = u32.max_value(),
+  most_interactions: u32 = 0,
+  busy: Duration = 0s,
+}
+
+fn Tally.of(moved: Group, pulls: GroupPulls, busy: Duration) -> Tally {
+  var tally = Tally { bounds: Bounds.around(moved), busy }
+  for pull in pulls {
+    tally.fewest_interactions = min(tally.fewest_interactions, pull.interactions)
+    tally.most_interactions = max(tally.most_interactions, pull.interactions)
+  }
+
+  tally
+}
+
+fn Tally.add(edit self, other: Tally) {
+  @bounds.add(other.bounds)
+  @fewest_interactions = min(@fewest_interactions, other.fewest_interactions)
+  @most_interactions = max(@most_interactions, other.most_interactions)
+  @busy += other.busy
 }
 
 // Each group has its own place here, so the order in which the tasks finish makes no difference.
-locked port Results = Forces { reset, store, remove }
+locked port Results = Sky { store, exchange }
 
-type Forces { groups: List<GroupPulls> = [], busy: Duration = 0s }
-
-fn Forces.reset(edit self, count: Size) {
-  self = Forces { groups: List.filled(count, [Pull {}; group_size]) }
+type Sky {
+  stars: List<Star> = [],
+  pulls: List<GroupPulls> = [],  // These are only kept for verifying.
+  tally: Tally = Tally {},
 }
 
-fn Forces.store(edit self, group: Size, pulls: GroupPulls, took: Duration) {
-  @groups[group] = pulls
-  @busy += took
+fn Sky.store(edit self, group: Size, moved: Group, pulls: GroupPulls, tally: Tally) {
+  first = group * group_size
+  count = min(@stars.size - first, group_size)
+  @stars[first..first + count].copy_from(moved[..count])
+  if not @pulls.is_empty() { @pulls[group] = pulls }
+  @tally.add(tally)
 }
 
-fn Forces.remove(edit self) -> Forces { replace(edit self, Forces {}) }
-
-fn Forces.pull_on(self, star: Size) -> Pull { @groups[star / group_size][star % group_size] }
-
-fn Forces.range_of_interactions(self) -> (u32, u32) {
-  var fewest = u32.max_value(), most: u32 = 0
-  for group in @groups {
-    for pull in group {
-      (fewest, most) = (min(fewest, pull.interactions), max(most, pull.interactions))
-    }
-  }
-
-  (fewest, most)
-}
+fn Sky.exchange(edit self, take other: Sky) -> Sky { replace(edit self, other) }
 
 // Whether a plain loop on this thread gets the very same bits.
-fn Field.agrees_with(self, forces: Forces) -> Bool {
-  for group in 0..group_count(@stars) {
-    for lane, pull in pull_on_group(@nodes, @stars, group) {
-      if bits_of(pull) != bits_of(forces.groups[group][lane]) { return false }
+fn Field.agrees_with(self, pulls: [GroupPulls]) -> Bool {
+  for group in 0..@tree.group_count() {
+    for lane, pull in pull_on_group(@tree.nodes, @tree.group(group)) {
+      if bits_of(pull) != bits_of(pulls[group][lane]) { return false }
     }
   }
 
@@ -86,58 +110,59 @@ pub data Simulation {
 pub data Step {
   report: Report,
   interactions: (u32, u32),  // the fewest and the most for any star
-  busy: Duration,            // the time that all threads together spent on forces
+  busy: Duration,            // the time that all threads together spent on forces and moves
   batch_time: Duration,
-  total_time: Duration,  // the batch, building the tree and moving the stars
+  total_time: Duration,  // the batch, and building the tree
   is_verified: Bool,
 }
 
 pub data Outcome { stars: List<Star>, steps: List<Step> }
 
-pub fn Simulation.run(self, options: Options) -> Outcome {
+pub fn Simulation.run(take self, options: Options) -> Outcome {
   require not @stars.is_empty()
 
-  with Results = Forces {} { stealing.with_pool(options, self) }
+  Simulation { stars, steps, verifies } = take self
+  kept_groups = if verifies { stars.size.ceil_div(group_size) } else { 0 }
+  pulls = List.filled(kept_groups, [Pull {}; group_size])
+  tally = Tally { bounds: Bounds.around(stars) }
+
+  // A driver can only read itself, so the stars reach it through the port, without a copy.
+  with Results = Sky { stars, pulls, tally } {
+    stealing.with_pool(options, Stepper { steps, verifies })
+  }
 }
 
-Simulation is Driver {
+type Stepper { steps: Size, verifies: Bool }
+
+Stepper is Driver {
   Job = Field
   Result = Outcome
 
   fn drive(self, run_batch: fn(Frozen<Field>, [Groups]) -> Report) -> Outcome {
-    var field = Frozen.of(Field { stars: @stars, nodes: [] }), steps = List<Step>()
-    all_groups = Groups { start: 0, end: group_count(@stars) }
+    var field = Frozen.of(Field { tree: Tree.new() }), steps = List<Step>()
+    var sky = Results.exchange(Sky {})
     for _ in 0..@steps {
       started = Clock.monotonic()
-      field.edit_value(value => { value.nodes = tree.build(edit value.stars) })
-      Results.reset(all_groups.end)
+      field.edit_value(value => value.tree.rebuild(sky.stars, sky.tally.bounds))
 
+      // The tree has the stars now, so the tasks can write over them.
+      sky.tally = Tally {}
+      _ = Results.exchange(sky)
       batch_started = Clock.monotonic()
-      report = run_batch(field, [all_groups])
-      batch_ended = Clock.monotonic()
-      forces = Results.remove()
-      is_verified = @verifies and field.agrees_with(forces)
+      report = run_batch(field, [Groups { start: 0, end: field.tree.group_count() }])
+      ended = Clock.monotonic()
+      sky = Results.exchange(Sky {})
 
-      move_started = Clock.monotonic()
-      field.edit_value(value => move(edit value.stars, forces))
       steps.push(Step {
         report,
-        interactions: forces.range_of_interactions(),
-        busy: forces.busy,
-        batch_time: batch_ended - batch_started,
-        total_time: (batch_ended - started) + (Clock.monotonic() - move_started),
-        is_verified,
+        interactions: (sky.tally.fewest_interactions, sky.tally.most_interactions),
+        busy: sky.tally.busy,
+        batch_time: ended - batch_started,
+        total_time: ended - started,
+        is_verified: @verifies and field.agrees_with(sky.pulls),
       })
     }
 
-    Outcome { stars: field.stars, steps }
-  }
-}
-
-// One step of the leapfrog method, in which the velocities are half a step behind the positions.
-fn move(edit stars: [Star], forces: Forces) {
-  for i, edit star in stars {
-    star.velocity = star.velocity.plus(forces.pull_on(i).acceleration.times(time_step))
-    star.position = star.position.plus(star.velocity.times(time_step))
+    Outcome { stars: take sky.stars, steps }
   }
 }

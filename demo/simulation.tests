@@ -1,13 +1,16 @@
 import ./galaxies
+import ./plain { plain_pull, plain_tree }
 import ./star { Vector }
 
 // The same steps in a plain loop, with no scheduler.
 fn plain_run(start: [Star], steps: Int) -> List<Star> {
   var stars = copy start
   for _ in 0..steps {
-    nodes = tree.build(edit stars)
-    groups = List.filled_by(group_count(stars), group => pull_on_group(nodes, stars, group))
-    move(edit stars, Forces { groups })
+    nodes = plain_tree(edit stars)
+    for edit star in stars {
+      star.velocity = star.velocity.plus(plain_pull(nodes, star.position).acceleration.times(0.05))
+      star.position = star.position.plus(star.velocity.times(0.05))
+    }
   }
 
   stars
@@ -22,14 +25,15 @@ test "the stars end up exactly where one thread puts them, however the threads i
 }
 
 test "verifying notices a force that's off by one bit" {
-  var stars = galaxies.about_to_collide(40)
-  nodes = tree.build(edit stars)
-  var forces = Forces { groups: List.filled_by(3, group => pull_on_group(nodes, stars, group)) }
-  field = Field { stars, nodes }
-  expect field.agrees_with(forces)
-  edit z = forces.groups[2][7].acceleration.z
+  stars = galaxies.about_to_collide(40)
+  var tree = Tree.new()
+  tree.rebuild(stars, Bounds.around(stars))
+  var pulls = List.filled_by(3, group => pull_on_group(tree.nodes, tree.group(group)))
+  field = Field { tree }
+  expect field.agrees_with(pulls)
+  edit z = pulls[2][7].acceleration.z
   z = F32.from_bits(z.bits() ^ 1)
-  expect not field.agrees_with(forces)
+  expect not field.agrees_with(pulls)
 }
 
 test "a planet goes around its sun in the time that Kepler gave" {

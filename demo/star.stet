@@ -19,14 +19,23 @@ pub fn Vector.length_squared(self) -> F32 { @x * @x + @y * @y + @z * @z }
 
 pub fn Vector.length(self) -> F32 { @length_squared().sqrt() }
 
-// Takes each coordinate from whichever vector has the smaller one.
+// Takes each coordinate from whichever vector has the smaller one. `min` would take several
+// instructions, to rank NaNs and the two zeros.
 pub fn Vector.lower(self, other: Vector) -> Vector {
-  Vector { x: min(@x, other.x), y: min(@y, other.y), z: min(@z, other.z) }
+  Vector { x: lesser(@x, other.x), y: lesser(@y, other.y), z: lesser(@z, other.z) }
 }
 
 // Takes each coordinate from whichever vector has the larger one.
 pub fn Vector.upper(self, other: Vector) -> Vector {
-  Vector { x: max(@x, other.x), y: max(@y, other.y), z: max(@z, other.z) }
+  Vector { x: greater(@x, other.x), y: greater(@y, other.y), z: greater(@z, other.z) }
+}
+
+fn lesser(a: F32, b: F32) -> F32 {
+  if a < b { a } else { b }
+}
+
+fn greater(a: F32, b: F32) -> F32 {
+  if a > b { a } else { b }
 }
 
 pub data Star { position: Vector, velocity: Vector = Vector {}, mass: F32 }

@@ -1,5 +1,5 @@
 import ./galaxies
-import ./plain_tree { plain_tree }
+import ./plain { plain_tree }
 
 // With so few places, generated stars often share a coordinate, or lie exactly on one another.
 type Place = (i8, i8, Bool)
@@ -17,16 +17,29 @@ fn stars_under(nodes: [Node], at: Int) -> List<Node> {
   found
 }
 
+// Returns the nodes, and the stars in their order. The tree has held other stars before.
+fn build(given: [Star]) -> (List<Node>, List<Star>) {
+  var tree = Tree.new(), stars = List<Star>()
+  for list in [galaxies.about_to_collide(20), copy given] {
+    tree.rebuild(list, Bounds.around(list))
+  }
+
+  for group in 0..tree.group_count() { stars.extend(tree.group(group)) }
+  expect stars.size == given.size.round_up(group_size)
+  expect stars[given.size..].all(spare => spare == stars[given.size - 1])
+  stars.truncate(given.size)
+  (tree.nodes, stars)
+}
+
 fn is_plain(given: [Star]) -> Bool {
   var stars = copy given
-  var plain_stars = copy given
-  build(edit stars) == plain_tree(edit plain_stars) and stars == plain_stars
+  nodes = plain_tree(edit stars)
+  build(given) == (nodes, stars)
 }
 
 fn check_tree(given: [Star]) {
   expect is_plain(given)
-  var stars = copy given
-  nodes = build(edit stars)
+  (nodes, stars) = build(given)
   expect stars.size == given.size
   expect given.all(star => stars.count(s => s == star) == given.count(s => s == star))
   expect nodes.is_empty() == stars.is_empty()

@@ -1,6 +1,7 @@
-// The plain way to build the tree, which the fast one has to match bit for bit. It shares no code
-// with that on purpose.
+// The plain ways to build the tree and to walk it, which the fast ones have to match bit for bit.
+// They repeat some of that code on purpose, so that one slip can't change both.
 
+import ./gravity { Pull, softening }
 import ./star { Star, Vector }
 import ./tree { Node }
 
@@ -24,7 +25,7 @@ pub fn plain_tree(edit stars: List<Star>) -> List<Node> {
 fn sort_by_place(edit stars: List<Star>) -> List<Int> {
   var low = stars[0].position, high = low
   for star in stars {
-    (low, high) = (low.lower(star.position), high.upper(star.position))
+    (low, high) = (lower(low, star.position), upper(high, star.position))
   }
 
   extent = high.minus(low)
@@ -59,8 +60,8 @@ data Summary { mass: F32, moment: Vector, low: Vector, high: Vector }
 fn Summary.add(edit self, other: Summary) {
   @mass += other.mass
   @moment = @moment.plus(other.moment)
-  @low = @low.lower(other.low)
-  @high = @high.upper(other.high)
+  @low = lower(@low, other.low)
+  @high = upper(@high, other.high)
 }
 
 // Adds the smallest cell that holds these stars, and everything inside it.
@@ -94,7 +95,7 @@ fn add_cell(edit nodes: List<Node>, stars: [Star], keys: [Int]) -> Summary {
   }
 
   center = total.moment.times(1.0 / total.mass)
-  corner = total.high.minus(center).upper(center.minus(total.low))
+  corner = upper(total.high.minus(center), center.minus(total.low))
   opening_distance_squared = corner.length_squared() / (opening_angle * opening_angle)
   nodes[at] = Node { center, mass: total.mass, opening_distance_squared, after: u32(nodes.size) }
   total
@@ -110,4 +111,39 @@ fn add_star(edit nodes: List<Node>, star: Star) -> Summary {
   })
 
   Summary { mass, moment: position.times(mass), low: position, high: position }
+}
+
+fn lower(a: Vector, b: Vector) -> Vector {
+  Vector { x: min(a.x, b.x), y: min(a.y, b.y), z: min(a.z, b.z) }
+}
+
+fn upper(a: Vector, b: Vector) -> Vector {
+  Vector { x: max(a.x, b.x), y: max(a.y, b.y), z: max(a.z, b.z) }
+}
+
+// The usual walk, for one star.
+pub fn plain_pull(nodes: [Node], position: Vector) -> Pull {
+  var sum = Vector {}, interactions: u32 = 0, at = 0
+  while at < nodes.size {
+    node = nodes[at]
+    d = node.center.minus(position)
+    distance_squared = d.x.mul_add(d.x, d.y.mul_add(d.y, d.z * d.z))
+    if distance_squared < node.opening_distance_squared {
+      at += 1
+      continue
+    }
+
+    softened = distance_squared + softening * softening
+    strength = node.mass / (softened * softened.sqrt())
+    sum = Vector {
+      x: d.x.mul_add(strength, sum.x),
+      y: d.y.mul_add(strength, sum.y),
+      z: d.z.mul_add(strength, sum.z),
+    }
+
+    interactions += 1
+    at = node.after
+  }
+
+  Pull { acceleration: sum, interactions }
 }
