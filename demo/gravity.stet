@@ -14,72 +14,113 @@ pub data Pull { acceleration: Vector = Vector {}, interactions: u32 = 0 }
 
 pub type GroupPulls = [Pull; group_size]
 
+type Row = [F32; group_size]
+
 // Returns the pull on each star of a group, with one star in each vector lane.
 //
 // The group opens a cell if any of its stars has to, and the others sit out until the walk has left
 // that cell. So each star adds up just what it would on its own, in the same order, and gets the
 // same bits whichever stars it's grouped with and whichever thread runs it.
+//
+// The square roots and divisions take nearly all of the time. So a star that sits out keeps the
+// cell in its lane, and shares them with the node inside at which the others stop.
 pub simd fn pull_on_group(nodes: [Node], stars: Group) -> GroupPulls {
-  zeros = [F32(0); group_size]
-  var x = copy zeros
-  var y = copy zeros
-  var z = copy zeros
-  var ax = copy zeros
-  var ay = copy zeros
-  var az = copy zeros
+  var own = Vectors {}, sum = Vectors {}
   var rejoins_at = [u32(0); group_size], interactions = [u32(0); group_size]
-  for lane in 0..group_size {
-    position = stars[lane].position
-    (x[lane], y[lane], z[lane]) = (position.x, position.y, position.z)
+  for lane, star in stars {
+    (own.x[lane], own.y[lane], own.z[lane]) = (star.position.x, star.position.y, star.position.z)
   }
 
   var at: Size = 0
   while at < nodes.size {
-    node = nodes[at]
-    var dx = copy zeros
-    var dy = copy zeros
-    var dz = copy zeros
-    var squared = copy zeros
-    for lane in 0..group_size {
-      dx[lane] = node.center.x - x[lane]
-      dy[lane] = node.center.y - y[lane]
-      dz[lane] = node.center.z - z[lane]
-      squared[lane] = dx[lane].mul_add(dx[lane], dy[lane].mul_add(dy[lane], dz[lane] * dz[lane]))
-    }
+    var sources = Sources.at(nodes[at], own), after = nodes[at].after
+    walking = masks.bitmask_x16(lane => rejoins_at[lane] < after)
+    var near = walking & sources.nearer_than(nodes[at].opening_distance_squared)
 
-    walking = masks.bitmask_x16(lane => rejoins_at[lane] < node.after)
-    near = walking & masks.bitmask_x16(lane => squared[lane] < node.opening_distance_squared)
-
-    // This has to stay a branch, so that the processor guesses the next node and doesn't wait for
-    // it.
-    if near == 0 {
-      at = node.after
-    } else {
+    // The processor guesses this branch, and goes on to the next nodes without waiting for it.
+    while near != 0 {
       hint.cold_path()
+      for lane, edit rejoin in rejoins_at {
+        rejoin = if has(near, lane) { rejoin } else { max(rejoin, after) }
+      }
+
       at += 1
-      if near == walking { continue }
+      after = nodes[at].after
+      sources.replace(near, Sources.at(nodes[at], own))
+      near &= sources.nearer_than(nodes[at].opening_distance_squared)
     }
 
-    for lane in 0..group_size {
-      is_near = squared[lane] < node.opening_distance_squared
-      counts = (rejoins_at[lane] < node.after) & (not is_near)
-      softened = squared[lane] + softening * softening
-      strength = node.mass / (softened * softened.sqrt())
-      ax[lane] = if counts { dx[lane].mul_add(strength, ax[lane]) } else { ax[lane] }
-      ay[lane] = if counts { dy[lane].mul_add(strength, ay[lane]) } else { ay[lane] }
-      az[lane] = if counts { dz[lane].mul_add(strength, az[lane]) } else { az[lane] }
-      rejoins_at[lane] = if counts { node.after } else { rejoins_at[lane] }
+    sources.add_pulls(walking, edit sum)
 
-      // This can't wrap, as it doesn't pass the number of nodes.
-      interactions[lane] +%= u32(counts)
+    // This can't wrap, as it doesn't pass the number of nodes.
+    for lane, edit count in interactions {
+      count = if has(walking, lane) { count +% 1 } else { count }
     }
+
+    at = after
   }
 
   var pulls = [Pull {}; group_size]
   for lane, edit pull in pulls {
-    acceleration = Vector { x: ax[lane], y: ay[lane], z: az[lane] }
+    acceleration = Vector { x: sum.x[lane], y: sum.y[lane], z: sum.z[lane] }
     pull = Pull { acceleration, interactions: interactions[lane] }
   }
 
   pulls
+}
+
+inline fn has(mask: u16, lane: masks.Lane16) -> Bool { (u32(mask) >> lane) & 1 != 0 }
+
+// A vector for each lane.
+data Vectors { x: Row = [0.0; group_size], y: Row = [0.0; group_size], z: Row = [0.0; group_size] }
+
+inline fn Vectors.replace(edit self, lanes: u16, other: Vectors) {
+  blend(edit @x, lanes, other.x)
+  blend(edit @y, lanes, other.y)
+  blend(edit @z, lanes, other.z)
+}
+
+// The node that's about to pull on each lane's star, as that star sees it.
+data Sources { offset: Vectors, distance_squared: Row, mass: Row }
+
+inline fn Sources.at(node: Node, stars: Vectors) -> Sources {
+  var offset = Vectors {}, distance_squared = [F32(0); group_size]
+  for lane in 0..group_size {
+    x = node.center.x - stars.x[lane]
+    y = node.center.y - stars.y[lane]
+    z = node.center.z - stars.z[lane]
+    (offset.x[lane], offset.y[lane], offset.z[lane]) = (x, y, z)
+    distance_squared[lane] = x.mul_add(x, y.mul_add(y, z * z))
+  }
+
+  Sources { offset, distance_squared, mass: [node.mass; group_size] }
+}
+
+inline fn Sources.nearer_than(self, distance_squared: F32) -> u16 {
+  masks.bitmask_x16(lane => @distance_squared[lane] < distance_squared)
+}
+
+inline fn Sources.replace(edit self, lanes: u16, other: Sources) {
+  @offset.replace(lanes, other.offset)
+  blend(edit @distance_squared, lanes, other.distance_squared)
+  blend(edit @mass, lanes, other.mass)
+}
+
+inline fn Sources.add_pulls(self, lanes: u16, edit sum: Vectors) {
+  var added = Vectors {}
+  for lane in 0..group_size {
+    softened = @distance_squared[lane] + softening * softening
+    strength = @mass[lane] / (softened * softened.sqrt())
+    added.x[lane] = @offset.x[lane].mul_add(strength, sum.x[lane])
+    added.y[lane] = @offset.y[lane].mul_add(strength, sum.y[lane])
+    added.z[lane] = @offset.z[lane].mul_add(strength, sum.z[lane])
+  }
+
+  sum.replace(lanes, added)
+}
+
+inline fn blend(edit row: Row, lanes: u16, other: Row) {
+  for lane in 0..group_size {
+    row[lane] = if has(lanes, lane) { other[lane] } else { row[lane] }
+  }
 }
