@@ -3,7 +3,7 @@
 import hint
 import masks
 import ./star { Vector }
-import ./tree { Group, Node, group_size }
+import ./tree { Group, Node, Part, group_size }
 
 // Stars that are closer than this pull less, and not more, so that a near miss in a long step
 // doesn't fling them out.
@@ -24,7 +24,7 @@ type Row = [F32; group_size]
 //
 // The square roots and divisions take nearly all of the time. So a star that sits out keeps the
 // cell in its lane, and shares them with the node inside at which the others stop.
-pub simd fn pull_on_group(nodes: [Node], stars: Group) -> GroupPulls {
+pub simd fn pull_on_group(tree: [Part], stars: Group) -> GroupPulls {
   var own = Vectors {}, sum = Vectors {}
   var rejoins_at = [u32(0); group_size], interactions = [u32(0); group_size]
   for lane, star in stars {
@@ -32,32 +32,40 @@ pub simd fn pull_on_group(nodes: [Node], stars: Group) -> GroupPulls {
   }
 
   var at: Size = 0
-  while at < nodes.size {
-    var sources = Sources.at(nodes[at], own), after = nodes[at].after
-    walking = masks.bitmask_x16(lane => rejoins_at[lane] < after)
-    var near = walking & sources.nearer_than(nodes[at].opening_distance_squared)
+  for part in tree {
+    nodes = part.nodes[..]
+    while at < nodes.size {
+      var sources = Sources.at(nodes[at], own), after = nodes[at].after
+      walking = masks.bitmask_x16(lane => rejoins_at[lane] < after)
+      var near = walking & sources.nearer_than(nodes[at].opening_distance_squared)
 
-    // The processor guesses this branch, and goes on to the next nodes without waiting for it.
-    while near != 0 {
-      hint.cold_path()
-      for lane, edit rejoin in rejoins_at {
-        rejoin = if has(near, lane) { rejoin } else { max(rejoin, after) }
+      // The processor guesses this branch, and goes on to the next nodes without waiting for it.
+      while near != 0 {
+        hint.cold_path()
+        for lane, edit rejoin in rejoins_at {
+          rejoin = if has(near, lane) { rejoin } else { max(rejoin, after) }
+        }
+
+        at += 1
+        after = nodes[at].after
+        sources.replace(near, Sources.at(nodes[at], own))
+        near &= sources.nearer_than(nodes[at].opening_distance_squared)
       }
 
-      at += 1
-      after = nodes[at].after
-      sources.replace(near, Sources.at(nodes[at], own))
-      near &= sources.nearer_than(nodes[at].opening_distance_squared)
+      sources.add_pulls(walking, edit sum)
+
+      // This can't wrap, as it doesn't pass the number of nodes.
+      for lane, edit count in interactions {
+        count = if has(walking, lane) { count +% 1 } else { count }
+      }
+
+      at = after
     }
 
-    sources.add_pulls(walking, edit sum)
-
-    // This can't wrap, as it doesn't pass the number of nodes.
-    for lane, edit count in interactions {
-      count = if has(walking, lane) { count +% 1 } else { count }
-    }
-
-    at = after
+    // Both of these count from the start of the part.
+    size = u32(nodes.size)
+    at -= nodes.size
+    for edit rejoin in rejoins_at { rejoin = max(rejoin, size) - size }
   }
 
   var pulls = [Pull {}; group_size]

@@ -1,38 +1,59 @@
-// Moves the stars, with one batch of the scheduler's for the forces of each step.
+// Moves the stars, with two of the scheduler's batches for each step. The first builds the tree,
+// and the second works out the forces.
 
 import stealing { Driver, Job, Options, Report }
 import ./gravity { GroupPulls, Pull, pull_on_group }
+import ./order { Order }
 import ./star { Bounds, Star }
-import ./tree { Group, Tree, group_size }
+import ./tree { Group, Part, group_size }
 
 const time_step: F32 = 0.05
 
-// What the tasks of one step read.
-type Field { tree: Tree }
+// There's a part of the tree for each worker, up to this many. Every walk has to step through them.
+const most_parts = 16
 
-// A task is a range of groups of stars. Nobody knows in advance what one will cost.
-data Groups { start: Size, end: Size }
+// What the tasks read. They have `stars` while they build the tree, and `tree` afterward.
+type Field { stars: List<Star> = [], order: Order = Order.new(), tree: List<Part> = [] }
+
+type Chore = build(Size) | pull(Groups)
+
+// A range of the groups of stars in one part. Nobody knows in advance what it will cost.
+data Groups { part: Size, start: Size, end: Size }
 
 Field is Job {
-  Task = Groups
+  Task = Chore
 
-  // It spawns the upper half of its range again and again, and keeps the first group for itself. So
-  // the oldest tasks in a deque are the largest, and those are the ones that a thief takes.
-  fn run(self, _worker: Int, groups: Groups, spawn: fn(Groups)) {
-    var end = groups.end
-    while end - groups.start > 1 {
-      middle = groups.start + (end - groups.start) / 2
-      spawn(Groups { start: middle, end })
-      end = middle
+  fn run(self, _worker: Int, chore: Chore, spawn: fn(Chore)) {
+    match chore {
+      :build(number) => {
+        var part = Results.exchange_part(number, Part.empty())
+        part.rebuild(@stars, @order)
+        _ = Results.exchange_part(number, part)
+      }
+
+      // It spawns the upper half of its range again and again, and keeps the first group for
+      // itself. So the oldest tasks in a deque are the largest, and a thief takes those.
+      :pull(groups) => {
+        var end = groups.end
+        while end - groups.start > 1 {
+          middle = groups.start + (end - groups.start) / 2
+          spawn(:pull(Groups { ..groups, start: middle, end }))
+          end = middle
+        }
+
+        @pull_and_move(@tree[groups.part], groups.start)
+      }
     }
-
-    started = Clock.monotonic()
-    var stars = @tree.group(groups.start)
-    pulls = pull_on_group(@tree.nodes, stars)
-    for lane, edit star in stars { move(edit star, pulls[lane]) }
-    tally = Tally.of(stars, pulls, Clock.monotonic() - started)
-    Results.store(groups.start, stars, pulls, tally)
   }
+}
+
+fn Field.pull_and_move(self, part: Part, group: Size) {
+  started = Clock.monotonic()
+  var stars = part.group(group)
+  pulls = pull_on_group(@tree, stars)
+  for lane, edit star in stars { move(edit star, pulls[lane]) }
+  tally = Tally.of(stars, pulls, Clock.monotonic() - started)
+  Results.store(part.start / group_size + group, stars, pulls, tally)
 }
 
 // One step of the leapfrog method, in which the velocities are half a step behind the positions.
@@ -66,11 +87,13 @@ fn Tally.add(edit self, other: Tally) {
   @busy += other.busy
 }
 
-// Each group has its own place here, so the order in which the tasks finish makes no difference.
-locked port Results = Sky { store, exchange }
+// What the tasks write. Each part and each group has its own place here, so the order in which the
+// tasks finish makes no difference.
+locked port Results = Sky { store, exchange, exchange_part }
 
 type Sky {
   stars: List<Star> = [],
+  tree: List<Part> = [],
   pulls: List<GroupPulls> = [],  // These are only kept for verifying.
   tally: Tally = Tally {},
 }
@@ -85,11 +108,18 @@ fn Sky.store(edit self, group: Size, moved: Group, pulls: GroupPulls, tally: Tal
 
 fn Sky.exchange(edit self, take other: Sky) -> Sky { replace(edit self, other) }
 
+fn Sky.exchange_part(edit self, number: Size, take part: Part) -> Part {
+  replace(edit @tree[number], part)
+}
+
 // Whether a plain loop on this thread gets the very same bits.
 fn Field.agrees_with(self, pulls: [GroupPulls]) -> Bool {
-  for group in 0..@tree.group_count() {
-    for lane, pull in pull_on_group(@tree.nodes, @tree.group(group)) {
-      if bits_of(pull) != bits_of(pulls[group][lane]) { return false }
+  for part in @tree {
+    for group in 0..part.group_count() {
+      stored = pulls[part.start / group_size + group]
+      for lane, pull in pull_on_group(@tree, part.group(group)) {
+        if bits_of(pull) != bits_of(stored[lane]) { return false }
+      }
     }
   }
 
@@ -112,7 +142,7 @@ pub data Step {
   interactions: (u32, u32),  // the fewest and the most for any star
   busy: Duration,            // the time that all threads together spent on forces and moves
   batch_time: Duration,
-  total_time: Duration,  // the batch, and building the tree
+  total_time: Duration,  // the batch of forces, and building the tree
   is_verified: Bool,
 }
 
@@ -125,9 +155,10 @@ pub fn Simulation.run(take self, options: Options) -> Outcome {
   kept_groups = if verifies { stars.size.ceil_div(group_size) } else { 0 }
   pulls = List.filled(kept_groups, [Pull {}; group_size])
   tally = Tally { bounds: Bounds.around(stars) }
+  parts = tree.parts_for(stars.size, min(options.workers, most_parts))
 
   // A driver can only read itself, so the stars reach it through the port, without a copy.
-  with Results = Sky { stars, pulls, tally } {
+  with Results = Sky { stars, tree: parts, pulls, tally } {
     stealing.with_pool(options, Stepper { steps, verifies })
   }
 }
@@ -138,20 +169,33 @@ Stepper is Driver {
   Job = Field
   Result = Outcome
 
-  fn drive(self, run_batch: fn(Frozen<Field>, [Groups]) -> Report) -> Outcome {
-    var field = Frozen.of(Field { tree: Tree.new() }), steps = List<Step>()
-    var sky = Results.exchange(Sky {})
+  fn drive(self, run_batch: fn(Frozen<Field>, [Chore]) -> Report) -> Outcome {
+    var field = Frozen.of(Field {}), sky = Results.exchange(Sky {}), steps = List<Step>()
+    builds = List.filled_by(sky.tree.size, number => Chore.build(number))
+    pulls = List.filled_by(sky.tree.size, part => {
+      Chore.pull(Groups { part, start: 0, end: sky.tree[part].group_count() })
+    })
+
     for _ in 0..@steps {
       started = Clock.monotonic()
-      field.edit_value(value => value.tree.rebuild(sky.stars, sky.tally.bounds))
+      field.edit_value(value => {
+        value.order.sort(sky.stars, sky.tally.bounds)
+        swap(edit value.stars, edit sky.stars)
+      })
+
+      _ = lend(edit sky, () => run_batch(field, builds))
+      tree.join(edit sky.tree)
 
       // The tree has the stars now, so the tasks can write over them.
+      field.edit_value(value => {
+        swap(edit value.stars, edit sky.stars)
+        swap(edit value.tree, edit sky.tree)
+      })
+
       sky.tally = Tally {}
-      _ = Results.exchange(sky)
       batch_started = Clock.monotonic()
-      report = run_batch(field, [Groups { start: 0, end: field.tree.group_count() }])
+      report = lend(edit sky, () => run_batch(field, pulls))
       ended = Clock.monotonic()
-      sky = Results.exchange(Sky {})
 
       steps.push(Step {
         report,
@@ -161,8 +205,18 @@ Stepper is Driver {
         total_time: ended - started,
         is_verified: @verifies and field.agrees_with(sky.pulls),
       })
+
+      field.edit_value(value => swap(edit value.tree, edit sky.tree))
     }
 
     Outcome { stars: take sky.stars, steps }
   }
+}
+
+// Lets the tasks of a batch write to `sky`.
+fn lend(edit sky: Sky, batch: fn() -> Report) -> Report {
+  _ = Results.exchange(replace(edit sky, Sky {}))
+  report = batch()
+  sky = Results.exchange(Sky {})
+  report
 }

@@ -1,6 +1,7 @@
 import ./galaxies
 import ./plain { plain_pull, plain_tree }
 import ./star { Vector }
+import ./trees { all_groups, tree_of }
 
 // The same steps in a plain loop, with no scheduler.
 fn plain_run(start: [Star], steps: Int) -> List<Star> {
@@ -25,11 +26,8 @@ test "the stars end up exactly where one thread puts them, however the threads i
 }
 
 test "verifying notices a force that's off by one bit" {
-  stars = galaxies.about_to_collide(40)
-  var tree = Tree.new()
-  tree.rebuild(stars, Bounds.around(stars))
-  var pulls = List.filled_by(3, group => pull_on_group(tree.nodes, tree.group(group)))
-  field = Field { tree }
+  field = Field { tree: tree_of(galaxies.about_to_collide(40), 2) }
+  var pulls = all_groups(field.tree).map(group => pull_on_group(field.tree, group))
   expect field.agrees_with(pulls)
   edit z = pulls[2][7].acceleration.z
   z = F32.from_bits(z.bits() ^ 1)

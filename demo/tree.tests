@@ -1,5 +1,6 @@
 import ./galaxies
 import ./plain { plain_tree }
+import ./trees { all_groups, all_nodes, tree_of }
 
 // With so few places, generated stars often share a coordinate, or lie exactly on one another.
 type Place = (i8, i8, Bool)
@@ -17,29 +18,26 @@ fn stars_under(nodes: [Node], at: Int) -> List<Node> {
   found
 }
 
-// Returns the nodes, and the stars in their order. The tree has held other stars before.
-fn build(given: [Star]) -> (List<Node>, List<Star>) {
-  var tree = Tree.new(), stars = List<Star>()
-  for list in [galaxies.about_to_collide(20), copy given] {
-    tree.rebuild(list, Bounds.around(list))
-  }
-
-  for group in 0..tree.group_count() { stars.extend(tree.group(group)) }
+// Returns the nodes, and the stars in their order.
+fn build(given: [Star], part_count: Size) -> (List<Node>, List<Star>) {
+  parts = tree_of(given, part_count)
+  var stars = List<Star>()
+  for group in all_groups(parts) { stars.extend(group) }
   expect stars.size == given.size.round_up(group_size)
   expect stars[given.size..].all(spare => spare == stars[given.size - 1])
   stars.truncate(given.size)
-  (tree.nodes, stars)
+  (all_nodes(parts), stars)
 }
 
 fn is_plain(given: [Star]) -> Bool {
   var stars = copy given
   nodes = plain_tree(edit stars)
-  build(given) == (nodes, stars)
+  [1, 3, 16].all(part_count => build(given, part_count) == (nodes, stars))
 }
 
 fn check_tree(given: [Star]) {
   expect is_plain(given)
-  (nodes, stars) = build(given)
+  (nodes, stars) = build(given, 2)
   expect stars.size == given.size
   expect given.all(star => stars.count(s => s == star) == given.count(s => s == star))
   expect nodes.is_empty() == stars.is_empty()

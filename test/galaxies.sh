@@ -22,6 +22,10 @@ for options in "--workers 4" "--workers 3 --capacity 1" "--workers 32 --capacity
        END { exit !(steps == 12 && stolen > 0 && !wrong) }' "$dir/shared"
 done
 
+# One wrong bit would grow until it showed in the picture. The plain code drew this one.
+"$dir/galaxies" --steps 120 > "$dir/merged"
+[ "$(picture "$dir/merged" | cksum)" = "1109166408 2385" ]
+
 "$dir/galaxies" --stars 1 --verify | grep -q 'bit for bit'
 
 for options in "--stars 0" "--workers 257" "--capacity 0"; do
