@@ -1,6 +1,5 @@
 // Works out the pull on a group of stars, by walking the tree for all of them at once.
 
-import hint
 import masks
 import ./star { Vector }
 import ./tree { Group, Node, Part, group_size }
@@ -41,7 +40,6 @@ pub simd fn pull_on_group(tree: [Part], stars: Group) -> GroupPulls {
 
       // The processor guesses this branch, and goes on to the next nodes without waiting for it.
       while near != 0 {
-        hint.cold_path()
         for lane, edit rejoin in rejoins_at {
           rejoin = if has(near, lane) { rejoin } else { max(rejoin, after) }
         }
