@@ -25,12 +25,24 @@ pub fn LockedBacklog.new(capacity: Size) -> LockedBacklog<Task> {
 
 pub LockedBacklog<Task> is Backlog<Task> {
   fn stock(edit self, tasks: [Task]) -> Size {
+    claim result == min(tasks.size, @capacity - old @tasks.size)
+    claim @tasks.size == old @tasks.size + result and @capacity == old @capacity
+    claim every i in 0..old @tasks.size { identical(@tasks[i], (old @tasks)[i]) }
+    claim every i in 0..result { identical(@tasks[@tasks.size - 1 - i], tasks[i]) }
+
     count = min(tasks.size, @capacity - @tasks.size)
     for task in reverse tasks[..count] { @tasks.push(task) }
     count
   }
 
   fn draw(edit self, edit loot: Ring<Task>) {
+    spec drawn = min(old @tasks.size, old loot.capacity() - old loot.size)
+    claim @tasks.size == old @tasks.size - drawn and loot.size == old loot.size + drawn
+    claim every i in 0..@tasks.size { identical(@tasks[i], (old @tasks)[i]) }
+    claim every i in 0..drawn {
+      identical(loot.item(old loot.size + i), some((old @tasks)[@tasks.size + i]))
+    }
+
     kept = max(@tasks.size - (loot.capacity() - loot.size), 0)
     _ = loot.fill_from(@tasks[kept..])
     @tasks.truncate(kept)

@@ -60,6 +60,12 @@ pub LockedDeque<Task> is Deques<Task> {
   }
 
   fn deal(edit self, _owner: Int, tasks: [Task]) -> Size {
+    claim never allocates
+    claim result == min(tasks.size, @tasks.capacity() - old @tasks.size)
+    claim @tasks.size == old @tasks.size + result
+    claim @tasks.matches(0, old @tasks, 0, old @tasks.size)
+    claim every i in 0..result { identical(@tasks.item(old @tasks.size + i), some(tasks[i])) }
+
     @is_awaited = false
     @tasks.fill_from(tasks)
   }
@@ -75,7 +81,16 @@ pub LockedDeque<Task> is Deques<Task> {
     @tasks.pop()
   }
 
-  fn pop_oldest(edit self, _owner: Int) -> Task? { @tasks.pop_oldest() }
+  fn pop_oldest(edit self, _owner: Int) -> Task? {
+    claim never allocates
+    claim (result is none) == (old @tasks.size == 0)
+    claim @tasks.size == max(old @tasks.size - 1, 0)
+    claim identical(result, (old @tasks).item(0))
+    claim @tasks.matches(0, old @tasks, 1, @tasks.size)
+    claim @is_awaited == old @is_awaited
+
+    @tasks.pop_oldest()
+  }
 
   fn steal_half(edit self, _owner: Int, edit loot: Ring<Task>) {
     claim never allocates

@@ -36,6 +36,12 @@ pub fn Ring.push(edit self, item: T) -> Bool {
 
 // Adds as many of the items as fit, in order, and returns how many that was.
 pub fn Ring.fill_from(edit self, items: [T]) -> Size {
+  claim never allocates
+  claim result == min(items.size, @capacity() - old @size)
+  claim @capacity() == (old self).capacity() and @size == old @size + result
+  claim every i in 0..old @size { identical(@item(i), (old self).item(i)) }
+  claim every i in 0..result { identical(@item(old @size + i), some(items[i])) }
+
   count = min(items.size, @slots.size - @size)
   for item in items[..count] {
     @slots[@slot_of(@size)] = item
@@ -60,6 +66,12 @@ pub fn Ring.pop(edit self) -> T? {
 
 // Removes the oldest item and returns it.
 pub fn Ring.pop_oldest(edit self) -> T? {
+  claim never allocates
+  claim (result is none) == (old @size == 0)
+  claim @capacity() == (old self).capacity() and @size == max(old @size - 1, 0)
+  claim identical(result, (old self).item(0))
+  claim every i in 0..@size { identical(@item(i), (old self).item(1 + i)) }
+
   if @size == 0 { return none }
   item = @slots[@head]
   @head = @slot_of(1)

@@ -195,6 +195,8 @@ inline fn Worker.spawn(edit self, job: J, task: J.Task, levels: Size) {
   if not @is_still_full() and @push(task) { return }
   @report.run_inline += 1
   if levels == 0 { @make_room() }
+
+  // allow(may-not-terminate): this nests no deeper than the job's own generations of tasks.
   @run(job, task, if levels == 0 { @tuning.nesting } else { levels - 1 })
 }
 
