@@ -1,5 +1,6 @@
-// These play both workers of a pool on one thread, so each step's outcome is known.
+// These play the two workers of a pool by hand, a step at a time.
 
+import cores
 import ./backlog { LockedBacklog }
 import ./deques { LockedDeque }
 
@@ -62,4 +63,27 @@ test "a task that the backlog has no room for stays in its deque" {
   spawn_all(edit worker, [1, 2, 3, 4])
   worker.make_room()
   expect [worker.pop(), worker.pop(), worker.pop()] == [some(2), some(1), none]
+}
+
+test "a worker that draws on the backlog wakes a thief that had found its deque empty" {
+  var owner = new_worker(0), thief = new_worker(1)
+  expect thief.steal() is none
+  _ = owner.stock([1, 1])
+  before = Signal.news.count()
+  expect owner.draw() and Signal.news.count() != before
+}
+
+test "a worker never overlooks a task that's stocked just as it finds the backlog empty" {
+  Signal.stock.raise()
+  bell = tasks.Notify.new()
+  before = Signal.news.count()
+  simulate(only: [], () => cores.each(2, index => {
+    var worker = Worker<Chain>.new(index, 2, 4, Tuning {}, bell)
+    if index == 1 {
+      _ = worker.stock([1])
+    } else if not worker.draw() {
+      expect worker.rest_until(() => Signal.news.count() != before)
+      expect worker.draw()
+    }
+  }))
 }
