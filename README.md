@@ -3,10 +3,15 @@
 A work-stealing scheduler for jobs in which some pieces cost far more than others, with a demo that
 collides two galaxies.
 
-Each worker thread owns a deque of a fixed capacity, behind a lock, and runs its newest task first.
-An idle worker goes through the others from a random start, and steals the older half of the first
-tasks that it finds. If there are none, it sleeps until there are. A task that finds its deque full
-runs on the spot.
+Each worker thread owns a deque of a fixed capacity, behind a lock. An idle worker goes through the
+others from a random start, and steals the older half of the first tasks that it finds. If there are
+none, it sleeps until there are. A task that finds its deque full runs on the spot.
+
+- **A batch's first tasks are dealt evenly among the deques.** Up to 65,536 more wait in a backlog,
+  which a worker draws on before it steals, so one long task doesn't hold up the rest of a list.
+- **A worker runs its newest task first, until it has run 1,024 without a rest.** Then it takes its
+  oldest, which fills its deque if the tasks form a large tree. Nearly all of the rest then run on
+  the spot, with no lock, while the thieves still have a full deque to steal from.
 
 ## The demo
 
@@ -16,17 +21,29 @@ runs on the spot.
     tmp/galaxies --steps 200     # long enough to see the collision pull out tails
     tmp/galaxies --capacity 2    # makes most of the tasks run on the spot
 
-It draws the stars in the terminal, and prints how each step's tasks were shared out. The forces
-come from a Barnes-Hut tree, in which a straggler adds up about 50 pulls and a star in a core about
-1,500. On a four-core Xeon, the 12 steps take:
+It draws the stars in the terminal, and prints how each step's force tasks were shared out. The
+forces come from a Barnes-Hut tree, in which a straggler adds up about 50 pulls and a star in a core
+about 1,500. On a four-core Xeon, the 12 steps take:
 
 | Threads | Time | Busy during the force batches | Busy overall |
 |-|-|-|-|
-| 1 | 1.22 s | 100% | 96% |
-| 2 | 0.64 s | 99% | 91% |
-| 4 | 0.34 s | 98% | 84% |
+| 1 | 0.45 s | 98% | 93% |
+| 2 | 0.24 s | 97% | 90% |
+| 4 | 0.12 s | 96% | 86% |
 
-The rest goes to building the tree and moving the stars, which one thread does.
+The rest goes to sorting the stars, which one thread does, and to building the tree, which they
+share. A run of 120 steps takes 1.4 s and 6 MB.
+
+## The benchmark
+
+    stet build bench/main.stet -o tmp/bench
+    tmp/bench tree
+
+| Job | What it is | On the same four cores |
+|-|-|-|
+| `tree` | One batch that grows into a lopsided tree of 100 million tasks, each 27 ns of hashing if run alone | 0.39 s, 1.7 MB |
+| `batches` | 50,000 batches in a row, each of 100 tasks of a microsecond | 1.66 s, 1.7 MB |
+| `flat` | Five lists of 20,000 tasks, most near 50 microseconds and a few over 100 ms | 3.77 s, 2.4 MB |
 
 ## Using the package
 
@@ -105,11 +122,15 @@ fn main() {
 | `Job` | The data that a batch's tasks read, and the code that runs one. For several kinds of task, make `Task` a variant. |
 | `Report` | How many of a batch's tasks were popped, stolen and run inline. |
 
-- **Give each task a microsecond of work or more.** Scheduling one costs its thread about 50 ns.
-- **For the same result on every run,** have each task store its result in a place of its own, as the
-  demo does. Floats that are added up as tasks finish depend on the order.
+- **Give each task a microsecond of work or more,** unless a batch is a tree of many thousands. A
+  task costs about 50 ns if it goes through a deque, and a few if it runs on the spot. A batch costs
+  about 6 microseconds.
+- **For the same result on every run,** have each task store its result in a place of its own, as
+  the demo does. Floats that are added up as tasks finish depend on the order.
 - **Split a range in halves, and not into a chain.** A child that runs on the spot is on its
-  parent's stack, so a chain of over a million generations can run out of it.
+  parent's stack. Every thousand generations or so, a worker makes room by moving its waiting tasks
+  to the backlog. But if that's full, or there's only one worker, a chain of over a million
+  generations can run out of stack.
 - A task can't wait or fail, and a driver can't fail, so report errors as values. A panic ends the
   program.
 
@@ -117,20 +138,26 @@ fn main() {
 
 **Proved,** of each operation that returns:
 - A deque never holds more than its capacity, and refuses a task only when it's full.
-- A push, a pop or a theft loses no task, repeats none, and keeps the rest in order. A thief gets
-  the older half, rounded up.
-- A thief that finds a deque empty marks it, and whoever next stores a task there learns of it.
+- A push, a deal, a pop from either end or a theft loses no task, repeats none, and keeps the rest
+  in order. A thief gets the older half, rounded up.
+- The backlog takes as many tasks as fit, and stocking it or drawing on it loses and repeats none.
+- A thief that finds a deque empty marks it, and the next push or unloading of loot there learns of
+  it. A deal forgets the mark, since it's followed by waking everyone.
 - A batch is declared finished exactly when the last worker leaves it, and can't be joined until
   the next begins.
 
 **Checked by the compiler:** there are no data races, no thread holds two of the scheduler's locks
 at once, and the deques' own code doesn't allocate.
 
-**Only tested:** how the workers put those operations together. So it's tested, and not proved, that
-every task runs exactly once, that a batch returns only when it's done, that the pool never hangs,
-and that no worker sleeps while a task waits. The tests try simulated interleavings, and real pools
-of up to 256 threads. The demo is only tested too. Its forces are compared bit for bit with a single
-thread's and with a plain walk of the tree, and for accuracy with a direct sum.
+**Only tested:** how the workers put those operations together, and the counters that tell them of
+changes without a lock. So it's tested, and not proved, that every task runs exactly once, that it
+runs on the spot only if its deque is full, that a batch returns only when it's done, that the pool
+never hangs, and that no worker sleeps while a task waits. The tests try simulated interleavings,
+and real pools of up to 256 threads. That the backlog doesn't allocate is tested for stocking it.
 
-**Measured by hand:** the pool as a whole allocates nothing once its threads have started. Apart
-from the runtime's own housekeeping, a run of 400,000 batches allocated no more than one of 100.
+The demo is only tested too. Its forces are compared bit for bit with a single thread's and with a
+plain tree and walk, and for accuracy with a direct sum.
+
+**Measured by hand:** the pool as a whole allocates nothing once its threads have started. Runs of
+100 and of 5,000 batches left heap logs of the same size. The backlog's room is reserved at startup,
+and only becomes resident memory when it's used.
