@@ -16,8 +16,11 @@ pub port Backlog<Task: Plain> {
 // The list's room is only reserved, so it takes no memory until tasks are put there.
 pub locked type LockedBacklog<Task: Plain> { tasks: List<Task>, capacity: Size }
   where tasks.size <= capacity
+  claim every method { @capacity == old @capacity }
 
 pub fn LockedBacklog.new(capacity: Size) -> LockedBacklog<Task> {
+  claim result.tasks.is_empty() and result.capacity == capacity
+
   var tasks = List<Task>()
   tasks.reserve(capacity)
   LockedBacklog { tasks, capacity }
@@ -26,7 +29,7 @@ pub fn LockedBacklog.new(capacity: Size) -> LockedBacklog<Task> {
 pub LockedBacklog<Task> is Backlog<Task> {
   fn stock(edit self, tasks: [Task]) -> Size {
     claim result == min(tasks.size, @capacity - old @tasks.size)
-    claim @tasks.size == old @tasks.size + result and @capacity == old @capacity
+    claim @tasks.size == old @tasks.size + result
     claim every i in 0..old @tasks.size { identical(@tasks[i], (old @tasks)[i]) }
     claim every i in 0..result { identical(@tasks[@tasks.size - 1 - i], tasks[i]) }
 
@@ -36,9 +39,11 @@ pub LockedBacklog<Task> is Backlog<Task> {
   }
 
   fn draw(edit self, edit loot: Ring<Task>) {
+    claim never allocates
     spec drawn = min(old @tasks.size, old loot.capacity() - old loot.size)
     claim @tasks.size == old @tasks.size - drawn and loot.size == old loot.size + drawn
     claim every i in 0..@tasks.size { identical(@tasks[i], (old @tasks)[i]) }
+    claim loot.matches(0, old loot, 0, old loot.size)
     claim every i in 0..drawn {
       identical(loot.item(old loot.size + i), some((old @tasks)[@tasks.size + i]))
     }

@@ -16,6 +16,13 @@ pub data Report {
 
 pub fn Report.tasks_run(self) -> Int { @popped + @stolen + @run_inline }
 
+spec fn Report.is_sum_of(self, a: Report, b: Report) -> Bool {
+  @popped == a.popped + b.popped
+    and @stolen == a.stolen + b.stolen
+    and @run_inline == a.run_inline + b.run_inline
+    and @moved == a.moved + b.moved
+}
+
 pub fn Report.add(edit self, other: Report) {
   @popped += other.popped
   @stolen += other.stolen
@@ -48,12 +55,18 @@ pub locked type LockedBoard<Job: Copy + Owned> {
   is_closed: Bool = false,
 }
   claim (@job is none) == (@joined == 0)
+  claim every method except [close] { @is_closed == old @is_closed }
 
-pub fn LockedBoard.new() -> LockedBoard<Job> { LockedBoard {} }
+pub fn LockedBoard.new() -> LockedBoard<Job> {
+  claim result.joined == 0 and not result.is_closed
+
+  LockedBoard {}
+}
 
 pub LockedBoard<Job> is Board<Job> {
   fn open(edit self, take job: Frozen<Job>) {
-    claim @joined == 1
+    claim old @joined == 0 and @joined == 1
+    claim identical(@job, some(job)) and @total == Report {}
 
     if @joined > 0 { panic("a batch began before the last one had finished") }
     @job = job
@@ -63,6 +76,10 @@ pub LockedBoard<Job> is Board<Job> {
 
   fn join(edit self) -> Joining<Job> {
     claim (result is :joined(_)) == (old @joined > 0)
+    claim (result is :closed) == (old @joined == 0 and @is_closed)
+    claim if result is :joined(given) { identical(some(given), @job) }
+    claim if result is :finished(report) { report == @total }
+    claim identical(@job, old @job) and @total == old @total
     claim @joined == if result is :joined(_) { old @joined + 1 } else { 0 }
 
     job = @job else return if @is_closed { :closed } else { :finished(@total) }
@@ -72,6 +89,8 @@ pub LockedBoard<Job> is Board<Job> {
 
   fn leave(edit self, report: Report) -> Report? {
     claim @joined == old @joined - 1 and (result is not none) == (@joined == 0)
+    claim @total.is_sum_of(old @total, report)
+    claim if result is some(total) { total == @total } else { identical(@job, old @job) }
 
     @total.add(report)
     @joined -= 1
@@ -81,7 +100,7 @@ pub LockedBoard<Job> is Board<Job> {
   }
 
   fn close(edit self) {
-    claim @joined == old @joined
+    claim identical(self, LockedBoard { ..old self, is_closed: true })
 
     @is_closed = true
   }

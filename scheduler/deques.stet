@@ -41,8 +41,11 @@ pub locked type LockedDeque<Task: Plain> {
   // fetch in pairs, and each worker's pushes and pops would slow its neighbors'.
   padding: [u8; 128] = [0; 128],
 }
+  claim every method { @tasks.capacity() == (old @tasks).capacity() }
 
 pub fn LockedDeque.new(capacity: Capacity) -> LockedDeque<Task> {
+  claim result.tasks.size == 0 and result.tasks.capacity() == capacity
+
   LockedDeque { tasks: Ring<Task>.new(capacity) }
 }
 
@@ -54,7 +57,7 @@ pub LockedDeque<Task> is Deques<Task> {
     claim if result is not none { identical(@tasks.item(old @tasks.size), some(task)) }
     claim @tasks.matches(0, old @tasks, 0, old @tasks.size)
     claim if result is none { @is_awaited == old @is_awaited }
-    claim if result is some(stored) { (stored is :awaited) == old @is_awaited }
+    claim if result is some(stored) { (stored is :awaited) == old @is_awaited and not @is_awaited }
 
     if @tasks.push(task) { @answer_thieves() } else { none }
   }
@@ -65,6 +68,7 @@ pub LockedDeque<Task> is Deques<Task> {
     claim @tasks.size == old @tasks.size + result
     claim @tasks.matches(0, old @tasks, 0, old @tasks.size)
     claim every i in 0..result { identical(@tasks.item(old @tasks.size + i), some(tasks[i])) }
+    claim not @is_awaited
 
     @is_awaited = false
     @tasks.fill_from(tasks)
@@ -96,6 +100,7 @@ pub LockedDeque<Task> is Deques<Task> {
     claim never allocates
     spec taken = old @tasks.size - old @tasks.size / 2
     claim @tasks.size == old @tasks.size - taken and loot.size == old loot.size + taken
+    claim loot.matches(0, old loot, 0, old loot.size)
     claim loot.matches(old loot.size, old @tasks, 0, taken)
     claim @tasks.matches(0, old @tasks, taken, @tasks.size)
     claim @is_awaited == (old @is_awaited or old @tasks.size == 0)
@@ -109,7 +114,7 @@ pub LockedDeque<Task> is Deques<Task> {
     claim loot.size == 0 and @tasks.size == old @tasks.size + old loot.size
     claim @tasks.matches(0, old @tasks, 0, old @tasks.size)
     claim @tasks.matches(old @tasks.size, old loot, 0, old loot.size)
-    claim (result is :awaited) == old @is_awaited
+    claim (result is :awaited) == old @is_awaited and not @is_awaited
 
     loot.move_oldest(loot.size, edit @tasks)
     @answer_thieves()
