@@ -6,6 +6,9 @@
 - **Must a batch's first tasks run on the spot if the deques can't hold them?** The spec says that
   of a task that finds its deque full. Here they aren't given a deque until one has room, and wait
   in a backlog of a fixed size, since a long one would otherwise leave every other thread idle.
+- **May a long chain of tasks run out of stack?** A task that finds its deque full runs on the spot,
+  and nothing may be allocated, so some chains have to nest. Here a worker makes room where it can,
+  and otherwise the program stops with `Depth`. That's the one exception to rules 1 to 3.
 
 ## Rules that must always hold
 1. Every task runs exactly once, whether it's popped, stolen or run on the spot.
@@ -21,6 +24,8 @@
   run on the spot while it's full. A pool of one worker has no backlog.
 - A pool of one worker always runs its newest task first, so its order is the same on every run. In
   a larger pool the order isn't promised.
+- Deep in a chain, a call of `spawn` may run other waiting tasks before the child. They're counted
+  as popped.
 - A task from the backlog is counted as popped or stolen, once it has reached a deque.
 - A cancel or a deadline never cuts a batch short. The helper threads stop once they're idle, and
   the calling thread runs any later batches alone, so a driver should test `tasks.is_canceled()`.

@@ -128,9 +128,11 @@ fn main() {
 - **For the same result on every run,** have each task store its result in a place of its own, as
   the demo does. Floats that are added up as tasks finish depend on the order.
 - **Split a range in halves, and not into a chain.** A child that runs on the spot is on its
-  parent's stack. Every thousand generations or so, a worker makes room by moving its waiting tasks
-  to the backlog. But if that's full, or there's only one worker, a chain of over a million
-  generations can run out of stack.
+  parent's stack. Every thousand generations or so, a worker makes room for a chain's next link. It
+  moves its waiting tasks to the backlog, or if they don't fit, runs the newer half of them. That
+  won't help if a link's children need more than half of a deque, or if those tasks are long chains
+  too. Then the stack sets the limit. It's tested to hold 250,000 generations of a small task, and
+  runs out at two or three times that, or sooner if a task or its locals are large.
 - A task can't wait or fail, and a driver can't fail, so report errors as values. A panic ends the
   program.
 

@@ -20,7 +20,7 @@ pub data Tuning {
   pops_before_filling: Size = 1024,
 
   // A long chain of tasks would then use up the stack. So each time that they've nested this much
-  // deeper, the worker empties its deque into the backlog.
+  // deeper, the worker makes room in its deque.
   nesting: Size = 1024,
 }
 
@@ -41,6 +41,8 @@ pub type Worker<J: Job> {
 
   // The count of `Signal.stock` just before the worker last found the backlog empty.
   drained_stock: Int = 0,
+
+  is_running_for_room: Bool = false,
 } where 0 <= index < pool_size
 
 pub fn Worker.new(
@@ -194,7 +196,7 @@ fn Worker.run(edit self, job: J, task: J.Task, levels: Size) {
 inline fn Worker.spawn(edit self, job: J, task: J.Task, levels: Size) {
   if not @is_still_full() and @push(task) { return }
   @report.run_inline += 1
-  if levels == 0 { @make_room() }
+  if levels == 0 { @make_room(job) }
 
   // allow(may-not-terminate): this nests no deeper than the job's own generations of tasks.
   @run(job, task, if levels == 0 { @tuning.nesting } else { levels - 1 })
@@ -212,16 +214,30 @@ fn Worker.push(edit self, task: J.Task) -> Bool {
   not @was_full
 }
 
-// Moves this worker's tasks to the backlog, as far as they fit.
-fn Worker.make_room(edit self) {
+// Moves this worker's tasks to the backlog, so that a chain's next link can wait in the deque while
+// the stack unwinds.
+//
+// If they don't fit, it runs them, but only until the newer half has gone. Those are probably the
+// chain's own side tasks, while the older ones may be other chains. If a task that it runs could do
+// the same in turn, there'd be no limit to the stack that they used between them.
+fn Worker.make_room(edit self, job: J) {
+  var removed = 0
   while @pop() is some(task) {
     if @stock([task]) == 0 {
-      if not @push(task) {
+      if @is_running_for_room or removed > @capacity / 2 {
+        if @push(task) { return }
         panic("a deque had no room for the task that it had just given up")
       }
 
-      return
+      @is_running_for_room = true
+      @report.popped += 1
+
+      // allow(may-not-terminate): only one call at a time gets here.
+      @run(job, task, @tuning.nesting)
+      @is_running_for_room = false
     }
+
+    removed += 1
   }
 }
 

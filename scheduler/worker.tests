@@ -17,6 +17,19 @@ Chain is Job {
   }
 }
 
+// The same with two children.
+type Fork {}
+
+Fork is Job {
+  Task = Int
+
+  fn run(self, _worker: Int, task: Int, spawn: fn(Int)) {
+    if task > 1 {
+      for _ in 0..2 { spawn(task - 1) }
+    }
+  }
+}
+
 fn new_worker(index: Int, tuning: Tuning = Tuning {}) -> Worker<Chain> {
   Worker<Chain>.new(index, 2, 4, tuning, tasks.Notify.new())
 }
@@ -57,12 +70,30 @@ test "a chain stops nesting once the deque has been emptied into the backlog" {
   expect worker.report == Report { popped: 93, run_inline: 11 }
 }
 
-test "a task that the backlog has no room for stays in its deque" {
+test "an older task that the backlog has no room for stays in its deque" {
   var worker = new_worker(0)
-  expect worker.stock([1, 1, 1]) == 3
+  expect worker.stock([1, 1]) == 2
   spawn_all(edit worker, [1, 2, 3, 4])
-  worker.make_room()
-  expect [worker.pop(), worker.pop(), worker.pop()] == [some(2), some(1), none]
+  worker.make_room(Chain {})
+  expect [worker.pop(), worker.pop()] == [some(1), none]
+  expect worker.report == Report {}
+}
+
+test "if the backlog is full, a chain stops nesting once the newest waiting tasks have run" {
+  var worker = new_worker(0, Tuning { nesting: 10 })
+  expect worker.stock([1; 5]) == 5
+  spawn_all(edit worker, [7, 1, 1, 1, 100])
+  expect worker.report == Report { popped: 3, run_inline: 11 }
+  expect [worker.pop(), worker.pop(), worker.pop()] == [some(89), some(7), none]
+}
+
+test "a task that's run to make room doesn't run others for the same reason" {
+  // The first that's run overflows the deque again.
+  var worker = Worker<Fork>.new(0, 2, 4, Tuning { nesting: 0 }, tasks.Notify.new())
+  expect worker.stock([1; 5]) == 5
+  for task in [1, 1, 1, 2] { expect worker.push(task) }
+  worker.make_room(Fork {})
+  expect worker.report == Report { popped: 3, run_inline: 1 }
 }
 
 test "a worker that draws on the backlog wakes a thief that had found its deque empty" {

@@ -102,6 +102,36 @@ Chains is Driver {
   }
 }
 
+// Chains in which each link spawns an empty task, and then the next link.
+data Walks { count: Int, length: Int }
+type WalkTask = empty | link(Int)
+
+Walks is Job {
+  Task = WalkTask
+
+  fn run(self, _worker: Int, task: WalkTask, spawn: fn(WalkTask)) {
+    if task is :link(left) and left > 1 {
+      spawn(:empty)
+      spawn(:link(left - 1))
+    }
+  }
+}
+
+Walks is Driver {
+  Job = Walks
+  Result = Report
+
+  fn drive(self, run_batch: fn(Frozen<Walks>, [WalkTask]) -> Report) -> Report {
+    run_batch(Frozen.of(self), List.filled(@count, WalkTask.link(@length)))
+  }
+}
+
+fn check_walks(options: Options, walks: Walks) {
+  report = stealing.with_pool(options, walks)
+  if report.tasks_run() != walks.count * (2 * walks.length - 1) { panic("a walk broke") }
+  Console.print("{options} {walks}: {report}")
+}
+
 fn main() {
   for workers in [1, 2, 4, 16] {
     for capacity in [1, 7, 256] {
@@ -121,4 +151,14 @@ fn main() {
   report = stealing.with_pool(Options { workers: 2, capacity: 64 }, chains)
   if report.tasks_run() != 2 * chains.count - 1 + 16 * chains.length { panic("a chain broke") }
   Console.print("{report}")
+
+  for workers in [1, 2, 4] {
+    // These fill the backlog with empty tasks, and are far too long for the stack.
+    check_walks(Options { workers }, Walks { count: 1, length: 3_000_000 })
+    check_walks(Options { workers }, Walks { count: 4, length: 3_000_000 })
+
+    // With no room for both of a link's children, a walk is all on the stack. README.md gives this
+    // length.
+    check_walks(Options { workers, capacity: 1 }, Walks { count: 4, length: 250_000 })
+  }
 }
