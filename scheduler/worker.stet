@@ -24,6 +24,10 @@ pub data Tuning {
   nesting: Size = 1024,
 }
 
+// A task that's in a worker's hands. The compiler doesn't let one be copied or dropped, so it has
+// to end up in `offer`, `shelve` or `run`, just once.
+unique type Held<Task: Plain> { task: Task } must finish
+
 pub type Worker<J: Job> {
   index: Int,
   pool_size: Int,
@@ -102,20 +106,25 @@ fn Worker.hand_out(edit self, job: J, roots: [J.Task]) {
   while done < roots.size {
     done += @stock(roots[done..])
     own = roots[done..].first_items(@capacity)
-    for task in own { @spawn(job, task, @tuning.nesting) }
+    for root in own { @spawn_root(job, root) }
     done += own.size
   }
+}
+
+fn Worker.spawn_root(edit self, job: J, root: J.Task) {
+  @spawn(job, Held { task: root }, @tuning.nesting)
 }
 
 // Adds tasks to the backlog, and returns how many of them fitted.
 fn Worker.stock(self, tasks: [J.Task]) -> Size {
   count = Backlog<J.Task>.stock(tasks)
-  if count > 0 {
-    Signal.stock.raise()
-    @announce(:news)
-  }
-
+  if count > 0 { @announce_stock() }
   count
+}
+
+fn Worker.announce_stock(self) {
+  Signal.stock.raise()
+  @announce(:news)
 }
 
 fn news_for_leader() -> Int { Signal.news.count() +% Signal.finish.count() }
@@ -165,20 +174,21 @@ fn Worker.rest_until(self, has_news: nonblocking fn() -> Bool) -> Bool {
 // empty too.
 fn Worker.run_all_in_reach(edit self, job: J) {
   loop {
-    if @pop() is some(task) {
+    if take @pop() is some(held) {
       @report.popped += 1
-      @run(job, task, @tuning.nesting)
+      @run(job, held, @tuning.nesting)
     } else if not @draw() {
-      task = @steal() else return
+      held = @steal() else return
       @report.stolen += 1
-      @run(job, task, @tuning.nesting)
+      @run(job, held, @tuning.nesting)
     }
   }
 }
 
-fn Worker.pop(edit self) -> J.Task? {
+fn Worker.pop(edit self) -> Held<J.Task>? {
   @was_full = false
-  if @should_fill() { Deques<J.Task>.pop_oldest(@index) } else { Deques<J.Task>.pop(@index) }
+  task = if @should_fill() { Deques<J.Task>.pop_oldest(@index) } else { Deques<J.Task>.pop(@index) }
+  Held { task: try task }
 }
 
 // It only fills its deque on purpose while the backlog is empty, and so has room for `make_room`. A
@@ -188,18 +198,28 @@ fn Worker.should_fill(self) -> Bool {
 }
 
 // `levels` is how many more generations can run on the spot before the worker makes room.
-fn Worker.run(edit self, job: J, task: J.Task, levels: Size) {
+fn Worker.run(edit self, job: J, take held: Held<J.Task>, levels: Size) {
+  Held { task } = take held
+
   // allow(may-not-terminate): this nests no deeper than the job's own generations of tasks.
-  job.run(@index, task, child => @spawn(job, child, levels))
+  job.run(@index, task, child => @spawn(job, Held { task: child }, levels))
 }
 
-inline fn Worker.spawn(edit self, job: J, task: J.Task, levels: Size) {
-  if not @is_still_full() and @push(task) { return }
+inline fn Worker.spawn(edit self, job: J, take held: Held<J.Task>, levels: Size) {
+  refused = @offer(held) else return
   @report.run_inline += 1
+
+  // allow(may-not-terminate): `make_room` only runs tasks for one call at a time.
   if levels == 0 { @make_room(job) }
 
   // allow(may-not-terminate): this nests no deeper than the job's own generations of tasks.
-  @run(job, task, if levels == 0 { @tuning.nesting } else { levels - 1 })
+  @run(job, refused, if levels == 0 { @tuning.nesting } else { levels - 1 })
+}
+
+// Puts a task in the deque, or gives it back if that's full.
+inline fn Worker.offer(edit self, take held: Held<J.Task>) -> Held<J.Task>? {
+  Held { task } = take held
+  if not @is_still_full() and @push(task) { none } else { Held { task } }
 }
 
 // Only a theft can make room behind the worker's back, so it can tell without the lock.
@@ -214,6 +234,14 @@ fn Worker.push(edit self, task: J.Task) -> Bool {
   not @was_full
 }
 
+// Moves a task to the backlog, or gives it back if that's full.
+fn Worker.shelve(self, take held: Held<J.Task>) -> Held<J.Task>? {
+  Held { task } = take held
+  if Backlog<J.Task>.stock([task]) == 0 { return Held { task } }
+  @announce_stock()
+  none
+}
+
 // Moves this worker's tasks to the backlog, so that a chain's next link can wait in the deque while
 // the stack unwinds.
 //
@@ -222,22 +250,20 @@ fn Worker.push(edit self, task: J.Task) -> Bool {
 // the same in turn, there'd be no limit to the stack that they used between them.
 fn Worker.make_room(edit self, job: J) {
   var removed = 0
-  while @pop() is some(task) {
-    if @stock([task]) == 0 {
-      if @is_running_for_room or removed > @capacity / 2 {
-        if @push(task) { return }
-        panic("a deque had no room for the task that it had just given up")
-      }
-
-      @is_running_for_room = true
-      @report.popped += 1
-
-      // allow(may-not-terminate): only one call at a time gets here.
-      @run(job, task, @tuning.nesting)
-      @is_running_for_room = false
+  while take @pop() is some(held) {
+    removed += 1
+    refused = @shelve(held) else continue
+    if @is_running_for_room or removed > @capacity / 2 + 1 {
+      Held { .. } = take @offer(refused) else return
+      panic("a deque had no room for the task that it had just given up")
     }
 
-    removed += 1
+    @is_running_for_room = true
+    @report.popped += 1
+
+    // allow(may-not-terminate): only one call at a time gets here.
+    @run(job, refused, @tuning.nesting)
+    @is_running_for_room = false
   }
 }
 
@@ -260,7 +286,7 @@ fn Worker.draw(edit self) -> Bool {
 // Tries each other worker once, from a random start so that thieves spread out. It returns one task
 // of the loot and puts the rest in its own deque, which has to be empty. If it put them all there,
 // thieves could pass a task back and forth without anyone running it.
-fn Worker.steal(edit self) -> J.Task? {
+fn Worker.steal(edit self) -> Held<J.Task>? {
   start = @victims.below(@pool_size)
   for offset in 0..@pool_size {
     victim = (start + offset) % @pool_size
@@ -273,7 +299,7 @@ fn Worker.steal(edit self) -> J.Task? {
       @wake_thieves(Deques<J.Task>.unload(@index, edit @loot))
     }
 
-    return task
+    return Held { task }
   }
 
   none

@@ -34,20 +34,28 @@ fn new_worker(index: Int, tuning: Tuning = Tuning {}) -> Worker<Chain> {
   Worker<Chain>.new(index, 2, 4, tuning, tasks.Notify.new())
 }
 
+fn release(take held: Held<Int>) -> Int {
+  Held { task } = take held
+  task
+}
+
+fn pop_task(edit worker: Worker<Chain>) -> Int? { release(try worker.pop()) }
+fn steal_task(edit worker: Worker<Chain>) -> Int? { release(try worker.steal()) }
+
 fn spawn_all(edit worker: Worker<Chain>, chains: [Int]) {
-  for chain in chains { worker.spawn(Chain {}, chain, worker.tuning.nesting) }
+  for chain in chains { worker.spawn_root(Chain {}, chain) }
 }
 
 test "a task runs on the spot only until a theft or a pop has made room" {
   var owner = new_worker(0), thief = new_worker(1)
   spawn_all(edit owner, [1; 6])
   expect owner.report.run_inline == 2
-  expect thief.steal() is not none
+  expect steal_task(edit thief) is not none
   spawn_all(edit owner, [1; 2])
   expect owner.report.run_inline == 2
   spawn_all(edit owner, [1; 2])
   expect owner.report.run_inline == 4
-  expect owner.pop() is not none
+  expect pop_task(edit owner) is not none
   spawn_all(edit owner, [1; 2])
   expect owner.report.run_inline == 5
 }
@@ -55,11 +63,11 @@ test "a task runs on the spot only until a theft or a pop has made room" {
 test "a worker that has popped many tasks takes its oldest, unless there's a backlog" {
   var worker = new_worker(0, Tuning { pops_before_filling: 3 })
   spawn_all(edit worker, [1, 2, 3, 4])
-  expect worker.pop() == 4
+  expect pop_task(edit worker) == 4
   worker.report.popped = 3
-  expect worker.pop() == 1
+  expect pop_task(edit worker) == 1
   _ = worker.stock([9])
-  expect worker.pop() == 3
+  expect pop_task(edit worker) == 3
 }
 
 test "a chain stops nesting once the deque has been emptied into the backlog" {
@@ -75,7 +83,7 @@ test "an older task that the backlog has no room for stays in its deque" {
   expect worker.stock([1, 1]) == 2
   spawn_all(edit worker, [1, 2, 3, 4])
   worker.make_room(Chain {})
-  expect [worker.pop(), worker.pop()] == [some(1), none]
+  expect [pop_task(edit worker), pop_task(edit worker)] == [some(1), none]
   expect worker.report == Report {}
 }
 
@@ -84,21 +92,22 @@ test "if the backlog is full, a chain stops nesting once the newest waiting task
   expect worker.stock([1; 5]) == 5
   spawn_all(edit worker, [7, 1, 1, 1, 100])
   expect worker.report == Report { popped: 3, run_inline: 11 }
-  expect [worker.pop(), worker.pop(), worker.pop()] == [some(89), some(7), none]
+  expect [pop_task(edit worker), pop_task(edit worker), pop_task(edit worker)]
+    == [some(89), some(7), none]
 }
 
 test "a task that's run to make room doesn't run others for the same reason" {
   // The first that's run overflows the deque again.
   var worker = Worker<Fork>.new(0, 2, 4, Tuning { nesting: 0 }, tasks.Notify.new())
   expect worker.stock([1; 5]) == 5
-  for task in [1, 1, 1, 2] { expect worker.push(task) }
+  for task in [1, 1, 1, 2] { worker.spawn_root(Fork {}, task) }
   worker.make_room(Fork {})
   expect worker.report == Report { popped: 3, run_inline: 1 }
 }
 
 test "a worker that draws on the backlog wakes a thief that had found its deque empty" {
   var owner = new_worker(0), thief = new_worker(1)
-  expect thief.steal() is none
+  expect steal_task(edit thief) is none
   _ = owner.stock([1, 1])
   before = Signal.news.count()
   expect owner.draw() and Signal.news.count() != before
