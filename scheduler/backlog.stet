@@ -8,9 +8,11 @@ import ./ring { Ring }
 pub port Backlog<Task: Plain> {
   // Adds as many of the tasks as fit, and returns how many that was. The first is the next to go.
   stock(tasks: [Task]) -> Size
+    claim result <= tasks.size
 
   // Moves as many tasks into `loot` as it has room for, or else all that there are.
   draw(edit loot: Ring<Task>)
+    claim loot.capacity() == (old loot).capacity()
 }
 
 // The list's room is only reserved, so it takes no memory until tasks are put there.

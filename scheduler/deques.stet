@@ -18,6 +18,7 @@ pub port Deques<Task: Plain> {
   // Adds as many of a batch's first tasks as fit, and returns how many that was. It forgets any
   // thief's mark, so the caller has to wake everyone.
   deal(owner: Int, tasks: [Task]) -> Size
+    claim result <= tasks.size
 
   // Removes the newest task, whose data is the likeliest to be in its owner's cache.
   pop(owner: Int) -> Task?
@@ -26,9 +27,11 @@ pub port Deques<Task: Plain> {
 
   // Moves the older half of the tasks, rounded up, into `loot`, which has to have room for them.
   steal_half(owner: Int, edit loot: Ring<Task>)
+    claim loot.capacity() == (old loot).capacity()
 
   // Moves all of `loot` into the deque, which has to have room for it.
   unload(owner: Int, edit loot: Ring<Task>) -> Stored
+    claim loot.size == 0 and loot.capacity() == (old loot).capacity()
 }
 
 // Keeping `is_awaited` under the deque's own lock lets a push learn that it should wake somebody

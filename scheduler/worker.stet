@@ -48,6 +48,8 @@ pub type Worker<J: Job> {
 
   is_running_for_room: Bool = false,
 } where 0 <= index < pool_size
+  // No task is ever left among the loot, which has room for just half of a full deque.
+  claim @loot.size == 0 and @loot.capacity() == @capacity - @capacity / 2
 
 pub fn Worker.new(
   index: Int,
@@ -89,6 +91,12 @@ pub fn Worker.lead(edit self, job: Frozen<J>, roots: [J.Task]) -> Report {
 // Gives each deque an equal run of the roots, so that the workers needn't begin by stealing.
 // Returns how many of them fitted.
 fn Worker.deal(self, roots: [J.Task]) -> Size {
+  // Each deque is offered the roots that come next after those that have been taken.
+  claim result == count_dealt<J>() and result <= roots.size
+  claim before Deques<J.Task>.deal(owner, share) {
+    0 <= owner < @pool_size and is_run_of(share, roots, count_dealt<J>())
+  }
+
   share = roots.size.ceil_div(@pool_size)
   var dealt: Size = 0
   for owner in 0..@pool_size {
@@ -117,6 +125,11 @@ fn Worker.spawn_root(edit self, job: J, root: J.Task) {
 
 // Adds tasks to the backlog, and returns how many of them fitted.
 fn Worker.stock(self, tasks: [J.Task]) -> Size {
+  claim Backlog<J.Task>.stock.calls.size == 1
+    and last Backlog<J.Task>.stock returned count
+    and count == result
+  claim before Backlog<J.Task>.stock(given) { identical(given, tasks) }
+
   count = Backlog<J.Task>.stock(tasks)
   if count > 0 { @announce_stock() }
   count
@@ -186,6 +199,12 @@ fn Worker.run_all_in_reach(edit self, job: J) {
 }
 
 fn Worker.pop(edit self) -> Held<J.Task>? {
+  claim Deques<J.Task>.pop.calls.size + Deques<J.Task>.pop_oldest.calls.size == 1
+  claim every Deques<J.Task>.pop(owner) returned task { owner == @index and holds(result, task) }
+  claim every Deques<J.Task>.pop_oldest(owner) returned task {
+    owner == @index and holds(result, task)
+  }
+
   @was_full = false
   task = if @should_fill() { Deques<J.Task>.pop_oldest(@index) } else { Deques<J.Task>.pop(@index) }
   Held { task: try task }
@@ -218,6 +237,13 @@ inline fn Worker.spawn(edit self, job: J, take held: Held<J.Task>, levels: Size)
 
 // Puts a task in the deque, or gives it back if that's full.
 inline fn Worker.offer(edit self, take held: Held<J.Task>) -> Held<J.Task>? {
+  claim Deques<J.Task>.push.calls.size <= 1
+  claim before Deques<J.Task>.push(owner, task) {
+    owner == old @index and identical(task, held.task)
+  }
+
+  claim holds(result, if Deques<J.Task>.push returned some(_) { none } else { some(held.task) })
+
   Held { task } = take held
   if not @is_still_full() and @push(task) { none } else { Held { task } }
 }
@@ -236,6 +262,10 @@ fn Worker.push(edit self, task: J.Task) -> Bool {
 
 // Moves a task to the backlog, or gives it back if that's full.
 fn Worker.shelve(self, take held: Held<J.Task>) -> Held<J.Task>? {
+  claim Backlog<J.Task>.stock.calls.size == 1
+  claim before Backlog<J.Task>.stock(tasks) { identical(tasks, [held.task]) }
+  claim holds(result, if Backlog<J.Task>.stock returned 0 { some(held.task) } else { none })
+
   Held { task } = take held
   if Backlog<J.Task>.stock([task]) == 0 { return Held { task } }
   @announce_stock()
@@ -271,6 +301,13 @@ fn Worker.has_drained_backlog(self) -> Bool { Signal.stock.count() == @drained_s
 
 // Refills this worker's empty deque from the backlog. Returns false if that's empty too.
 fn Worker.draw(edit self) -> Bool {
+  // Whatever it draws goes to its own deque.
+  claim Backlog<J.Task>.draw.calls.size <= 1 and Deques<J.Task>.unload.calls.size == Int(result)
+  claim every Backlog<J.Task>.draw(drawn) returned _ { result == (drawn.size > 0) }
+  claim before Deques<J.Task>.unload(owner, loot) {
+    owner == old @index and any Backlog<J.Task>.draw(drawn) returned _ { identical(drawn, loot) }
+  }
+
   if @has_drained_backlog() { return false }
   stock = Signal.stock.count()
   Backlog<J.Task>.draw(edit @loot)
@@ -287,6 +324,37 @@ fn Worker.draw(edit self) -> Bool {
 // of the loot and puts the rest in its own deque, which has to be empty. If it put them all there,
 // thieves could pass a task back and forth without anyone running it.
 fn Worker.steal(edit self) -> Held<J.Task>? {
+  // It stops at the first theft that gets anything. It keeps the newest task, and the rest are
+  // moved.
+  claim before Deques<J.Task>.steal_half(victim, _) {
+    0 <= victim < old @pool_size
+      and victim != old @index
+      and every Deques<J.Task>.steal_half(_, taken) returned _ { taken.size == 0 }
+  }
+
+  claim if result is none {
+    Deques<J.Task>.unload never called and @report == old @report
+  }
+
+  claim if result is not none {
+    any Deques<J.Task>.steal_half(_, taken) returned _ { taken.size > 0 }
+  }
+
+  claim every Deques<J.Task>.steal_half(_, taken) returned _ {
+    if taken.size > 0 {
+      holds(result, taken.item(taken.size - 1))
+        and Deques<J.Task>.unload.calls.size == Int(taken.size > 1)
+        and @report.moved == old @report.moved + taken.size - 1
+    }
+  }
+
+  claim before Deques<J.Task>.unload(owner, rest) {
+    owner == old @index
+      and any Deques<J.Task>.steal_half(_, taken) returned _ {
+        rest.size == taken.size - 1 and rest.matches(0, taken, 0, rest.size)
+      }
+  }
+
   start = @victims.below(@pool_size)
   for offset in 0..@pool_size {
     victim = (start + offset) % @pool_size
@@ -308,3 +376,15 @@ fn Worker.steal(edit self) -> Held<J.Task>? {
 fn Worker.wake_thieves(self, stored: Stored) {
   if stored is :awaited { @announce(:news) }
 }
+
+spec fn holds<Task: Plain>(held: Held<Task>?, task: Task?) -> Bool {
+  if held is some(it) { identical(task, some(it.task)) } else { task is none }
+}
+
+// Whether `part` is the run of `tasks` that begins at `start`.
+spec fn is_run_of<Task: Plain>(part: [Task], tasks: [Task], start: Int) -> Bool {
+  0 <= start <= tasks.size - part.size
+    and every i, task in part { identical(task, tasks[start + i]) }
+}
+
+spec fn count_dealt<J: Job>() -> Int { Deques<J.Task>.deal.calls.sum(call => call.result else 0) }

@@ -60,6 +60,15 @@ test "a task runs on the spot only until a theft or a pop has made room" {
   expect owner.report.run_inline == 5
 }
 
+test "a thief runs one task of its loot, and counts the rest as moved" {
+  var owner = new_worker(0), thief = new_worker(1)
+  spawn_all(edit owner, [1; 4])
+  thief.run_all_in_reach(Chain {})
+
+  // It takes two of the four, and then one at a time.
+  expect thief.report == Report { popped: 1, stolen: 3, moved: 1 }
+}
+
 test "a worker that has popped many tasks takes its oldest, unless there's a backlog" {
   var worker = new_worker(0, Tuning { pops_before_filling: 3 })
   spawn_all(edit worker, [1, 2, 3, 4])
