@@ -15,6 +15,16 @@ import ./scheduler/job
 import ./scheduler/ring
 import ./scheduler/worker { Tuning, Worker }
 
+// Tasks only move by way of the functions whose claims account for them.
+claim never uses Deques.push except [Worker.offer]
+claim never uses Deques.deal except [Worker.deal]
+claim never uses Deques.pop except [Worker.pop]
+claim never uses Deques.pop_oldest except [Worker.pop]
+claim never uses Deques.steal_half except [Worker.steal]
+claim never uses Deques.unload except [Worker.steal, Worker.draw]
+claim never uses Backlog.stock except [Worker.stock, Worker.shelve]
+claim never uses Backlog.draw except [Worker.draw]
+
 pub trait Job = job.Job
 pub type Report = board.Report
 pub type Capacity = ring.Capacity

@@ -5,7 +5,9 @@
 // So they're proved of the real worker with a job whose tasks may spawn any children at all.
 // Nothing here is ever run.
 
+import ./backlog { Backlog }
 import ./board { Board, Report }
+import ./deques { Deques }
 import ./job { Job }
 import ./worker { Worker }
 
@@ -30,7 +32,69 @@ pub fn lead(edit leader: Worker<AnyJob>, job: Frozen<AnyJob>, roots: [Int]) -> R
   claim before Worker<AnyJob>.stock(_, rest) { rest == roots[count_given()..] }
   claim before Worker<AnyJob>.spawn_root(_, _, root) { root == roots.get(count_given()) }
 
+  // It deals before it opens its one batch, and only touches other tasks while it's in that batch.
+  claim Board<AnyJob>.open.calls.size == 1
+  claim before Worker.deal(_, _) { Board<AnyJob>.open never called }
+  claim before Worker.hand_out(_, _, _) { is_in_batch() }
+  claim before Worker.run_all_in_reach(_, _) { is_in_batch() }
+  claim before Board<AnyJob>.join() { not is_in_batch() }
+  claim never uses Deques except [Worker.deal, Worker.hand_out, Worker.run_all_in_reach]
+  claim never uses Backlog except [Worker.hand_out, Worker.run_all_in_reach]
+
+  // It only leaves when it has given out every root, and then found no more tasks.
+  claim before Board<AnyJob>.leave(_) { is_in_batch() }
+  claim before Board<AnyJob>.leave(_) { has_found_nothing() }
+  claim before Board<AnyJob>.leave(report) { last Worker.take_report returned report }
+  claim before Board<AnyJob>.leave(_) { count_given() == roots.size }
+  claim before Board<AnyJob>.leave(_) {
+    after Board<AnyJob>.open(_) returned _ { has_searched() }
+  }
+
+  // It only returns once the board has said that the batch is finished, and with the board's
+  // report.
+  claim Board<AnyJob>.leave returned some(result) or Board<AnyJob>.join returned :finished(result)
+  claim not is_in_batch()
+
   leader.lead(job, roots)
+}
+
+pub fn help(edit helper: Worker<AnyJob>) {
+  // It only touches tasks while it's in a batch.
+  claim before Worker.run_all_in_reach(_, _) { is_in_batch() }
+  claim before Board<AnyJob>.join() { not is_in_batch() }
+  claim never uses Deques except [Worker.run_all_in_reach]
+  claim never uses Backlog except [Worker.run_all_in_reach]
+
+  // It only leaves when it has found no more tasks, and never stops without leaving.
+  claim before Board<AnyJob>.leave(_) { is_in_batch() }
+  claim before Board<AnyJob>.leave(_) { has_found_nothing() }
+  claim before Board<AnyJob>.leave(report) { last Worker.take_report returned report }
+  claim not is_in_batch()
+
+  helper.help()
+}
+
+spec fn is_in_batch() -> Bool {
+  Board<AnyJob>.open.calls.size
+      + Board<AnyJob>.join.calls.count(call => call.result is some(:joined(_)))
+    == Board<AnyJob>.leave.calls.size + 1
+}
+
+// Whether it has searched in vain since it joined, and since it last stored a task.
+spec fn has_found_nothing() -> Bool {
+  has_searched()
+    and after Board<AnyJob>.join() returned :joined(_) { has_searched() }
+    and after Deques<Int>.push(_, _) returned _ { has_searched() }
+    and after Worker<AnyJob>.draw(_) returned true { has_searched() }
+    and after Worker<AnyJob>.steal(_) returned some(_) { has_searched() }
+    and after Backlog<Int>.stock(_) returned _ { has_searched() }
+}
+
+// Whether it has found its own deque, the backlog and every other deque empty.
+spec fn has_searched() -> Bool {
+  Worker<AnyJob>.pop returned none
+    and Worker.draw returned false
+    and Worker<AnyJob>.steal returned none
 }
 
 spec fn count_given() -> Int {

@@ -171,7 +171,11 @@ pub fn Worker.help(edit self) {
   }
 }
 
-fn Worker.take_report(edit self) -> Report { replace(edit @report, Report {}) }
+fn Worker.take_report(edit self) -> Report {
+  claim result == old @report and @report == Report {}
+
+  replace(edit @report, Report {})
+}
 
 fn Worker.announce(self, signal: Signal) {
   signal.raise()
@@ -301,6 +305,16 @@ fn Worker.has_drained_backlog(self) -> Bool { Signal.stock.count() == @drained_s
 
 // Refills this worker's empty deque from the backlog. Returns false if that's empty too.
 fn Worker.draw(edit self) -> Bool {
+  // It only skips the backlog if nothing has been stocked since it last found that empty.
+  claim Backlog<J.Task>.draw called
+    or (last Signal.count(:stock) returned count and count == old @drained_stock)
+  claim @drained_stock == old @drained_stock
+    or (not result
+      and Backlog<J.Task>.draw called
+      and last Signal.count(:stock) returned count
+      and count == @drained_stock)
+  claim before Signal.count(signal) { signal == :stock and Backlog<J.Task>.draw never called }
+
   // Whatever it draws goes to its own deque.
   claim Backlog<J.Task>.draw.calls.size <= 1 and Deques<J.Task>.unload.calls.size == Int(result)
   claim every Backlog<J.Task>.draw(drawn) returned _ { result == (drawn.size > 0) }
@@ -324,6 +338,11 @@ fn Worker.draw(edit self) -> Bool {
 // of the loot and puts the rest in its own deque, which has to be empty. If it put them all there,
 // thieves could pass a task back and forth without anyone running it.
 fn Worker.steal(edit self) -> Held<J.Task>? {
+  // It only gives up once it has tried everyone.
+  claim if result is none {
+    every other in 0..@pool_size { other == @index or Deques<J.Task>.steal_half(other) called }
+  }
+
   // It stops at the first theft that gets anything. It keeps the newest task, and the rest are
   // moved.
   claim before Deques<J.Task>.steal_half(victim, _) {
@@ -357,6 +376,12 @@ fn Worker.steal(edit self) -> Held<J.Task>? {
 
   start = @victims.below(@pool_size)
   for offset in 0..@pool_size {
+    invariant every other in 0..@pool_size {
+      if start <= other < start + offset or other < start + offset - @pool_size {
+        other == @index or Deques<J.Task>.steal_half(other) called
+      }
+    }
+
     victim = (start + offset) % @pool_size
     if victim == @index { continue }
     Deques<J.Task>.steal_half(victim, edit @loot)
