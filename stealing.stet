@@ -22,6 +22,8 @@ claim never uses Deques.pop except [Worker.pop]
 claim never uses Deques.pop_oldest except [Worker.pop]
 claim never uses Deques.steal_half except [Worker.steal]
 claim never uses Deques.unload except [Worker.steal, Worker.draw]
+claim never uses Worker.steal except [Worker.find_task]
+claim never uses Worker.draw except [Worker.find_task]
 claim never uses Backlog.stock except [Worker.stock, Worker.shelve]
 claim never uses Backlog.draw except [Worker.draw]
 

@@ -50,6 +50,18 @@ pub fn lead(edit leader: Worker<AnyJob>, job: Frozen<AnyJob>, roots: [Int]) -> R
     after Board<AnyJob>.open(_) returned _ { has_searched() }
   }
 
+  // It wakes the helpers before it runs anything itself.
+  claim before Worker.hand_out(_, _, _) {
+    after Board<AnyJob>.open(_) returned _ { Worker<AnyJob>.announce(signal: :news) called }
+  }
+
+  // It only rests when it has searched in vain and left others at work, since it counted the news.
+  claim before Worker<AnyJob>.rest(_, seen) { last Worker.count_news returned seen }
+  claim before Worker.rest(_, _) { not is_in_batch() }
+  claim before Worker.rest(_, _) {
+    after Worker.count_news(_) returned _ { has_searched() and Board<AnyJob>.leave returned none }
+  }
+
   // It only returns once the board has said that the batch is finished, and with the board's
   // report.
   claim Board<AnyJob>.leave returned some(result) or Board<AnyJob>.join returned :finished(result)
@@ -71,6 +83,23 @@ pub fn help(edit helper: Worker<AnyJob>) {
   claim before Board<AnyJob>.leave(report) { last Worker.take_report returned report }
   claim not is_in_batch()
 
+  // If it finishes a batch, it tells the leader before it rests or stops.
+  claim before Worker.rest(_, _) { has_announced_finishes() }
+  claim has_announced_finishes()
+
+  // It only rests when it has searched in vain or found no batch, since it counted the news.
+  claim before Worker<AnyJob>.rest(_, seen) { last Worker.count_news returned seen }
+  claim before Worker.rest(_, _) { not is_in_batch() }
+  claim before Worker.rest(_, _) {
+    after Worker.count_news(_) returned _ {
+      has_searched() or Board<AnyJob>.join returned :finished(_)
+    }
+  }
+
+  // It only stops when it's told to, and always does then.
+  claim Board<AnyJob>.join returned :closed or Worker.rest returned false
+  claim before Worker.rest(_, _) { not Board<AnyJob>.join returned :closed }
+
   helper.help()
 }
 
@@ -85,16 +114,14 @@ spec fn has_found_nothing() -> Bool {
   has_searched()
     and after Board<AnyJob>.join() returned :joined(_) { has_searched() }
     and after Deques<Int>.push(_, _) returned _ { has_searched() }
-    and after Worker<AnyJob>.draw(_) returned true { has_searched() }
-    and after Worker<AnyJob>.steal(_) returned some(_) { has_searched() }
     and after Backlog<Int>.stock(_) returned _ { has_searched() }
+    and after Worker<AnyJob>.find_task(_) returned some(_) { has_searched() }
 }
 
-// Whether it has found its own deque, the backlog and every other deque empty.
-spec fn has_searched() -> Bool {
-  Worker<AnyJob>.pop returned none
-    and Worker.draw returned false
-    and Worker<AnyJob>.steal returned none
+spec fn has_searched() -> Bool { Worker<AnyJob>.find_task returned none }
+
+spec fn has_announced_finishes() -> Bool {
+  after Board<AnyJob>.leave(_) returned some(_) { Worker<AnyJob>.announce(signal: :finish) called }
 }
 
 spec fn count_given() -> Int {

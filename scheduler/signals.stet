@@ -13,11 +13,24 @@ pub type Signal =
 
 const counters = serving.Counters.new(Signal.all.size)
 
-pub inline fn Signal.count(self) -> Int { ProcessCounters.count(counters.id(Int(self))) }
+fn Signal.id(self) -> Int { counters.id(Int(self)) }
+
+claim every a: Signal, b: Signal { a == b or a.id() != b.id() }
+
+pub inline fn Signal.count(self) -> Int {
+  claim ProcessCounters.count(@id()) returned result
+
+  ProcessCounters.count(@id())
+}
 
 // Call this after making the change, so that whoever sees the new count will find it.
 pub fn Signal.raise(self) {
-  id = counters.id(Int(self))
+  // It adds one, which stays after the thread has ended.
+  claim ProcessCounters.take(@id(), 1) returned true and ProcessCounters.take.calls.size == 1
+  claim after ProcessCounters.take(_, _, _) returned _ { ProcessCounters.keep(@id(), 1) called }
+  claim never uses ProcessCounters.give
+
+  id = @id()
   if not ProcessCounters.take(id, 1, Int.max_value()) { panic("the process is out of counters") }
   ProcessCounters.keep(id, 1)
 }

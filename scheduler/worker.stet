@@ -67,21 +67,21 @@ pub fn Worker.lead(edit self, job: Frozen<J>, roots: [J.Task]) -> Report {
   dealt = @deal(roots)
   Board<J>.open(job)
   @announce(:news)
-  var seen = news_for_leader()
+  var seen = @count_news()
   @hand_out(job.value, roots[dealt..])
-  @run_all_in_reach(job.value)
 
   loop {
+    @run_all_in_reach(job.value)
     if Board<J>.leave(@take_report()) is some(report) { return report }
 
     // A cancel ends the rest at once, but mustn't end the batch, so a canceled leader spins.
-    if not @rest_until(() => news_for_leader() != seen) {
-      while news_for_leader() == seen {}
+    if not @rest(seen) {
+      while not @has_news(seen) {}
     }
 
-    seen = news_for_leader()
+    seen = @count_news()
     match Board<J>.join() {
-      :joined(_) => @run_all_in_reach(job.value)
+      :joined(_) => {}
       :finished(report) => return report
       :closed => panic("the pool closed during a batch")
     }
@@ -129,6 +129,7 @@ fn Worker.stock(self, tasks: [J.Task]) -> Size {
     and last Backlog<J.Task>.stock returned count
     and count == result
   claim before Backlog<J.Task>.stock(given) { identical(given, tasks) }
+  claim after Backlog<J.Task>.stock(_) returned count { count == 0 or Worker.announce_stock called }
 
   count = Backlog<J.Task>.stock(tasks)
   if count > 0 { @announce_stock() }
@@ -136,14 +137,19 @@ fn Worker.stock(self, tasks: [J.Task]) -> Size {
 }
 
 fn Worker.announce_stock(self) {
+  // A worker that it wakes has to see the new count, or it would skip the backlog.
+  claim Worker<J>.announce(signal: :news) called
+  claim before Worker.announce(_, _) { Signal.raise(:stock) returned _ }
+
   Signal.stock.raise()
   @announce(:news)
 }
 
-fn news_for_leader() -> Int { Signal.news.count() +% Signal.finish.count() }
-
 // Tells the helpers that there will be no more batches.
 pub fn Worker.dismiss_helpers(self) {
+  claim Board<J>.close called
+  claim after Board<J>.close() returned _ { Worker<J>.announce(signal: :news) called }
+
   Board<J>.close()
   @announce(:news)
 }
@@ -153,7 +159,7 @@ pub fn Worker.dismiss_helpers(self) {
 pub fn Worker.help(edit self) {
   loop {
     // This is read before looking for tasks, so that none that come afterward are missed.
-    seen = Signal.news.count()
+    seen = @count_news()
 
     // The worker lets go of the job before it leaves, so that the driver can then edit the job
     // without a copy.
@@ -167,7 +173,7 @@ pub fn Worker.help(edit self) {
     }
 
     if has_joined and Board<J>.leave(@take_report()) is not none { @announce(:finish) }
-    if not @rest_until(() => Signal.news.count() != seen) { return }
+    if not @rest(seen) { return }
   }
 }
 
@@ -178,28 +184,66 @@ fn Worker.take_report(edit self) -> Report {
 }
 
 fn Worker.announce(self, signal: Signal) {
+  claim Signal.raise(signal) called
+  claim after Signal.raise(_) returned _ { Worker.ring_bell called }
+
   signal.raise()
-  @bell.wake_all()
+  @ring_bell()
 }
 
-// Returns false if the thread is canceled first.
-fn Worker.rest_until(self, has_news: nonblocking fn() -> Bool) -> Bool {
-  @bell.wait_until(forever, has_news)
+// A claim can't name `wake_all` itself.
+fn Worker.ring_bell(self) { @bell.wake_all() }
+
+// Only the leader needs to hear that a batch has finished.
+fn Worker.count_news(self) -> Int {
+  claim last Signal.count(:news) returned news
+    and if @index == 0 {
+      last Signal.count(:finish) returned finishes and result == news +% finishes
+    } else {
+      result == news
+    }
+
+  news = Signal.news.count()
+  if @index == 0 { news +% Signal.finish.count() } else { news }
 }
 
-// Runs tasks until this worker's deque is empty and it has found the backlog and every other deque
-// empty too.
+fn Worker.has_news(self, seen: Int) -> Bool {
+  claim last Worker.count_news returned count and result == (count != seen)
+
+  @count_news() != seen
+}
+
+// Waits for news, and returns false if the thread is canceled first.
+fn Worker.rest(self, seen: Int) -> Bool { @bell.wait_until(forever, () => @has_news(seen)) }
+
 fn Worker.run_all_in_reach(edit self, job: J) {
+  while take @find_task() is some(held) { @run(job, held, @tuning.nesting) }
+}
+
+inline fn Worker.find_task(edit self) -> Held<J.Task>? {
+  // It only takes others' tasks when it has none of its own, so that its deque has room for them.
+  claim before Worker.draw(_) { has_found_deque_empty<J>() }
+  claim before Worker.steal(_) {
+    has_found_deque_empty<J>() and last Worker.draw returned false
+  }
+
+  // It only gives up if it has found the backlog and the other deques empty too.
+  claim if result is none {
+    has_found_deque_empty<J>() and last Worker.draw returned false and Worker<J>.steal returned none
+  }
+
   loop {
     if take @pop() is some(held) {
       @report.popped += 1
-      @run(job, held, @tuning.nesting)
-    } else if not @draw() {
-      held = @steal() else return
-      @report.stolen += 1
-      @run(job, held, @tuning.nesting)
+      return held
     }
+
+    if not @draw() { break }
   }
+
+  held = try @steal()
+  @report.stolen += 1
+  held
 }
 
 fn Worker.pop(edit self) -> Held<J.Task>? {
@@ -208,6 +252,8 @@ fn Worker.pop(edit self) -> Held<J.Task>? {
   claim every Deques<J.Task>.pop_oldest(owner) returned task {
     owner == @index and holds(result, task)
   }
+
+  claim not @was_full
 
   @was_full = false
   task = if @should_fill() { Deques<J.Task>.pop_oldest(@index) } else { Deques<J.Task>.pop(@index) }
@@ -248,6 +294,10 @@ inline fn Worker.offer(edit self, take held: Held<J.Task>) -> Held<J.Task>? {
 
   claim holds(result, if Deques<J.Task>.push returned some(_) { none } else { some(held.task) })
 
+  // It only goes without the lock if it was refused before, and no thief has signaled since.
+  claim Deques<J.Task>.push called
+    or (old @was_full and last Signal.count(:room) returned count and count == old @seen_room)
+
   Held { task } = take held
   if not @is_still_full() and @push(task) { none } else { Held { task } }
 }
@@ -257,6 +307,14 @@ inline fn Worker.is_still_full(self) -> Bool { @was_full and Signal.room.count()
 
 // Returns false if the deque is full.
 fn Worker.push(edit self, task: J.Task) -> Bool {
+  claim after Deques<J.Task>.push(_, _) returned some(:awaited) { has_announced<J>() }
+
+  // What it remembers is a refusal, and a count from before that.
+  claim @was_full == Deques<J.Task>.push returned none
+  claim @seen_room == old @seen_room
+    or (last Signal.count(:room) returned count and count == @seen_room)
+  claim before Signal.count(_) { Deques<J.Task>.push never called }
+
   if @was_full { @seen_room = Signal.room.count() }
   stored = Deques<J.Task>.push(@index, task)
   @was_full = stored is none
@@ -268,6 +326,7 @@ fn Worker.push(edit self, task: J.Task) -> Bool {
 fn Worker.shelve(self, take held: Held<J.Task>) -> Held<J.Task>? {
   claim Backlog<J.Task>.stock.calls.size == 1
   claim before Backlog<J.Task>.stock(tasks) { identical(tasks, [held.task]) }
+  claim after Backlog<J.Task>.stock(_) returned count { count == 0 or Worker.announce_stock called }
   claim holds(result, if Backlog<J.Task>.stock returned 0 { some(held.task) } else { none })
 
   Held { task } = take held
@@ -322,6 +381,8 @@ fn Worker.draw(edit self) -> Bool {
     owner == old @index and any Backlog<J.Task>.draw(drawn) returned _ { identical(drawn, loot) }
   }
 
+  claim after Deques<J.Task>.unload(_, _) returned :awaited { has_announced<J>() }
+
   if @has_drained_backlog() { return false }
   stock = Signal.stock.count()
   Backlog<J.Task>.draw(edit @loot)
@@ -374,6 +435,13 @@ fn Worker.steal(edit self) -> Held<J.Task>? {
       }
   }
 
+  claim after Deques<J.Task>.unload(_, _) returned :awaited { has_announced<J>() }
+
+  // If it got as much as a full deque gives, it tells the victim that there may be room.
+  claim after Deques<J.Task>.steal_half(_, taken) returned _ {
+    taken.size < @capacity - @capacity / 2 or Signal.raise(:room) called
+  }
+
   start = @victims.below(@pool_size)
   for offset in 0..@pool_size {
     invariant every other in 0..@pool_size {
@@ -413,3 +481,9 @@ spec fn is_run_of<Task: Plain>(part: [Task], tasks: [Task], start: Int) -> Bool 
 }
 
 spec fn count_dealt<J: Job>() -> Int { Deques<J.Task>.deal.calls.sum(call => call.result else 0) }
+
+spec fn has_announced<J: Job>() -> Bool { Worker<J>.announce(signal: :news) called }
+
+spec fn has_found_deque_empty<J: Job>() -> Bool {
+  Worker<J>.pop returned none and after Worker.draw(_) returned true { Worker<J>.pop returned none }
+}

@@ -125,13 +125,13 @@ test "a worker that draws on the backlog wakes a thief that had found its deque 
 test "a worker never overlooks a task that's stocked just as it finds the backlog empty" {
   Signal.stock.raise()
   bell = tasks.Notify.new()
-  before = Signal.news.count()
+  before = new_worker(0).count_news()
   simulate(only: [], () => cores.each(2, index => {
     var worker = Worker<Chain>.new(index, 2, 4, Tuning {}, bell)
     if index == 1 {
       _ = worker.stock([1])
     } else if not worker.draw() {
-      expect worker.rest_until(() => Signal.news.count() != before)
+      expect worker.rest(before)
       expect worker.draw()
     }
   }))
