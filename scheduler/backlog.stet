@@ -16,7 +16,7 @@ pub port Backlog<Task: Plain> {
 }
 
 // The list's room is only reserved, so it takes no memory until tasks are put there.
-pub locked type LockedBacklog<Task: Plain> { tasks: List<Task>, capacity: Size }
+pub locked type LockedBacklog<Task: Plain> { pub readonly tasks: List<Task>, capacity: Size }
   where tasks.size <= capacity
   claim every method { @capacity == old @capacity }
 
@@ -29,7 +29,7 @@ pub fn LockedBacklog.new(capacity: Size) -> LockedBacklog<Task> {
 }
 
 pub LockedBacklog<Task> is Backlog<Task> {
-  fn stock(edit self, tasks: [Task]) -> Size {
+  internal fn stock(edit self, tasks: [Task]) -> Size {
     claim result == min(tasks.size, @capacity - old @tasks.size)
     claim @tasks.size == old @tasks.size + result
     claim every i in 0..old @tasks.size { identical(@tasks[i], (old @tasks)[i]) }
@@ -40,7 +40,7 @@ pub LockedBacklog<Task> is Backlog<Task> {
     count
   }
 
-  fn draw(edit self, edit loot: Ring<Task>) {
+  internal fn draw(edit self, edit loot: Ring<Task>) {
     claim never allocates
     spec drawn = min(old @tasks.size, old loot.capacity() - old loot.size)
     claim @tasks.size == old @tasks.size - drawn and loot.size == old loot.size + drawn

@@ -50,7 +50,7 @@ pub port Board<Job: Copy + Owned> {
 
 pub locked type LockedBoard<Job: Copy + Owned> {
   job: Frozen<Job>? = none,
-  joined: Size = 0,
+  pub readonly joined: Size = 0,
   total: Report = Report {},
   is_closed: Bool = false,
 }
@@ -64,7 +64,7 @@ pub fn LockedBoard.new() -> LockedBoard<Job> {
 }
 
 pub LockedBoard<Job> is Board<Job> {
-  fn open(edit self, take job: Frozen<Job>) {
+  internal fn open(edit self, take job: Frozen<Job>) {
     claim old @joined == 0 and @joined == 1
     claim identical(@job, some(job)) and @total == Report {}
 
@@ -74,7 +74,7 @@ pub LockedBoard<Job> is Board<Job> {
     @total = Report {}
   }
 
-  fn join(edit self) -> Joining<Job> {
+  internal fn join(edit self) -> Joining<Job> {
     claim (result is :joined(_)) == (old @joined > 0)
     claim (result is :closed) == (old @joined == 0 and @is_closed)
     claim if result is :joined(given) { identical(some(given), @job) }
@@ -87,7 +87,7 @@ pub LockedBoard<Job> is Board<Job> {
     :joined(job)
   }
 
-  fn leave(edit self, report: Report) -> Report? {
+  internal fn leave(edit self, report: Report) -> Report? {
     claim @joined == old @joined - 1 and (result is not none) == (@joined == 0)
     claim @total.is_sum_of(old @total, report)
     claim if result is some(total) { total == @total } else { identical(@job, old @job) }
@@ -99,7 +99,7 @@ pub LockedBoard<Job> is Board<Job> {
     @total
   }
 
-  fn close(edit self) {
+  internal fn close(edit self) {
     claim identical(self, LockedBoard { ..old self, is_closed: true })
 
     @is_closed = true

@@ -37,8 +37,8 @@ pub port Deques<Task: Plain> {
 // Keeping `is_awaited` under the deque's own lock lets a push learn that it should wake somebody
 // without touching anything that all of the workers share.
 pub locked type LockedDeque<Task: Plain> {
-  tasks: Ring<Task>,
-  is_awaited: Bool = false,
+  pub readonly tasks: Ring<Task>,
+  pub readonly is_awaited: Bool = false,
 
   // The deques lie side by side in a List. Without this they'd share cache lines, which processors
   // fetch in pairs, and each worker's pushes and pops would slow its neighbors'.
@@ -53,7 +53,7 @@ pub fn LockedDeque.new(capacity: Capacity) -> LockedDeque<Task> {
 }
 
 pub LockedDeque<Task> is Deques<Task> {
-  fn push(edit self, _owner: Int, task: Task) -> Stored? {
+  internal fn push(edit self, _owner: Int, task: Task) -> Stored? {
     claim never allocates
     claim (result is none) == (old @tasks.size == @tasks.capacity())
     claim @tasks.size == old @tasks.size + Int(result is not none)
@@ -65,7 +65,7 @@ pub LockedDeque<Task> is Deques<Task> {
     if @tasks.push(task) { @answer_thieves() } else { none }
   }
 
-  fn deal(edit self, _owner: Int, tasks: [Task]) -> Size {
+  internal fn deal(edit self, _owner: Int, tasks: [Task]) -> Size {
     claim never allocates
     claim result == min(tasks.size, @tasks.capacity() - old @tasks.size)
     claim @tasks.size == old @tasks.size + result
@@ -77,7 +77,7 @@ pub LockedDeque<Task> is Deques<Task> {
     @tasks.fill_from(tasks)
   }
 
-  fn pop(edit self, _owner: Int) -> Task? {
+  internal fn pop(edit self, _owner: Int) -> Task? {
     claim never allocates
     claim (result is none) == (old @tasks.size == 0)
     claim @tasks.size == max(old @tasks.size - 1, 0)
@@ -88,7 +88,7 @@ pub LockedDeque<Task> is Deques<Task> {
     @tasks.pop()
   }
 
-  fn pop_oldest(edit self, _owner: Int) -> Task? {
+  internal fn pop_oldest(edit self, _owner: Int) -> Task? {
     claim never allocates
     claim (result is none) == (old @tasks.size == 0)
     claim @tasks.size == max(old @tasks.size - 1, 0)
@@ -99,7 +99,7 @@ pub LockedDeque<Task> is Deques<Task> {
     @tasks.pop_oldest()
   }
 
-  fn steal_half(edit self, _owner: Int, edit loot: Ring<Task>) {
+  internal fn steal_half(edit self, _owner: Int, edit loot: Ring<Task>) {
     claim never allocates
     spec taken = old @tasks.size - old @tasks.size / 2
     claim @tasks.size == old @tasks.size - taken and loot.size == old loot.size + taken
@@ -112,7 +112,7 @@ pub LockedDeque<Task> is Deques<Task> {
     @tasks.move_oldest(@tasks.size - @tasks.size / 2, edit loot)
   }
 
-  fn unload(edit self, _owner: Int, edit loot: Ring<Task>) -> Stored {
+  internal fn unload(edit self, _owner: Int, edit loot: Ring<Task>) -> Stored {
     claim never allocates
     claim loot.size == 0 and @tasks.size == old @tasks.size + old loot.size
     claim @tasks.matches(0, old @tasks, 0, old @tasks.size)
