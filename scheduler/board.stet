@@ -52,7 +52,7 @@ pub locked type LockedBoard<Job: Copy + Owned> {
   job: Frozen<Job>? = none,
   pub readonly joined: Size = 0,
   total: Report = Report {},
-  is_closed: Bool = false,
+  pub readonly is_closed: Bool = false,
 }
   claim (@job is none) == (@joined == 0)
   claim every method except [close] { @is_closed == old @is_closed }
