@@ -60,6 +60,19 @@ test "a task runs on the spot only until a theft or a pop has made room" {
   expect owner.report.run_inline == 5
 }
 
+test "a worker with a full deque hears of a theft, whatever the capacity" {
+  capacity = each(1..=7)
+  bell = tasks.Notify.new()
+  var owner = Worker<Chain>.new(0, 2, capacity, Tuning {}, bell)
+  var thief = Worker<Chain>.new(1, 2, capacity, Tuning {}, bell)
+  with Deques = List.filled_by(2, _ => LockedDeque<Int>.new(capacity)) {
+    spawn_all(edit owner, List.filled(capacity + 2, 1))
+    expect owner.is_still_full()
+    expect steal_task(edit thief) is not none
+    expect not owner.is_still_full()
+  }
+}
+
 test "a thief runs one task of its loot, and counts the rest as moved" {
   var owner = new_worker(0), thief = new_worker(1)
   spawn_all(edit owner, [1; 4])
