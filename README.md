@@ -17,7 +17,7 @@ none, it sleeps until there are. A task that finds its deque full runs on the sp
 
     stet build demo/main.stet -o tmp/galaxies
     tmp/galaxies                 # 50,000 stars and 12 steps, on every core
-    tmp/galaxies --verify        # also compares every force with a single thread's
+    tmp/galaxies --verify        # also runs it on one thread, and compares every force
     tmp/galaxies --steps 200     # long enough to see the collision pull out tails
     tmp/galaxies --capacity 2    # makes most of the tasks run on the spot
 

@@ -17,7 +17,7 @@ data Arguments {
   steps: Positive = 12,
   workers: WorkerCount?,     // threads, or one for each core if it's left out
   capacity: Positive = 256,  // the most tasks that can wait in each worker's deque
-  verify: Bool,              // work out the forces again on one thread, and compare them
+  verify: Bool,              // run it all again on one thread, and compare the forces
 }
 
 Arguments is cli.Cli {}

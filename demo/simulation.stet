@@ -112,18 +112,26 @@ fn Sky.exchange_part(edit self, number: Size, take part: Part) -> Part {
   replace(edit @tree[number], part)
 }
 
-// Whether a plain loop on this thread gets the very same bits.
-fn Field.agrees_with(self, pulls: [GroupPulls]) -> Bool {
-  for part in @tree {
-    for group in 0..part.group_count() {
-      stored = pulls[part.start / group_size + group]
-      for lane, pull in pull_on_group(@tree, part.group(group)) {
-        if bits_of(pull) != bits_of(stored[lane]) { return false }
-      }
-    }
+// Takes a step on this thread alone, and returns the pulls. It has its own stars, order and tree,
+// so nothing that the workers get wrong can reach it.
+fn step_alone(edit stars: List<Star>) -> List<GroupPulls> {
+  var order = Order.new(), parts = tree.parts_for(stars.size, 1)
+  order.sort(stars, Bounds.around(stars))
+  parts[0].rebuild(stars, order)
+  tree.join(edit parts)
+
+  groups = List.filled_by(parts[0].group_count(), number => parts[0].group(number))
+  pulls = groups.map(group => pull_on_group(parts, group))
+  for place, edit star in stars {
+    star = groups[place / group_size][place % group_size]
+    move(edit star, pulls[place / group_size][place % group_size])
   }
 
-  true
+  pulls
+}
+
+fn have_same_bits(a: [GroupPulls], b: [GroupPulls]) -> Bool {
+  a.flat_map(group => group.map(bits_of)) == b.flat_map(group => group.map(bits_of))
 }
 
 fn bits_of(pull: Pull) -> [u32; 4] {
@@ -134,7 +142,7 @@ fn bits_of(pull: Pull) -> [u32; 4] {
 pub data Simulation {
   stars: List<Star>,
   steps: Size,
-  verifies: Bool = false,  // Whether to work out each step's forces again on one thread.
+  verifies: Bool = false,  // Whether to run it on one thread too, and compare the forces.
 }
 
 pub data Step {
@@ -171,6 +179,7 @@ Stepper is Driver {
 
   fn drive(self, run_batch: fn(Frozen<Field>, [Chore]) -> Report) -> Outcome {
     var field = Frozen.of(Field {}), sky = Results.exchange(Sky {}), steps = List<Step>()
+    var alone = if @verifies { copy sky.stars } else { [] }
     builds = List.filled_by(sky.tree.size, number => Chore.build(number))
     pulls = List.filled_by(sky.tree.size, part => {
       Chore.pull(Groups { part, start: 0, end: sky.tree[part].group_count() })
@@ -203,7 +212,7 @@ Stepper is Driver {
         busy: sky.tally.busy,
         batch_time: ended - batch_started,
         total_time: ended - started,
-        is_verified: @verifies and field.agrees_with(sky.pulls),
+        is_verified: @verifies and have_same_bits(sky.pulls, step_alone(edit alone)),
       })
 
       field.edit_value(value => swap(edit value.tree, edit sky.tree))

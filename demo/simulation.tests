@@ -1,7 +1,6 @@
 import ./galaxies
 import ./plain { plain_pull, plain_tree }
 import ./star { Vector }
-import ./trees { all_groups, tree_of }
 
 // The same steps in a plain loop, with no scheduler.
 fn plain_run(start: [Star], steps: Int) -> List<Star> {
@@ -25,13 +24,35 @@ test "the stars end up exactly where one thread puts them, however the threads i
   expect outcome.steps.all(step => step.report.tasks_run() == 5)
 }
 
+test "the run that verifies takes the plain loop's steps" {
+  start = galaxies.about_to_collide(each(1, 16, 70))
+  var stars = copy start
+  for _ in 0..2 { _ = step_alone(edit stars) }
+  expect stars == plain_run(start, 2)
+}
+
 test "verifying notices a force that's off by one bit" {
-  field = Field { tree: tree_of(galaxies.about_to_collide(40), 2) }
-  var pulls = all_groups(field.tree).map(group => pull_on_group(field.tree, group))
-  expect field.agrees_with(pulls)
+  var stars = galaxies.about_to_collide(40)
+  expected = step_alone(edit stars)
+  var pulls = copy expected
+  expect have_same_bits(pulls, expected)
   edit z = pulls[2][7].acceleration.z
   z = F32.from_bits(z.bits() ^ 1)
-  expect not field.agrees_with(pulls)
+  expect not have_same_bits(pulls, expected)
+}
+
+test "verifying notices if the workers build a different tree" {
+  stars = galaxies.about_to_collide(70)
+  is_wrong = each(false, true)
+
+  // In a box that's too large, the stars fall into other cells.
+  var bounds = Bounds.around(stars)
+  if is_wrong { bounds.low.x -= 7.0 }
+  pulls = List.filled(5, [Pull {}; group_size])
+  with Results = Sky { stars, tree: tree.parts_for(70, 3), pulls, tally: Tally { bounds } } {
+    outcome = stealing.with_pool(Options { workers: 3 }, Stepper { steps: 2, verifies: true })
+    expect outcome.steps.map(step => step.is_verified) == [not is_wrong, not is_wrong]
+  }
 }
 
 test "a planet goes around its sun in the time that Kepler gave" {
