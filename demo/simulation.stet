@@ -99,6 +99,16 @@ type Sky {
 }
 
 fn Sky.store(edit self, group: Size, moved: Group, pulls: GroupPulls, tally: Tally) {
+  // A group only writes to its own places.
+  claim @stars.size == old @stars.size and @pulls.size == old @pulls.size
+  claim every i, star in @stars {
+    identical(star, if i / group_size == group { moved[i % group_size] } else { (old @stars)[i] })
+  }
+
+  claim every i, stored in @pulls {
+    identical(stored, if i == group { pulls } else { (old @pulls)[i] })
+  }
+
   first = group * group_size
   count = min(@stars.size - first, group_size)
   @stars[first..first + count].copy_from(moved[..count])

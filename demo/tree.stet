@@ -50,6 +50,17 @@ pub fn Part.empty() -> Part { Part {} }
 
 // Divides the stars evenly among `count` parts, or fewer if there aren't that many groups.
 pub fn parts_for(stars: Size, count: Size) -> List<Part> {
+  require count > 0
+
+  // Each star is in just one part, and no cut falls inside a group.
+  claim result.size == min(count, stars.ceil_div(group_size))
+  claim if stars > 0 {
+    result[0].start == 0 and result[result.size - 1].end == stars
+  }
+
+  claim every i in 1..result.size { result[i].start == result[i - 1].end }
+  claim every part in result { part.start % group_size == 0 and part.start < part.end }
+
   groups = stars.ceil_div(group_size)
   parts = min(count, groups)
   List.filled_by(parts, i => Part {
