@@ -8,7 +8,7 @@
   in a backlog of a fixed size, since a long one would otherwise leave every other thread idle.
 - **May a long chain of tasks run out of stack?** A task that finds its deque full runs on the spot,
   and nothing may be allocated, so some chains have to nest. Here a worker makes room where it can,
-  and otherwise the program stops with `Depth`. That's the one exception to rules 1 to 3.
+  and otherwise the program stops with `Depth`, before the batch is done.
 
 ## Rules that must always hold
 1. Every task runs exactly once, whether it's popped, stolen or run on the spot.

@@ -138,28 +138,71 @@ fn main() {
 
 ## How sure it is
 
-**Proved,** of each operation that returns:
+The proofs are in three layers. They only cover calls that return, and so not a panic or running out
+of stack.
+
+**Proved of each operation** on a deque, the backlog or the board:
 - A deque never holds more than its capacity, and refuses a task only when it's full.
 - A push, a deal, a pop from either end or a theft loses no task, repeats none, and keeps the rest
   in order. A thief gets the older half, rounded up.
 - The backlog takes as many tasks as fit, and stocking it or drawing on it loses and repeats none.
-- A thief that finds a deque empty marks it, and the next push or unloading of loot there learns of
-  it. A deal forgets the mark, since it's followed by waking everyone.
-- A batch is declared finished exactly when the last worker leaves it, and can't be joined until
-  the next begins.
+- A thief that finds a deque empty marks it. The next push or unloading of loot there learns of the
+  mark and clears it. A deal just clears it, since it's followed by waking everyone.
+- A worker joins the job that was opened. A batch is declared finished exactly when the last worker
+  leaves it, with the sum of their reports, and can't be joined until the next begins. Once the pool
+  is closed and no batch is under way, anyone who asks to join is told so.
 
-**Checked by the compiler:** there are no data races, no thread holds two of the scheduler's locks
-at once, and the deques' own code doesn't allocate.
+**Proved of each worker's code,** whatever the others do:
+- Each of a batch's first tasks is dealt, put in the backlog or spawned, just once. Whatever a
+  worker pops, draws or steals reaches its hands or its own deque, and a thief counts what it moved.
+- It only takes tasks while it's in a batch. It only leaves when it has found its own deque, the
+  backlog and every other deque empty, since it last stored a task.
+- The leader only returns when the board says that the batch is finished, and with its report.
+- It announces that it has opened a batch, finished one for the leader, stocked the backlog, stored
+  tasks in a marked deque or closed the pool. Each announcement raises a counter and then rings the
+  bell that the others wait on.
+- Before it rests, it reads those counters and then looks for work. It never rests inside a batch.
+- It only takes its deque to be full if that refuses a task, or has refused one and no thief has
+  signaled since. A thief that may have robbed a full deque always signals.
 
-**Only tested:** how the workers put those operations together, and the counters that tell them of
-changes without a lock. So it's tested, and not proved, that every task runs exactly once, that it
-runs on the spot only if its deque is full, that a batch returns only when it's done, that the pool
-never hangs, and that no worker sleeps while a task waits. The tests try simulated interleavings,
-and real pools of up to 256 threads. That the backlog doesn't allocate is tested for stocking it.
+The claims that span a whole batch are in scheduler/conduct.stet. They're proved with a stand-in
+job, whose tasks may spawn any children.
 
-The demo is only tested too. Its forces are compared bit for bit with a single thread's and with a
-plain tree and walk, and for accuracy with a direct sum.
+**Proved of any number of workers that keep those rules,** however they interleave:
+- When a batch finishes, no task is waiting, in a worker's hands or still running, and as many have
+  ended as were given or spawned.
+- No wake-up is lost. If a worker rests while there's a task that it could steal or draw, a new
+  batch or a closed pool, or the leader rests after its batch has finished, then there's news or
+  someone is about to give it.
+- When a worker takes its deque to be full without the lock, it is, unless a thief has just made
+  room and is about to signal.
 
-**Measured by hand:** the pool as a whole allocates nothing once its threads have started. Runs of
-100 and of 5,000 batches left heap logs of the same size. The backlog's room is reserved at startup,
-and only becomes resident memory when it's used.
+These are the models in scheduler/models/. They use the real deques, backlog and board, but have
+steps in place of the workers' code. That those steps match the second layer's claims is only
+checked by reading. They also assume that a counter only rises, and that a wake reaches every
+thread.
+
+**Checked by the compiler:** a task in a worker's hands can't be copied or dropped, and tasks only
+move through the functions that have those claims. There are no data races, and no thread holds two
+of the scheduler's locks at once. The deques' operations and drawing on the backlog don't allocate.
+
+**Checked at run time,** with a panic: a deque has room for its owner's loot, and for a task that it
+has just given up, and a batch doesn't open while another is under way.
+
+**Only tested:**
+- The pool from end to end: that every task runs exactly once, that a batch returns only when it's
+  done, and that it does return. The proofs rule out a lost task and a lost wake-up, but don't show
+  that a loop ends. The tests try simulated interleavings, and real pools of up to 256 threads.
+- Starting and stopping the pool, the call of the job's `run`, that a child is offered to the deque
+  before it's run on the spot, the bell, a cancel, the choice of the newest or the oldest task, and
+  the counts of tasks popped, stolen and run inline.
+- That the pool allocates nothing after startup. test/heap.sh compares the heap's log after 60,000
+  batches and after none. It has every large block and a sample of the small ones, so it could miss
+  a small allocation that's rare. The backlog's room is reserved at startup, and only becomes
+  resident memory when it's used.
+- How long a chain can be. Four walks of three million links, each with a side task, run on 1, 2 and
+  4 workers, and so do walks of 250,000 in deques that are too small to keep them off the stack.
+- The demo. Its forces are compared bit for bit with a plain tree and walk, and for accuracy with a
+  direct sum. `--verify` compares them with a whole run on one thread, which has its own stars and
+  tree. It's only proved that the tree's parts divide the stars without gaps or overlaps, and that a
+  group's stars and forces are stored in its own places.

@@ -4,7 +4,7 @@
 // a worker joins the batch before it takes any task, and leaves only when its hands and its deque
 // are empty. Nobody else adds to that deque once the batch has begun, and the leader finds every
 // deque empty before it leaves. Whoever stocks the backlog finds that empty before leaving too. So
-// when the last worker leaves, no task remains.
+// when the last worker leaves, no task remains. models/finishing.stet proves that.
 
 // What happened in a batch. Each task is counted in exactly one of the first three fields.
 pub data Report {

@@ -270,7 +270,7 @@ fn Worker.should_fill(self) -> Bool {
 fn Worker.run(edit self, job: J, take held: Held<J.Task>, levels: Size) {
   Held { task } = take held
 
-  // allow(may-not-terminate): this nests no deeper than the job's own generations of tasks.
+  // allow(may-not-terminate): this nests at most twice as deep as the job's generations of tasks.
   job.run(@index, task, child => @spawn(job, Held { task: child }, levels))
 }
 
@@ -281,7 +281,7 @@ inline fn Worker.spawn(edit self, job: J, take held: Held<J.Task>, levels: Size)
   // allow(may-not-terminate): `make_room` only runs tasks for one call at a time.
   if levels == 0 { @make_room(job) }
 
-  // allow(may-not-terminate): this nests no deeper than the job's own generations of tasks.
+  // allow(may-not-terminate): this nests at most twice as deep as the job's generations of tasks.
   @run(job, refused, if levels == 0 { @tuning.nesting } else { levels - 1 })
 }
 
