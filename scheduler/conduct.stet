@@ -9,7 +9,7 @@ import ./backlog { Backlog }
 import ./board { Board, Report }
 import ./deques { Deques }
 import ./job { Job }
-import ./worker { Worker }
+import ./worker { Worker, has_offered }
 
 pub port Children {
   next(parent: Int) -> Int?
@@ -68,6 +68,13 @@ pub fn lead(edit leader: Worker<AnyJob>, job: Frozen<AnyJob>, roots: [Int]) -> R
   claim not is_in_batch()
 
   leader.lead(job, roots)
+}
+
+// `lead` counts each of these calls as giving out a root.
+pub fn spawn_root(edit leader: Worker<AnyJob>, root: Int) {
+  claim has_offered<AnyJob>(root)
+
+  leader.spawn_root(AnyJob {}, root)
 }
 
 pub fn help(edit helper: Worker<AnyJob>) {

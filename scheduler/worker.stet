@@ -58,6 +58,10 @@ pub fn Worker.new(
   tuning: Tuning,
   bell: tasks.Notify,
 ) -> Worker<J> {
+  // It begins as the models' workers do.
+  claim not result.was_full and result.drained_stock == 0
+  claim result.index == index and result.pool_size == pool_size and result.capacity == capacity
+
   loot = Ring<J.Task>.new(capacity.ceil_div(2))
   Worker { index, pool_size, capacity, tuning, loot, victims: random.new(index), bell }
 }
@@ -119,7 +123,7 @@ fn Worker.hand_out(edit self, job: J, roots: [J.Task]) {
   }
 }
 
-fn Worker.spawn_root(edit self, job: J, root: J.Task) {
+internal fn Worker.spawn_root(edit self, job: J, root: J.Task) {
   @spawn(job, Held { task: root }, @tuning.nesting)
 }
 
@@ -214,7 +218,13 @@ fn Worker.has_news(self, seen: Int) -> Bool {
 }
 
 // Waits for news, and returns false if the thread is canceled first.
-fn Worker.rest(self, seen: Int) -> Bool { @bell.wait_until(forever, () => @has_news(seen)) }
+fn Worker.rest(self, seen: Int) -> Bool {
+  // A count that was taken any later could hide news that came during the search.
+  claim Worker.has_news called
+  claim before Worker<J>.has_news(_, given) { given == seen }
+
+  @bell.wait_until(forever, () => @has_news(seen))
+}
 
 fn Worker.run_all_in_reach(edit self, job: J) {
   while take @find_task() is some(held) { @run(job, held, @tuning.nesting) }
@@ -481,6 +491,10 @@ spec fn is_run_of<Task: Plain>(part: [Task], tasks: [Task], start: Int) -> Bool 
 }
 
 spec fn count_dealt<J: Job>() -> Int { Deques<J.Task>.deal.calls.sum(call => call.result else 0) }
+
+internal spec fn has_offered<J: Job>(task: J.Task) -> Bool {
+  any Worker<J>.offer(_, held) returned _ { identical(held.task, task) }
+}
 
 spec fn has_announced<J: Job>() -> Bool { Worker<J>.announce(signal: :news) called }
 
