@@ -179,12 +179,13 @@ job, whose tasks may spawn any children.
 
 These are the models in scheduler/models/. They use the real deques, backlog and board, but have
 steps in place of the workers' code. That those steps match the second layer's claims is only
-checked by reading. They also assume that a counter only rises, and that a wake reaches every
-thread.
+checked by reading, as is that no other code changes what a worker remembers of its deque or the
+backlog. They also assume that a counter only rises, and that a wake reaches every thread.
 
-**Checked by the compiler:** a task in a worker's hands can't be copied or dropped, and tasks only
-move through the functions that have those claims. There are no data races, and no thread holds two
-of the scheduler's locks at once. The deques' operations and drawing on the backlog don't allocate.
+**Checked by the compiler:** a task in a worker's hands can't be copied or dropped without being
+unwrapped on purpose, and tasks only move through the functions that have those claims. There are no
+data races, and no thread holds two of the scheduler's locks at once. The deques' operations and
+drawing on the backlog don't allocate.
 
 **Checked at run time,** with a panic: a deque has room for its owner's loot, and for a task that it
 has just given up, and a batch doesn't open while another is under way.
