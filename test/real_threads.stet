@@ -72,6 +72,26 @@ fn check(options: Options, load: Load) {
   Console.print("{options} {load}: {report} in {Clock.monotonic() - start}")
 }
 
+// Counts the tasks that each worker has really run, since a report is only the scheduler's word.
+port Runs {
+  add(worker: Int)
+  count(worker: Int) -> Int
+}
+
+// The padding keeps the workers' counts off each other's cache lines.
+locked type RunCount { runs: Int = 0, padding: [u8; 128] = [0; 128] }
+
+RunCount is Runs {
+  fn add(edit self, _worker: Int) { @runs += 1 }
+  fn count(self, _worker: Int) -> Int { @runs }
+}
+
+fn check_count(workers: Int, report: Report, expected: Int) {
+  runs = List.filled_by(workers, worker => Runs.count(worker)).sum()
+  if runs != expected { panic("{runs} tasks ran, and not {expected}") }
+  if report.tasks_run() != expected { panic("a batch reported the wrong number of tasks") }
+}
+
 // A binary tree, in which each subtree of 4,096 leaves also has a long chain of tasks.
 type Chains { count: Int, length: Int }
 type ChainTask = split(Int) | link(Int)
@@ -79,7 +99,8 @@ type ChainTask = split(Int) | link(Int)
 Chains is Job {
   Task = ChainTask
 
-  fn run(self, _worker: Int, task: ChainTask, spawn: fn(ChainTask)) {
+  fn run(self, worker: Int, task: ChainTask, spawn: fn(ChainTask)) {
+    Runs.add(worker)
     match task {
       :split(1) => {}
       :split(count) => {
@@ -109,7 +130,8 @@ type WalkTask = empty | link(Int)
 Walks is Job {
   Task = WalkTask
 
-  fn run(self, _worker: Int, task: WalkTask, spawn: fn(WalkTask)) {
+  fn run(self, worker: Int, task: WalkTask, spawn: fn(WalkTask)) {
+    Runs.add(worker)
     if task is :link(left) and left > 1 {
       spawn(:empty)
       spawn(:link(left - 1))
@@ -127,9 +149,11 @@ Walks is Driver {
 }
 
 fn check_walks(options: Options, walks: Walks) {
-  report = stealing.with_pool(options, walks)
-  if report.tasks_run() != walks.count * (2 * walks.length - 1) { panic("a walk broke") }
-  Console.print("{options} {walks}: {report}")
+  with Runs = List.filled_by(options.workers, _ => RunCount {}) {
+    report = stealing.with_pool(options, walks)
+    check_count(options.workers, report, walks.count * (2 * walks.length - 1))
+    Console.print("{options} {walks}: {report}")
+  }
 }
 
 fn main() {
@@ -148,9 +172,11 @@ fn main() {
 
   // A worker that has filled its deque on purpose mustn't run a whole chain on its stack.
   chains = Chains { count: 16 * 4096, length: 4_000_000 }
-  report = stealing.with_pool(Options { workers: 2, capacity: 64 }, chains)
-  if report.tasks_run() != 2 * chains.count - 1 + 16 * chains.length { panic("a chain broke") }
-  Console.print("{report}")
+  with Runs = List.filled_by(2, _ => RunCount {}) {
+    report = stealing.with_pool(Options { workers: 2, capacity: 64 }, chains)
+    check_count(2, report, 2 * chains.count - 1 + 16 * chains.length)
+    Console.print("{report}")
+  }
 
   for workers in [1, 2, 4] {
     // These fill the backlog with empty tasks, and are far too long for the stack.
