@@ -1,27 +1,41 @@
 #!/bin/sh
-# The scheduler mustn't allocate after startup, so a pool that runs 60,000 batches has to leave the
-# same heap log as one that runs none. The log has every large block, and a sample for each 128 KB
-# of small ones.
+# The scheduler mustn't allocate after startup, so a pool that runs 60,000 batches has to leave as
+# many records in its heap log as one that runs none. The log has every large block, and a sample
+# for each 128 KB of small ones.
 set -e
 
 dir=$(mktemp -d)
 trap 'rm -r "$dir"' EXIT
 stet build --debug heap bench/rounds.stet -o "$dir/rounds"
 
-# Runs that many rounds on that many workers, and sets `size` to the size of the log.
+# Prints how many records a log has, apart from its notes on resident memory. Those come and go with
+# the process's peak, which it inherits from whatever started it.
+#
+# The log's second word is the size of its header. Each record's first byte is its kind: 5 is a
+# stack, whose length comes next, and the others have five words. 6 is such a note. This fails if
+# the records don't end where the log does, as they wouldn't if the format changed.
+count_records() {
+  header=$(od -A n -t u8 -j 8 -N 8 "$1")
+  od -A n -t u1 -v -w8 -j $((16 + header)) "$1" | awk '
+    left > 0 { left--; next }
+    { left = $1 == 5 ? $2 + 256 * $3 + 2 : 4; count += $1 != 6 }
+    END { print count + 0; exit left != 0 }'
+}
+
+# Runs that many rounds on that many workers, and sets `records` from the log.
 measure() {
   tasks=$(timeout 100 "$dir/rounds" --rounds "$1" --workers "$2")
   [ "$tasks" -eq $(($1 * 821767)) ]
-  size=$(cat "$dir"/rounds.*.heap | wc -c)
-  [ "$size" -gt 0 ]
+  records=$(count_records "$dir"/rounds.*.heap)
+  [ "$records" -gt 0 ]
 }
 
 for workers in 1 4; do
   measure 0 "$workers"
-  at_startup=$size
+  at_startup=$records
   rm "$dir"/rounds.*.heap
   measure 30 "$workers"
-  if [ "$size" -ne "$at_startup" ]; then
+  if [ "$records" -ne "$at_startup" ]; then
     echo "a pool of $workers allocated after startup" >&2
     stet profile "$dir"/rounds.*.heap >&2
     exit 1
