@@ -155,6 +155,9 @@ of stack.
 **Proved of each worker's code,** whatever the others do:
 - Each of a batch's first tasks is dealt, put in the backlog or spawned, just once. Whatever a
   worker pops, draws or steals reaches its hands or its own deque, and a thief counts what it moved.
+- To run a task with no children, it calls the job's `run` just once, at any depth. When it spawns
+  one, it offers that to its deque. It runs it on the spot if it's refused, and otherwise runs
+  nothing.
 - It only takes tasks while it's in a batch. It only leaves when it has found its own deque, the
   backlog and every other deque empty, since it last stored a task.
 - The leader only returns when the board says that the batch is finished, and with its report.
@@ -165,8 +168,8 @@ of stack.
 - It only takes its deque to be full if that refuses a task, or has refused one and no thief has
   signaled since. A thief that may have robbed a full deque always signals.
 
-The claims that span a whole batch are in scheduler/conduct.stet. They're proved with a stand-in
-job, whose tasks may spawn any children.
+The claims that span a whole batch or run a task are in scheduler/conduct.stet. They're proved with
+stand-in jobs: one whose tasks may spawn any children, and one whose tasks have none.
 
 **Proved of any number of workers that keep those rules,** however they interleave:
 - When a batch finishes, no task is waiting, in a worker's hands or still running, and as many have
@@ -194,13 +197,13 @@ has just given up, and a batch doesn't open while another is under way.
 - The pool from end to end: that every task runs exactly once, that a batch returns only when it's
   done, and that it does return. The proofs rule out a lost task and a lost wake-up, but don't show
   that a loop ends. The tests try simulated interleavings, and real pools of up to 256 threads.
-- Starting and stopping the pool, the call of the job's `run`, that a child is offered to the deque
-  before it's run on the spot, the bell, a cancel, the choice of the newest or the oldest task, and
-  the counts of tasks popped, stolen and run inline.
-- That the pool allocates nothing after startup. test/heap.sh compares the heap's log after 60,000
-  batches and after none. It has every large block and a sample of the small ones, so it could miss
-  a small allocation that's rare. The backlog's room is reserved at startup, and only becomes
-  resident memory when it's used.
+- Starting and stopping the pool, running a task that has children and passing those on, the bell,
+  a cancel, the choice of the newest or the oldest task, and the counts of tasks popped, stolen and
+  run inline.
+- That the pool allocates nothing after startup. test/heap.sh counts the blocks in the heap's log
+  after 60,000 batches and after none. That has every large block and a sample of the small ones, so
+  it could miss a small allocation that's rare. The backlog's room is reserved at startup, and only
+  becomes resident memory when it's used.
 - How long a chain can be. Four walks of three million links, each with a side task, run on 1, 2 and
   4 workers, and so do walks of 250,000 in deques that are too small to keep them off the stack.
 - The demo. Its forces are compared bit for bit with a plain tree and walk, and for accuracy with a

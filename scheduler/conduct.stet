@@ -9,7 +9,7 @@ import ./backlog { Backlog }
 import ./board { Board, Report }
 import ./deques { Deques }
 import ./job { Job }
-import ./worker { Worker, has_offered }
+import ./worker { Held, Worker, has_offered }
 
 pub port Children {
   next(parent: Int) -> Int?
@@ -23,6 +23,16 @@ pub AnyJob is Job {
   fn run(self, _worker: Int, task: Int, spawn: fn(Int)) {
     while Children.next(task) is some(child) { spawn(child) }
   }
+}
+
+// A proof can't count calls through the recursion that children cause, so `run` and `spawn` use a
+// job that has none.
+pub type Childless {}
+
+pub Childless is Job {
+  Task = Int
+
+  fn run(self, _worker: Int, _task: Int, _spawn: fn(Int)) {}
 }
 
 pub fn lead(edit leader: Worker<AnyJob>, job: Frozen<AnyJob>, roots: [Int]) -> Report {
@@ -77,6 +87,26 @@ pub fn spawn_root(edit leader: Worker<AnyJob>, root: Int) {
   leader.spawn_root(AnyJob {}, root)
 }
 
+internal fn run(edit worker: Worker<Childless>, take held: Held<Int>, levels: Size) {
+  // The job is given the task just once, however deep the worker's stack is.
+  claim Childless.run.calls.size == 1
+  claim before Childless.run(_, _, task, _) { task == held.task }
+
+  worker.run(Childless {}, held, levels)
+}
+
+internal fn spawn(edit worker: Worker<Childless>, take held: Held<Int>, levels: Size) {
+  // Nothing runs on the spot unless the deque has refused the task.
+  claim has_offered<Childless>(held.task)
+  claim before Childless.run(_, _, _, _) { was_refused(held.task) }
+
+  // A refused task does run, and just once unless other tasks are run to make room.
+  claim not was_refused(held.task) or Childless.run(_, _, held.task) called
+  claim Worker.make_room called or Childless.run.calls.size <= 1
+
+  worker.spawn(Childless {}, held, levels)
+}
+
 pub fn help(edit helper: Worker<AnyJob>) {
   // It only touches tasks while it's in a batch.
   claim before Worker.run_all_in_reach(_, _) { is_in_batch() }
@@ -108,6 +138,10 @@ pub fn help(edit helper: Worker<AnyJob>) {
   claim before Worker.rest(_, _) { not Board<AnyJob>.join returned :closed }
 
   helper.help()
+}
+
+spec fn was_refused(task: Int) -> Bool {
+  any Worker<Childless>.offer(_, held) returned some(_) { held.task == task }
 }
 
 spec fn is_in_batch() -> Bool {

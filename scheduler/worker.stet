@@ -26,7 +26,7 @@ pub data Tuning {
 
 // A task that's in a worker's hands. The compiler doesn't let one be copied or dropped, so it has
 // to end up in `offer`, `shelve` or `run`, just once.
-unique type Held<Task: Plain> { task: Task } must finish
+internal unique type Held<Task: Plain> { pub readonly task: Task } must finish
 
 pub type Worker<J: Job> {
   index: Int,
@@ -277,14 +277,14 @@ fn Worker.should_fill(self) -> Bool {
 }
 
 // `levels` is how many more generations can run on the spot before the worker makes room.
-fn Worker.run(edit self, job: J, take held: Held<J.Task>, levels: Size) {
+internal fn Worker.run(edit self, job: J, take held: Held<J.Task>, levels: Size) {
   Held { task } = take held
 
   // allow(may-not-terminate): this nests at most twice as deep as the job's generations of tasks.
   job.run(@index, task, child => @spawn(job, Held { task: child }, levels))
 }
 
-inline fn Worker.spawn(edit self, job: J, take held: Held<J.Task>, levels: Size) {
+internal inline fn Worker.spawn(edit self, job: J, take held: Held<J.Task>, levels: Size) {
   refused = @offer(held) else return
   @report.run_inline += 1
 
