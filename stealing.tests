@@ -221,3 +221,41 @@ test "a long task doesn't hold up the rest of a long list" with Room = Headcount
   _ = simulate(only: [], () => with_pool(options, Meeting { guests: 2, roots }))
   expect Journal.runs().map(run => run.worker).sorted() == [0, 1]
 }
+
+// Runs some batches, and returns how many bytes the whole program allocated meanwhile. That's never
+// 0 in a test, whose runner allocates for each call of a port.
+type Metered { batches: Size }
+
+// A task is the depth of a binary tree.
+type Forks {}
+
+Forks is Job {
+  Task = Int
+
+  fn run(self, _worker: Int, depth: Int, spawn: fn(Int)) {
+    if depth > 0 {
+      for _ in 0..2 { spawn(depth - 1) }
+    }
+  }
+}
+
+Metered is Driver {
+  Job = Forks
+  Result = Int
+
+  fn drive(self, run_batch: fn(Frozen<Forks>, [Int]) -> Report) -> Int {
+    job = Frozen.of(Forks {})
+    sim.bytes_allocated(
+      () => for _ in 0..@batches {
+        _ = run_batch(job, [2, 2])
+        _ = tasks.sleep(1s)
+      }
+    )
+  }
+}
+
+test "larger deques take no more memory once the driver has begun" {
+  small = with_pool(Options { workers: 2, capacity: 100 }, Metered { batches: 1 })
+  large = with_pool(Options { workers: 2, capacity: 10_000 }, Metered { batches: 1 })
+  expect large == small
+}
