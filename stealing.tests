@@ -259,3 +259,14 @@ test "larger deques take no more memory once the driver has begun" {
   large = with_pool(Options { workers: 2, capacity: 10_000 }, Metered { batches: 1 })
   expect large == small
 }
+
+test "no thread makes room for tasks once the driver has begun, however they interleave" (
+  workers: FewWorkers,
+  batches: Few,
+) {
+  // A task has 8 bytes, so even half of a deque takes four times this many. The runner's own bytes
+  // are far fewer.
+  capacity = 25_000
+  options = Options { workers, capacity }
+  expect simulate(only: [], () => with_pool(options, Metered { batches })) < capacity
+}
