@@ -20,6 +20,8 @@
 7. The forces match a single-threaded run exactly, bit for bit.
 
 ## Other rules that a user would notice
+- Startup ends when the driver begins, which waits until every thread is ready, unless a cancel or a
+  deadline comes first.
 - First tasks that don't fit in the deques or the backlog go to the calling thread's deque, and so
   run on the spot while it's full. A pool of one worker has no backlog.
 - A pool of one worker always runs its newest task first, so its order is the same on every run. In

@@ -56,7 +56,7 @@ pub trait Driver {
 pub type TaskOf<J: Job> = J.Task
 
 // Starts a pool, runs `driver` on the calling thread, stops the pool and returns the driver's
-// result. All of the scheduler's memory is allocated as the pool starts.
+// result. All of the scheduler's memory is allocated before the driver begins.
 //
 // Only main's own task can call this, as with `cores.each`. So a task or a driver can't.
 pub fn with_pool<D: Driver>(options: Options, driver: D) -> D.Result uses tasks {
@@ -64,7 +64,7 @@ pub fn with_pool<D: Driver>(options: Options, driver: D) -> D.Result uses tasks 
 }
 
 fn with_tuned_pool<D: Driver>(options: Options, tuning: Tuning, driver: D) -> D.Result {
-  bell = tasks.Notify.new()
+  (bell, all_ready) = (tasks.Notify.new(), tasks.Notify.new())
   deques = List.filled_by(options.workers, _ => LockedDeque<TaskOf<D.Job>>.new(options.capacity))
 
   // A worker that's alone has nobody to share a backlog with.
@@ -74,10 +74,15 @@ fn with_tuned_pool<D: Driver>(options: Options, tuning: Tuning, driver: D) -> D.
   with Deques = take deques,
       Backlog = take backlog,
       Board = take board,
+      Startup = Countdown { unready: options.workers },
       Outcome = Slot<D.Result> {} {
     cores.each(options.workers, index => {
       var worker = Worker<D.Job>.new(index, options.workers, options.capacity, tuning, bell)
+      if Startup.report_ready() { all_ready.wake_all() }
       if index > 0 { return worker.help() }
+
+      // A thread allocates as it starts. A cancel ends this wait, and the driver still runs.
+      _ = all_ready.wait_until(forever, () => Startup.is_over())
       Outcome<D.Result>.put(driver.drive((job, roots) => worker.lead(job, roots)))
       worker.dismiss_helpers()
     })
@@ -85,6 +90,19 @@ fn with_tuned_pool<D: Driver>(options: Options, tuning: Tuning, driver: D) -> D.
     Outcome<D.Result>.remove() else panic("the driver's thread ended without a result")
   }
 }
+
+// Counts the workers whose threads are still setting up.
+locked port Startup = Countdown { report_ready, is_over }
+
+type Countdown { unready: Size }
+
+// Returns true for the last worker.
+fn Countdown.report_ready(edit self) -> Bool {
+  @unready -= 1
+  @is_over()
+}
+
+fn Countdown.is_over(self) -> Bool { @unready == 0 }
 
 // Carries the driver's result out of its thread's closure, which can't change what it captures.
 port Outcome<T: Copy + Owned> {
