@@ -123,8 +123,9 @@ Chains is Driver {
   }
 }
 
-// Chains in which each link spawns an empty task, and then the next link.
-data Walks { count: Int, length: Int }
+// Chains in which each link spawns some empty side tasks, and then the next link. The batch lists
+// them after `empty_roots` other tasks.
+data Walks { count: Int, length: Int, sides: Int = 1, empty_roots: Int = 0 }
 type WalkTask = empty | link(Int)
 
 Walks is Job {
@@ -133,7 +134,7 @@ Walks is Job {
   fn run(self, worker: Int, task: WalkTask, spawn: fn(WalkTask)) {
     Runs.add(worker)
     if task is :link(left) and left > 1 {
-      spawn(:empty)
+      for _ in 0..@sides { spawn(:empty) }
       spawn(:link(left - 1))
     }
   }
@@ -144,14 +145,16 @@ Walks is Driver {
   Result = Report
 
   fn drive(self, run_batch: fn(Frozen<Walks>, [WalkTask]) -> Report) -> Report {
-    run_batch(Frozen.of(self), List.filled(@count, WalkTask.link(@length)))
+    roots = List.filled(@empty_roots, WalkTask.empty) + List.filled(@count, WalkTask.link(@length))
+    run_batch(Frozen.of(self), roots)
   }
 }
 
 fn check_walks(options: Options, walks: Walks) {
   with Runs = List.filled_by(options.workers, _ => RunCount {}) {
     report = stealing.with_pool(options, walks)
-    check_count(options.workers, report, walks.count * (2 * walks.length - 1))
+    in_each = walks.length + walks.sides * (walks.length - 1)
+    check_count(options.workers, report, walks.empty_roots + walks.count * in_each)
     Console.print("{options} {walks}: {report}")
   }
 }
@@ -182,6 +185,17 @@ fn main() {
     // These fill the backlog with empty tasks, and are far too long for the stack.
     check_walks(Options { workers }, Walks { count: 1, length: 3_000_000 })
     check_walks(Options { workers }, Walks { count: 4, length: 3_000_000 })
+
+    // On one worker, the first of these takes the deque's last place, and the second is refused.
+    for sides in 0..=2 {
+      check_walks(
+        Options { workers },
+        Walks { count: 2, length: 3_000_000, sides, empty_roots: 255 },
+      )
+    }
+
+    // A side task takes the room that was made for the link.
+    check_walks(Options { workers, capacity: 1 }, Walks { count: 1, length: 3_000_000, sides: 2 })
 
     // With no room for both of a link's children, a walk is all on the stack. README.md gives this
     // length.
