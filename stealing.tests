@@ -270,3 +270,68 @@ test "no thread makes room for tasks once the driver has begun, however they int
   options = Options { workers, capacity }
   expect simulate(only: [], () => with_pool(options, Metered { batches })) < capacity
 }
+
+// Follows how many tasks are on each worker's stack.
+locked port Stacks = Depths { enter, leave, deepest }
+
+type Depths { now: [Int; 4] = [0; 4], most: Int = 0 }
+
+fn Depths.enter(edit self, worker: Int) {
+  @now[worker] += 1
+  @most = max(@most, @now[worker])
+}
+
+fn Depths.leave(edit self, worker: Int) { @now[worker] -= 1 }
+fn Depths.deepest(self) -> Int { @most }
+
+// The rest of a chain. Each link spawns the next, between some older and some younger side tasks.
+// The older ones are short chains themselves.
+data Link { left: Size = 0, sides: Sides = Sides {} }
+data Sides { older: Few = 0, older_left: Few = 0, younger: Few = 0 }
+
+fn Link.count_tasks(self) -> Int {
+  1 + @left * (1 + @sides.older * (1 + @sides.older_left) + @sides.younger)
+}
+
+type Chains { roots: List<Link> }
+
+Chains is Job {
+  Task = Link
+
+  fn run(self, worker: Int, link: Link, spawn: fn(Link)) {
+    Stacks.enter(worker)
+    if link.left > 0 {
+      for _ in 0..link.sides.older { spawn(Link { left: link.sides.older_left }) }
+      spawn(Link { ..link, left: link.left - 1 })
+      for _ in 0..link.sides.younger { spawn(Link {}) }
+    }
+
+    Stacks.leave(worker)
+  }
+}
+
+Chains is Driver {
+  Job = Chains
+  Result = Report
+
+  fn drive(self, run_batch: fn(Frozen<Chains>, [Link]) -> Report) -> Report {
+    run_batch(Frozen.of(self), @roots)
+  }
+}
+
+// Each entry is a chain, or else a single task.
+type ChainShapes = List<Sides?> where it.size <= 6
+
+test "no mix of chains nests half as deep as one is long, whatever room there is" (
+  capacity: SmallCapacity,
+  limits: (Few, Few),
+  shapes: ChainShapes,
+) with Stacks = Depths {} {
+  length = 50
+  roots = shapes.map(shape => shape.map(sides => Link { left: length, sides }) else Link {})
+  tuning = Tuning { backlog_capacity: limits.0, pops_before_filling: limits.1, nesting: 3 }
+  options = Options { workers: each(1, 2), capacity }
+  report = simulate(only: [], () => with_tuned_pool(options, tuning, Chains { roots }))
+  expect report.tasks_run() == roots.sum(root => root.count_tasks())
+  expect Stacks.deepest() < length / 2
+}
