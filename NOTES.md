@@ -8,7 +8,8 @@
   in a backlog of a fixed size, since a long one would otherwise leave every other thread idle.
 - **May a long chain of tasks run out of stack?** A task that finds its deque full runs on the spot,
   and nothing may be allocated, so some chains have to nest. Here a worker makes room where it can,
-  and otherwise the program stops with `Depth`, before the batch is done.
+  and otherwise the program stops with `Depth`, before the batch is done. README.md says which
+  chains those are. The alternative is a backlog that grows when it has to, which breaks rule 6.
 
 ## Rules that must always hold
 1. Every task runs exactly once, whether it's popped, stolen or run on the spot.

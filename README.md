@@ -128,11 +128,12 @@ fn main() {
 - **For the same result on every run,** have each task store its result in a place of its own, as
   the demo does. Floats that are added up as tasks finish depend on the order.
 - **Split a range in halves, and not into a chain.** A child that runs on the spot is on its
-  parent's stack. Every thousand generations or so, a worker makes room for a chain's next link. It
+  parent's stack. After a thousand generations or so, a worker makes room for a chain's next link. It
   moves its waiting tasks to the backlog, or if they don't fit, runs the newer half of them. That
-  won't help if a link's children need more than half of a deque, or if those tasks are long chains
-  too. Then the stack sets the limit. It's tested to hold 250,000 generations of a small task, and
-  runs out at two or three times that, or sooner if a task or its locals are large.
+  may not help if the link is spawned before siblings that have children, or that number over a
+  thousand with the older ones, so spawn it last. Otherwise the stack sets the limit. It's tested to
+  hold 250,000 generations of a small task, and may run out soon after that, or sooner if a task
+  or its locals are large.
 - A task can't wait or fail, and a driver can't fail, so report errors as values. A panic ends the
   program.
 
@@ -156,8 +157,8 @@ of stack.
 - Each of a batch's first tasks is dealt, put in the backlog or spawned, just once. Whatever a
   worker pops, draws or steals reaches its hands or its own deque, and a thief counts what it moved.
 - To run a task with no children, it calls the job's `run` just once, at any depth. When it spawns
-  one, it offers that to its deque. It runs it on the spot if it's refused, and otherwise runs
-  nothing.
+  one, it offers that to its deque. It runs it on the spot, once, if it's refused, and otherwise
+  runs nothing. That leaves out making room beforehand, deep in a chain, which is only tested.
 - It only takes tasks while it's in a batch. It only leaves when it has found its own deque, the
   backlog and every other deque empty, since it last stored a task.
 - The leader only returns when the board says that the batch is finished, and with its report.
@@ -204,8 +205,9 @@ has just given up, and a batch doesn't open while another is under way.
   after 60,000 batches and after none. That has every large block and a sample of the small ones, so
   it could miss a small allocation that's rare. The backlog's room is reserved at startup, and only
   becomes resident memory when it's used.
-- How long a chain can be. Four walks of three million links, each with a side task, run on 1, 2 and
-  4 workers, and so do walks of 250,000 in deques that are too small to keep them off the stack.
+- How long a chain can be. A generated test measures how deep mixes of chains nest. Walks of three
+  million links run on 1, 2 and 4 workers, and so do walks of 250,000 that can't be kept off the
+  stack.
 - The demo. Its forces are compared bit for bit with a plain tree and walk, and for accuracy with a
   direct sum. `--verify` compares them with a whole run on one thread, which has its own stars and
   tree. It's only proved that the tree's parts divide the stars without gaps or overlaps, and that a

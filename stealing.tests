@@ -327,9 +327,11 @@ test "no mix of chains nests half as deep as one is long, whatever room there is
   limits: (Few, Few),
   shapes: ChainShapes,
 ) with Stacks = Depths {} {
-  length = 50
+  length = 64
   roots = shapes.map(shape => shape.map(sides => Link { left: length, sides }) else Link {})
-  tuning = Tuning { backlog_capacity: limits.0, pops_before_filling: limits.1, nesting: 3 }
+
+  // Each of a link's seven children gets a turn of its own, as up to 1,025 do in a real pool.
+  tuning = Tuning { backlog_capacity: limits.0, pops_before_filling: limits.1, nesting: 6 }
   options = Options { workers: each(1, 2), capacity }
   report = simulate(only: [], () => with_tuned_pool(options, tuning, Chains { roots }))
   expect report.tasks_run() == roots.sum(root => root.count_tasks())

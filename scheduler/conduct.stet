@@ -87,24 +87,24 @@ pub fn spawn_root(edit leader: Worker<AnyJob>, root: Int) {
   leader.spawn_root(AnyJob {}, root)
 }
 
-internal fn run(edit worker: Worker<Childless>, take held: Held<Int>, levels: Size) {
+internal fn run(edit worker: Worker<Childless>, take held: Held<Int>, depth: Size) {
   // The job is given the task just once, however deep the worker's stack is.
   claim Childless.run.calls.size == 1
   claim before Childless.run(_, _, task, _) { task == held.task }
 
-  worker.run(Childless {}, held, levels)
+  worker.run(Childless {}, held, depth)
 }
 
-internal fn spawn(edit worker: Worker<Childless>, take held: Held<Int>, levels: Size) {
+internal fn spawn(edit worker: Worker<Childless>, take held: Held<Int>, depth: Size) {
   // Nothing runs on the spot unless the deque has refused the task.
   claim has_offered<Childless>(held.task)
   claim before Childless.run(_, _, _, _) { was_refused(held.task) }
 
-  // A refused task does run, and just once unless other tasks are run to make room.
+  // A refused task does run, and just once, however deep the worker's stack is.
   claim not was_refused(held.task) or Childless.run(_, _, held.task) called
-  claim Worker.make_room called or Childless.run.calls.size <= 1
+  claim Childless.run.calls.size <= 1
 
-  worker.spawn(Childless {}, held, levels)
+  worker.spawn(Childless {}, held, depth)
 }
 
 pub fn help(edit helper: Worker<AnyJob>) {

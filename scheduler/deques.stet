@@ -12,6 +12,8 @@ pub type Stored = quietly | awaited
 
 // A List of LockedDeques provides this, and `owner` picks one of them.
 pub port Deques<Task: Plain> {
+  size(owner: Int) -> Size
+
   // Adds a task as the newest, or returns none if the deque is full.
   push(owner: Int, task: Task) -> Stored?
 
@@ -53,6 +55,13 @@ pub fn LockedDeque.new(capacity: Capacity) -> LockedDeque<Task> {
 }
 
 pub LockedDeque<Task> is Deques<Task> {
+  internal fn size(self, _owner: Int) -> Size {
+    claim never allocates
+    claim result == @tasks.size
+
+    @tasks.size
+  }
+
   internal fn push(edit self, _owner: Int, task: Task) -> Stored? {
     claim never allocates
     claim (result is none) == (old @tasks.size == @tasks.capacity())

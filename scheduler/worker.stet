@@ -19,10 +19,14 @@ pub data Tuning {
   // breadth until the deque is full, and from then on nearly all of the tasks run on the spot.
   pops_before_filling: Size = 1024,
 
-  // A long chain of tasks would then use up the stack. So each time that they've nested this much
-  // deeper, the worker makes room in its deque.
+  // A long chain of tasks would then use up the stack. So once they've nested this deep, the
+  // worker makes room in its deque.
   nesting: Size = 1024,
 }
+
+// A task that's run to make room is on top of a chain that it doesn't descend from. Without a limit
+// to those, the stack could grow far deeper than the job has generations.
+const most_runs_for_room = 8
 
 // A task that's in a worker's hands. The compiler doesn't let one be copied or dropped, so it has
 // to end up in `offer`, `shelve` or `run`, just once.
@@ -46,7 +50,7 @@ pub type Worker<J: Job> {
   // The count of `Signal.stock` just before the worker last found the backlog empty.
   drained_stock: Int = 0,
 
-  is_running_for_room: Bool = false,
+  rooms_being_made: Size = 0,  // the calls of `make_room` that are on the stack
 } where 0 <= index < pool_size
   // No task is ever left among the loot, which has room for just half of a full deque.
   claim @loot.size == 0 and @loot.capacity() == @capacity - @capacity / 2
@@ -124,7 +128,7 @@ fn Worker.hand_out(edit self, job: J, roots: [J.Task]) {
 }
 
 internal fn Worker.spawn_root(edit self, job: J, root: J.Task) {
-  @spawn(job, Held { task: root }, @tuning.nesting)
+  @spawn(job, Held { task: root }, 0)
 }
 
 // Adds tasks to the backlog, and returns how many of them fitted.
@@ -227,7 +231,7 @@ fn Worker.rest(self, seen: Int) -> Bool {
 }
 
 fn Worker.run_all_in_reach(edit self, job: J) {
-  while take @find_task() is some(held) { @run(job, held, @tuning.nesting) }
+  while take @find_task() is some(held) { @run(job, held, 0) }
 }
 
 inline fn Worker.find_task(edit self) -> Held<J.Task>? {
@@ -271,28 +275,58 @@ fn Worker.pop(edit self) -> Held<J.Task>? {
 }
 
 // It only fills its deque on purpose while the backlog is empty, and so has room for `make_room`. A
-// worker that's alone has no backlog, and always takes its newest task.
+// worker that's alone has no backlog, and always takes its newest task, as does one that's making
+// room.
 fn Worker.should_fill(self) -> Bool {
-  @report.popped >= @tuning.pops_before_filling and @pool_size > 1 and @has_drained_backlog()
+  @report.popped >= @tuning.pops_before_filling
+    and @pool_size > 1
+    and @rooms_being_made == 0
+    and @has_drained_backlog()
 }
 
-// `levels` is how many more generations can run on the spot before the worker makes room.
-internal fn Worker.run(edit self, job: J, take held: Held<J.Task>, levels: Size) {
+// `depth` is how many generations in a row have run on the spot, counting this task.
+internal fn Worker.run(edit self, job: J, take held: Held<J.Task>, depth: Size) {
   Held { task } = take held
 
-  // allow(may-not-terminate): this nests at most twice as deep as the job's generations of tasks.
-  job.run(@index, task, child => @spawn(job, Held { task: child }, levels))
+  // allow(may-not-terminate): the job's generations and `most_runs_for_room` limit the depth.
+  job.run(@index, task, child => @spawn(job, Held { task: child }, depth))
 }
 
-internal inline fn Worker.spawn(edit self, job: J, take held: Held<J.Task>, levels: Size) {
+// `depth` is the parent's.
+internal inline fn Worker.spawn(edit self, job: J, take held: Held<J.Task>, depth: Size) {
   refused = @offer(held) else return
   @report.run_inline += 1
+  if @should_make_room(depth + 1) {
+    // allow(may-not-terminate): as in `run`.
+    @run_deep(job, refused, depth + 1)
+  } else {
+    // allow(may-not-terminate): as in `run`.
+    @run(job, refused, depth + 1)
+  }
+}
 
-  // allow(may-not-terminate): `make_room` only runs tasks for one call at a time.
-  if levels == 0 { @make_room(job) }
+// `run_deep` takes about twice the stack that `run` does. So if a round of turns hasn't helped, the
+// worker skips seven before it tries again.
+inline fn Worker.should_make_room(self, depth: Size) -> Bool {
+  depth > @tuning.nesting and depth / (@tuning.nesting + 1) % 8 == 1
+}
 
-  // allow(may-not-terminate): this nests at most twice as deep as the job's generations of tasks.
-  @run(job, refused, if levels == 0 { @tuning.nesting } else { levels - 1 })
+// Runs a task, and makes room for one of its children.
+//
+// A chain only leaves the stack if its next link finds room, and nothing says which child that is.
+// So each generation tries the next child in turn. If room were made for them all, the link would
+// be run to make way for its younger siblings.
+fn Worker.run_deep(edit self, job: J, take held: Held<J.Task>, depth: Size) {
+  Held { task } = take held
+  turns = @tuning.nesting + 1
+  var spawned = 0
+
+  // allow(may-not-terminate): as in `run`.
+  job.run(@index, task, child => {
+    if spawned % turns == depth % turns { @make_room(job) }
+    spawned += 1
+    @spawn(job, Held { task: child }, depth)
+  })
 }
 
 // Puts a task in the deque, or gives it back if that's full.
@@ -345,29 +379,41 @@ fn Worker.shelve(self, take held: Held<J.Task>) -> Held<J.Task>? {
   none
 }
 
-// Moves this worker's tasks to the backlog, so that a chain's next link can wait in the deque while
-// the stack unwinds.
+// If the deque is full, this moves its tasks to the backlog, so that a chain's next link can wait
+// in the deque while the stack unwinds.
 //
-// If they don't fit, it runs them, but only until the newer half has gone. Those are probably the
-// chain's own side tasks, while the older ones may be other chains. If a task that it runs could do
-// the same in turn, there'd be no limit to the stack that they used between them.
+// If they don't fit, it runs them and their children, but only until the newer half has gone. Those
+// are probably the chain's own side tasks, while the older ones may be other chains.
 fn Worker.make_room(edit self, job: J) {
-  var removed = 0
+  // A thief may have made room already, and not signaled yet.
+  @was_full = false
+  if Deques<J.Task>.size(@index) < @capacity { return }
+
+  kept = @count_tasks_to_keep()
+  @rooms_being_made += 1
   while take @pop() is some(held) {
-    removed += 1
     refused = @shelve(held) else continue
-    if @is_running_for_room or removed > @capacity / 2 + 1 {
-      Held { .. } = take @offer(refused) else return
+    if Deques<J.Task>.size(@index) < kept {
+      Held { .. } = take @offer(refused) else break
       panic("a deque had no room for the task that it had just given up")
     }
 
-    @is_running_for_room = true
     @report.popped += 1
 
-    // allow(may-not-terminate): only one call at a time gets here.
-    @run(job, refused, @tuning.nesting)
-    @is_running_for_room = false
+    // allow(may-not-terminate): only `most_runs_for_room` calls at a time get here.
+    @run(job, refused, 0)
   }
+
+  @rooms_being_made -= 1
+}
+
+// How many of a full deque's tasks `make_room` would leave waiting, rather than run them.
+fn Worker.count_tasks_to_keep(self) -> Size {
+  if @rooms_being_made == 0 { return (@capacity - 1) / 2 }
+
+  // A task that's run for room may be a chain too. It only frees the newest place, which holds one
+  // of its own descendants, so that the waiting chains don't pile up on the stack.
+  if @rooms_being_made < most_runs_for_room { @capacity - 1 } else { @capacity }
 }
 
 fn Worker.has_drained_backlog(self) -> Bool { Signal.stock.count() == @drained_stock }

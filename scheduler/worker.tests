@@ -118,13 +118,43 @@ test "if the backlog is full, a chain stops nesting once the newest waiting task
     == [some(89), some(7), none]
 }
 
-test "a task that's run to make room doesn't run others for the same reason" {
-  // The first that's run overflows the deque again.
+test "a task that's run to make room doesn't run the older half for the same reason" {
+  // The first that's run overflows the deque again, and so does its second child.
   var worker = Worker<Fork>.new(0, 2, 4, Tuning { nesting: 0 }, tasks.Notify.new())
   expect worker.stock([1; 5]) == 5
-  for task in [1, 1, 1, 2] { worker.spawn_root(Fork {}, task) }
+  for task in [9, 1, 1, 3] { worker.spawn_root(Fork {}, task) }
   worker.make_room(Fork {})
-  expect worker.report == Report { popped: 3, run_inline: 1 }
+  expect worker.report.tasks_run() == 1 + 1 + 7
+  expect [Deques<Int>.pop(0), Deques<Int>.pop(0)] == [some(9), none]
+}
+
+test "a waiting chain is run to its end, if that's what it takes to make room" {
+  var worker = new_worker(0)
+  expect worker.stock([1; 5]) == 5
+  spawn_all(edit worker, [7, 1, 1, 100])
+  worker.make_room(Chain {})
+  expect worker.report == Report { popped: 102 }
+  expect [pop_task(edit worker), pop_task(edit worker)] == [some(7), none]
+}
+
+test "a worker runs nothing for room if its deque has some, or too many such tasks are running" {
+  (waiting, running) = each((3, 0), (4, most_runs_for_room))
+  var worker = new_worker(0)
+  expect worker.stock([1; 5]) == 5
+  spawn_all(edit worker, List.filled(waiting, 1))
+  worker.rooms_being_made = running
+  worker.make_room(Chain {})
+  expect worker.report == Report {} and Deques<Int>.size(0) == waiting
+  expect worker.rooms_being_made == running
+}
+
+test "a link gets the room that a thief has made, even before the thief has signaled" {
+  var worker = new_worker(0), loot = Ring<Int>.new(2)
+  spawn_all(edit worker, [1; 6])
+  Deques<Int>.steal_half(0, edit loot)
+  worker.make_room(Chain {})
+  spawn_all(edit worker, [100])
+  expect pop_task(edit worker) == 100
 }
 
 test "a worker that draws on the backlog wakes a thief that had found its deque empty" {

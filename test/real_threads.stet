@@ -124,18 +124,21 @@ Chains is Driver {
 }
 
 // Chains in which each link spawns some empty side tasks, and then the next link. The batch lists
-// them after `empty_roots` other tasks.
-data Walks { count: Int, length: Int, sides: Int = 1, empty_roots: Int = 0 }
-type WalkTask = empty | link(Int)
+// them after `empty_roots` other tasks. A link may also spawn some `followers` last, each of which
+// has an empty child.
+data Walks { count: Int, length: Int, sides: Int = 1, followers: Int = 0, empty_roots: Int = 0 }
+type WalkTask = empty | follower | link(Int)
 
 Walks is Job {
   Task = WalkTask
 
   fn run(self, worker: Int, task: WalkTask, spawn: fn(WalkTask)) {
     Runs.add(worker)
+    if task is :follower { spawn(:empty) }
     if task is :link(left) and left > 1 {
       for _ in 0..@sides { spawn(:empty) }
       spawn(:link(left - 1))
+      for _ in 0..@followers { spawn(:follower) }
     }
   }
 }
@@ -153,7 +156,7 @@ Walks is Driver {
 fn check_walks(options: Options, walks: Walks) {
   with Runs = List.filled_by(options.workers, _ => RunCount {}) {
     report = stealing.with_pool(options, walks)
-    in_each = walks.length + walks.sides * (walks.length - 1)
+    in_each = walks.length + (walks.sides + 2 * walks.followers) * (walks.length - 1)
     check_count(options.workers, report, walks.empty_roots + walks.count * in_each)
     Console.print("{options} {walks}: {report}")
   }
@@ -194,11 +197,12 @@ fn main() {
       )
     }
 
-    // A side task takes the room that was made for the link.
+    // The side tasks mustn't always get the room that's made for the link.
     check_walks(Options { workers, capacity: 1 }, Walks { count: 1, length: 3_000_000, sides: 2 })
+    check_walks(Options { workers, capacity: 1 }, Walks { count: 4, length: 1_000_000 })
 
-    // With no room for both of a link's children, a walk is all on the stack. README.md gives this
-    // length.
-    check_walks(Options { workers, capacity: 1 }, Walks { count: 4, length: 250_000 })
+    // A follower pushes the link out of the deque again, so on one worker this walk is nearly all
+    // on the stack. README.md gives this length.
+    check_walks(Options { workers, capacity: 1 }, Walks { count: 4, length: 250_000, followers: 1 })
   }
 }

@@ -2,7 +2,8 @@
 // has only just made room and is about to say so.
 //
 // The deque is a real one, and the steps are its owner's and any number of thieves', in any order.
-// `Worker.offer`, `push`, `pop` and `steal` claim that they take those steps.
+// `Worker.offer`, `push`, `pop` and `steal` claim that they take those steps, and `make_room`
+// forgets.
 
 import ../deques { LockedDeque }
 import ../ring { Capacity, Ring }
@@ -17,7 +18,17 @@ pub type Belief {
   claim if @is_still_full() and @unsignaled == 0 { @deque.tasks.size == @deque.tasks.capacity() }
   claim @seen_room <= @room
 
-pub type Step = read_room | push | pop | pop_oldest | deal | unload | steal | signal | other_signal
+pub type Step =
+  | read_room
+  | forget
+  | push
+  | pop
+  | pop_oldest
+  | deal
+  | unload
+  | steal
+  | signal
+  | other_signal
 
 pub fn Belief.new(capacity: Capacity) -> Belief { Belief { deque: LockedDeque<Int>.new(capacity) } }
 
@@ -28,6 +39,7 @@ pub fn Belief.step(edit self, step: Step, tasks: [Int], edit loot: Ring<Int>) {
   match step {
     // The worker always pushes next, and doesn't go by its old belief in between.
     :read_room => (@seen_room, @was_full) = (@room, false)
+    :forget => @was_full = false
     :push => @was_full = @deque.push(0, tasks[0]) is none
     :pop | :pop_oldest => {
       @was_full = false
