@@ -214,6 +214,34 @@ test "no worker stays at rest while a task is waiting" with Room = Headcount {} 
   expect report.stolen >= workers - 1
 }
 
+// Runs an empty batch, pauses and then holds a meeting. Returns how often the workers read a signal
+// during the pause.
+type LateMeeting { guests: Int, pause: Duration }
+
+LateMeeting is Driver {
+  Job = Meeting
+  Result = Int
+
+  fn drive(self, run_batch: fn(Frozen<Meeting>, [MeetingTask]) -> Report) -> Int {
+    job = Frozen.of(Meeting { guests: @guests })
+    _ = run_batch(job, [])
+    before = ProcessCounters.count.calls.size
+    _ = tasks.sleep(@pause)
+    looks = ProcessCounters.count.calls.size - before
+    _ = run_batch(job, job.roots)
+    looks
+  }
+}
+
+test "idle helpers sleep, and all come back however long they've slept" with Room = Headcount {} {
+  meeting = LateMeeting { guests: 3, pause: each(1s, 10_000h) }
+  looks = simulate(only: [], () => with_pool(Options { workers: 3 }, meeting))
+  expect Journal.runs().map(run => run.worker).sorted() == [0, 1, 2]
+
+  // The helpers may still have been on their way to rest.
+  expect looks < 30
+}
+
 test "a long task doesn't hold up the rest of a long list" with Room = Headcount {} {
   // The first guest is the first root that fits in no deque.
   roots: List<MeetingTask> = [:pass_by, :pass_by, :attend, :pass_by, :pass_by, :attend]
