@@ -156,9 +156,10 @@ of stack.
 **Proved of each worker's code,** whatever the others do:
 - Each of a batch's first tasks is dealt, put in the backlog or spawned, just once. Whatever a
   worker pops, draws or steals reaches its hands or its own deque, and a thief counts what it moved.
-- To run a task with no children, it calls the job's `run` just once, at any depth. When it spawns
-  one, it offers that to its deque. It runs it on the spot, once, if it's refused, and otherwise
-  runs nothing. That leaves out making room beforehand, deep in a chain, which is only tested.
+- To run a task with no children, it calls the job's `run` just once, at any depth, and with its own
+  number. When it spawns one, it offers that to its deque. It runs it on the spot, once, if it's
+  refused, and otherwise runs nothing. That leaves out making room beforehand, deep in a chain,
+  which is only tested.
 - It only takes tasks while it's in a batch. It only leaves when it has found its own deque, the
   backlog and every other deque empty, since it last stored a task.
 - The leader only returns when the board says that the batch is finished, and with its report.

@@ -92,6 +92,9 @@ internal fn run(edit worker: Worker<Childless>, take held: Held<Int>, depth: Siz
   claim Childless.run.calls.size == 1
   claim before Childless.run(_, _, task, _) { task == held.task }
 
+  // A job may keep a place for each worker, so it mustn't be given another's number.
+  claim before Childless.run(_, number, _, _) { number == old worker.index }
+
   worker.run(Childless {}, held, depth)
 }
 
@@ -103,6 +106,7 @@ internal fn spawn(edit worker: Worker<Childless>, take held: Held<Int>, depth: S
   // A refused task does run, and just once, however deep the worker's stack is.
   claim not was_refused(held.task) or Childless.run(_, _, held.task) called
   claim Childless.run.calls.size <= 1
+  claim before Childless.run(_, number, _, _) { number == old worker.index }
 
   worker.spawn(Childless {}, held, depth)
 }

@@ -33,7 +33,7 @@ const most_runs_for_room = 8
 internal unique type Held<Task: Plain> { pub readonly task: Task } must finish
 
 pub type Worker<J: Job> {
-  index: Int,
+  pub readonly index: Int,
   pool_size: Int,
   capacity: Capacity,
   tuning: Tuning,

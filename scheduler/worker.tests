@@ -73,6 +73,12 @@ test "a worker with a full deque hears of a theft, whatever the capacity" {
   }
 }
 
+test "a batch's first tasks are dealt evenly, as far as they fit" {
+  (count, sizes) = each((0, [0, 0]), (1, [1, 0]), (4, [2, 2]), (5, [3, 2]), (20, [4, 4]))
+  expect new_worker(0).deal(List.filled(count, 1)) == sizes[0] + sizes[1]
+  for owner, size in sizes { expect Deques<Int>.size(owner) == size }
+}
+
 test "a thief runs one task of its loot, and counts the rest as moved" {
   var owner = new_worker(0), thief = new_worker(1)
   spawn_all(edit owner, [1; 4])
