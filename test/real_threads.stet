@@ -1,6 +1,7 @@
 // Runs the scheduler on real threads, which the other tests only simulate. The tasks do next to
 // nothing, so that the workers spend their time fighting over the locks.
 
+import runtime
 import stealing { Driver, Job, Options, Report }
 
 const stripes = 64
@@ -162,7 +163,45 @@ fn check_walks(options: Options, walks: Walks) {
   }
 }
 
+// A driver edits its job between batches. That copies the job if any worker still holds it.
+type Table { bytes: List<u8> }
+
+Table is Job {
+  Task = Int
+
+  fn run(self, _worker: Int, _task: Int, _spawn: fn(Int)) {}
+}
+
+data Edits { batches: Int, size: Size }
+
+Edits is Driver {
+  Job = Table
+  Result = Bool
+
+  // Returns true if the job was never copied.
+  fn drive(self, run_batch: fn(Frozen<Table>, [Int]) -> Report) -> Bool {
+    var job = Frozen.of(Table { bytes: List.filled(@size, u8(1)) })
+    limit = memory_in_use() + @size / 2
+    for _ in 0..@batches {
+      _ = run_batch(job, [0; 1000])
+      job.edit_value(value => { value.bytes[0] +%= 1 })
+      if memory_in_use() > limit { return false }
+    }
+
+    true
+  }
+}
+
+fn memory_in_use() -> Int {
+  runtime.read(:memory_long_lived) else panic("can't measure memory")
+}
+
 fn main() {
+  // This comes first, while there's no freed memory for a copy to reuse.
+  if not stealing.with_pool(Options { workers: 4 }, Edits { batches: 2000, size: 64 << 20 }) {
+    panic("a worker still held the job after its batch")
+  }
+
   for workers in [1, 2, 4, 16] {
     for capacity in [1, 7, 256] {
       check(Options { workers, capacity }, Load { batches: 2, roots: 1, tasks_per_root: 300_000 })
