@@ -6,6 +6,8 @@
 - **Must a batch's first tasks run on the spot if the deques can't hold them?** The spec says that
   of a task that finds its deque full. Here they aren't given a deque until one has room, and wait
   in a backlog of a fixed size, since a long one would otherwise leave every other thread idle.
+  That can still happen in a list that overflows the backlog too, since only the calling thread can
+  reach the rest. The alternative is an option for the backlog's size.
 - **May a long chain of tasks run out of stack?** A task that finds its deque full runs on the spot,
   and nothing may be allocated, so some chains have to nest. Here a worker makes room where it can,
   and otherwise the program stops with `Depth`, before the batch is done. README.md says which

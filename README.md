@@ -128,12 +128,12 @@ fn main() {
 - **For the same result on every run,** have each task store its result in a place of its own, as
   the demo does. Floats that are added up as tasks finish depend on the order.
 - **Split a range in halves, and not into a chain.** A child that runs on the spot is on its
-  parent's stack. After a thousand generations or so, a worker makes room for a chain's next link. It
-  moves its waiting tasks to the backlog, or if they don't fit, runs the newer half of them. That
-  may not help if the link is spawned before siblings that have children, or that number over a
-  thousand with the older ones, so spawn it last. Otherwise the stack sets the limit. It's tested to
-  hold 250,000 generations of a small task, and may run out soon after that, or sooner if a task
-  or its locals are large.
+  parent's stack. After a thousand generations or so, a worker makes room for a chain's next link.
+  It moves its waiting tasks to the backlog, or if they don't fit, runs the newer half of them. If
+  you do write a chain, spawn its next link last. Making room may not help a link that's followed by
+  siblings with children, or that's in the middle of over a thousand. Then the stack sets the limit.
+  It's tested to hold 250,000 generations of a small task, and may run out soon after that, or
+  sooner if a task or its locals are large.
 - A task can't wait or fail, and a driver can't fail, so report errors as values. A panic ends the
   program.
 
@@ -200,12 +200,13 @@ has just given up, and a batch doesn't open while another is under way.
   done, and that it does return. The proofs rule out a lost task and a lost wake-up, but don't show
   that a loop ends. The tests try simulated interleavings, and real pools of up to 256 threads.
 - Starting and stopping the pool, running a task that has children and passing those on, the bell,
-  a cancel, the choice of the newest or the oldest task, and the counts of tasks popped, stolen and
-  run inline.
+  that idle workers sleep, an even deal, a cancel, the choice of the newest or the oldest task, and
+  the counts of tasks popped, stolen and run inline.
 - That the pool allocates nothing after startup. test/heap.sh counts the blocks in the heap's log
   after 60,000 batches and after none. That has every large block and a sample of the small ones, so
   it could miss a small allocation that's rare. The backlog's room is reserved at startup, and only
-  becomes resident memory when it's used.
+  becomes resident memory when it's used. Other tests check that no thread is still setting up when
+  the driver begins, and that a job can be edited between batches without a copy.
 - How long a chain can be. A generated test measures how deep mixes of chains nest. Walks of three
   million links run on 1, 2 and 4 workers, and so do walks of 250,000 that can't be kept off the
   stack.
