@@ -1,0 +1,22 @@
+#!/bin/sh
+# Runs long lists and long chains on real threads.
+set -e
+
+dir=$(mktemp -d)
+trap 'rm -r "$dir"' EXIT
+stet build bench/long.stet -o "$dir/long"
+
+# Runs a batch with the given options, and checks that it returns with that many tasks run once.
+check() {
+  tasks=$1
+  shift
+  echo "$*"
+  timeout 60 "$dir/long" "$@" > "$dir/out"
+  grep -qx "ran $tasks, once $tasks, reported $tasks" "$dir/out"
+}
+
+# The long task only ends if the other threads can reach all of the rest.
+for long_task in 100000 66600 0 399999; do
+  check 400000 --workers 4 --list 400000 --long-task $long_task
+  grep -qx 'inline 0' "$dir/out"
+done
