@@ -250,6 +250,50 @@ test "a long task doesn't hold up the rest of a long list" with Room = Headcount
   expect Journal.runs().map(run => run.worker).sorted() == [0, 1]
 }
 
+// A list in which one task doesn't end until all of them have begun. The others are the roots of
+// trees, whose tasks compete with the list for the backlog.
+type Queue { size: Size, long_task: Size, tree_depth: Few }
+type QueueTask = first(Int) | fork(Int)
+
+Queue is Job {
+  Task = QueueTask
+
+  fn run(self, _worker: Int, task: QueueTask, spawn: fn(QueueTask)) {
+    match task {
+      :first(number) => {
+        Room.arrive()
+        if number == @long_task { wait_for_guests(@size) } else { spawn(:fork(@tree_depth)) }
+      }
+      :fork(0) => {}
+      :fork(depth) => for _ in 0..2 { spawn(:fork(depth - 1)) }
+    }
+  }
+}
+
+Queue is Driver {
+  Job = Queue
+  Result = Report
+
+  fn drive(self, run_batch: fn(Frozen<Queue>, [QueueTask]) -> Report) -> Report {
+    run_batch(Frozen.of(self), List.filled_by(@size, number => QueueTask.first(number)))
+  }
+}
+
+type ListSize = Int where 1 <= it <= 12
+
+test "no task holds up a list that's no longer than the backlog, whatever the others spawn" (
+  workers: FewWorkers,
+  capacity: SmallCapacity,
+  size: ListSize,
+  position: u8,
+  tree_depth: Few,
+) with Room = Headcount {} {
+  queue = Queue { size, long_task: Int(position) % size, tree_depth }
+  tuning = Tuning { backlog_capacity: size, nesting: 0 }
+  report = simulate(only: [], () => with_tuned_pool(Options { workers, capacity }, tuning, queue))
+  expect report.tasks_run() == 1 + (size - 1) * (2 << tree_depth)
+}
+
 // Runs some batches, and returns how many bytes the whole program allocated meanwhile. That's never
 // 0 in a test, whose runner allocates for each call of a port.
 type Metered { batches: Size }

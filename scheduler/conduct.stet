@@ -42,6 +42,9 @@ pub fn lead(edit leader: Worker<AnyJob>, job: Frozen<AnyJob>, roots: [Int]) -> R
   claim before Worker<AnyJob>.stock(_, rest) { rest == roots[count_given()..] }
   claim before Worker<AnyJob>.spawn_root(_, _, root) { root == roots.get(count_given()) }
 
+  // The roots have the first call on the backlog, before any task can run and put others there.
+  claim before Board<AnyJob>.open(_) { Worker.deal called and Worker.stock called }
+
   // It deals before it opens its one batch, and only touches other tasks while it's in that batch.
   claim Board<AnyJob>.open.calls.size == 1
   claim before Worker.deal(_, _) { Board<AnyJob>.open never called }
