@@ -7,8 +7,8 @@ Each worker thread owns a deque of a fixed capacity, behind a lock. An idle work
 others from a random start, and steals the older half of the first tasks that it finds. If there are
 none, it sleeps until there are. A task that finds its deque full runs on the spot.
 
-- **A batch's first tasks are dealt evenly among the deques.** Up to 65,536 more wait in a backlog,
-  which a worker draws on before it steals, so one long task doesn't hold up the rest of a list.
+- **A batch's first tasks are dealt evenly among the deques.** The rest wait in a backlog, as far
+  as they fit. A worker draws on that before it steals, so one long task doesn't hold up a list.
 - **A worker runs its newest task first, until it has run 1,024 without a rest.** Then it takes its
   oldest, which fills its deque if the tasks form a large tree. Nearly all of the rest then run on
   the spot, with no lock, while the thieves still have a full deque to steal from.
@@ -117,7 +117,7 @@ fn main() {
 | Name | What it is |
 |-|-|
 | `with_pool(options, driver)` | Starts the threads, runs the driver, stops the threads and returns the driver's result. Call it from main's own task. |
-| `Options` | The number of `workers`, from 1 to 256 with the caller's thread, and each deque's `capacity`, which is 256 unless you say otherwise. |
+| `Options` | The number of `workers`, from 1 to 256 with the caller's thread; each deque's `capacity`, 256 by default; and the `backlog`, which is the most tasks that can wait outside the deques. That's 65,536 by default, and may be 0. |
 | `Driver` | Your loop over batches. `run_batch(job, tasks)` returns when the tasks and all of their children have finished. To change a job's data between batches, use its `edit_value`, as demo/simulation.stet does. |
 | `Job` | The data that a batch's tasks read, and the code that runs one. For several kinds of task, make `Task` a variant. |
 | `Report` | How many of a batch's tasks were popped, stolen and run inline. |
@@ -154,8 +154,9 @@ of stack.
   is closed and no batch is under way, anyone who asks to join is told so.
 
 **Proved of each worker's code,** whatever the others do:
-- Each of a batch's first tasks is dealt, put in the backlog or spawned, just once. Whatever a
-  worker pops, draws or steals reaches its hands or its own deque, and a thief counts what it moved.
+- Each of a batch's first tasks is dealt, put in the backlog or spawned, just once. All that
+  weren't dealt are offered to the backlog before the batch opens. Whatever a worker pops, draws or
+  steals reaches its hands or its own deque, and a thief counts what it moved.
 - To run a task with no children, it calls the job's `run` just once, at any depth, and with its own
   number. When it spawns one, it offers that to its deque. It runs it on the spot, once, if it's
   refused, and otherwise runs nothing. That leaves out making room beforehand, deep in a chain,
@@ -175,7 +176,7 @@ stand-in jobs: one whose tasks may spawn any children, and one whose tasks have 
 
 **Proved of any number of workers that keep those rules,** however they interleave:
 - When a batch finishes, no task is waiting, in a worker's hands or still running, and as many have
-  ended as were given or spawned.
+  ended as were given or spawned. So the next batch's first tasks have all of the backlog's room.
 - No wake-up is lost. If a worker rests while there's a task that it could steal or draw, a new
   batch or a closed pool, or the leader rests after its batch has finished, then there's news or
   someone is about to give it.

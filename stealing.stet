@@ -37,6 +37,10 @@ pub type WorkerCount = Int where 1 <= it <= 256
 pub data Options {
   workers: WorkerCount,      // This includes the caller's thread.
   capacity: Capacity = 256,  // The most tasks that can wait in each worker's deque.
+
+  // The most tasks that can wait outside the deques. Its room is reserved at startup, and only
+  // becomes resident memory when it's used. A place for each of a batch's tasks is always enough.
+  backlog: Size = 65_536,
 }
 
 // The code that runs while a pool's threads are up, such as a simulation's loop over its steps.
@@ -68,7 +72,7 @@ fn with_tuned_pool<D: Driver>(options: Options, tuning: Tuning, driver: D) -> D.
   deques = List.filled_by(options.workers, _ => LockedDeque<TaskOf<D.Job>>.new(options.capacity))
 
   // A worker that's alone has nobody to share a backlog with.
-  backlog_capacity = if options.workers > 1 { tuning.backlog_capacity } else { 0 }
+  backlog_capacity = if options.workers > 1 { options.backlog } else { 0 }
   backlog = LockedBacklog<TaskOf<D.Job>>.new(backlog_capacity)
   board = LockedBoard<D.Job>.new()
   with Deques = take deques,

@@ -70,6 +70,8 @@ test "a task that finds its deque full runs on the spot, and the rest are popped
   expect batches[0].report == Report { popped: 2, run_inline: 3 }
 }
 
+expect Options { workers: 1 }.backlog == 65_536
+
 test "each batch returns with all of its tasks and their children run once" {
   options = Options { workers: each(1, 2, 5), capacity: each(1, 3, 256) }
   forests = [binary_tree(40), flat(0), flat(9)]
@@ -105,11 +107,19 @@ test "any two batches run exactly once each, however the threads interleave" (
   expect Journal.runs() == []
 }
 
+test "no task of a list that's no longer than the backlog runs on the spot" {
+  forests = [flat(20), flat(20)]
+  options = Options { workers: each(2, 4), capacity: each(1, 3), backlog: 20 }
+  batches = simulate(only: [], () => run_in_turn(options, forests))
+  for i, forest in forests {
+    expect batches[i].ran_each_once(forest) and batches[i].report.run_inline == 0
+  }
+}
+
 test "a list that overflows the backlog runs exactly once, however the threads interleave" {
-  options = Options { workers: 2, capacity: each(1, 2) }
+  options = Options { workers: 2, capacity: each(1, 2), backlog: each(0, 3) }
   forests = [flat(13), flat(5)]
-  tuning = Tuning { backlog_capacity: 3 }
-  batches = simulate(only: [], () => with_tuned_pool(options, tuning, InTurn { forests }))
+  batches = simulate(only: [], () => run_in_turn(options, forests))
   for i, forest in forests { expect batches[i].ran_each_once(forest) }
 }
 
@@ -121,9 +131,9 @@ test "the same goes for any batches, when workers fill their deques and empty th
   limits: (Few, Few, Few),
   shape: Shape,
 ) {
-  tuning = Tuning { backlog_capacity: limits.0, pops_before_filling: limits.1, nesting: limits.2 }
+  tuning = Tuning { pops_before_filling: limits.1, nesting: limits.2 }
   forests = [forest_of(shape), binary_tree(15)]
-  options = Options { workers, capacity }
+  options = Options { workers, capacity, backlog: limits.0 }
   batches = simulate(only: [], () => with_tuned_pool(options, tuning, InTurn { forests }))
   for i, forest in forests { expect batches[i].ran_each_once(forest) }
   expect Journal.runs() == []
@@ -289,8 +299,8 @@ test "no task holds up a list that's no longer than the backlog, whatever the ot
   tree_depth: Few,
 ) with Room = Headcount {} {
   queue = Queue { size, long_task: Int(position) % size, tree_depth }
-  tuning = Tuning { backlog_capacity: size, nesting: 0 }
-  report = simulate(only: [], () => with_tuned_pool(Options { workers, capacity }, tuning, queue))
+  options = Options { workers, capacity, backlog: size }
+  report = simulate(only: [], () => with_tuned_pool(options, Tuning { nesting: 0 }, queue))
   expect report.tasks_run() == 1 + (size - 1) * (2 << tree_depth)
 }
 
@@ -403,8 +413,8 @@ test "no mix of chains nests half as deep as one is long, whatever room there is
   roots = shapes.map(shape => shape.map(sides => Link { left: length, sides }) else Link {})
 
   // Each of a link's seven children gets a turn of its own, as up to 1,025 do in a real pool.
-  tuning = Tuning { backlog_capacity: limits.0, pops_before_filling: limits.1, nesting: 6 }
-  options = Options { workers: each(1, 2), capacity }
+  tuning = Tuning { pops_before_filling: limits.1, nesting: 6 }
+  options = Options { workers: each(1, 2), capacity, backlog: limits.0 }
   report = simulate(only: [], () => with_tuned_pool(options, tuning, Chains { roots }))
   expect report.tasks_run() == roots.sum(root => root.count_tasks())
   expect Stacks.deepest() < length / 2

@@ -8,6 +8,7 @@ import stealing { Capacity, Driver, Job, Options, Report, WorkerCount }
 data Batch {
   workers: WorkerCount,
   capacity: Capacity = 256,
+  backlog: Size = 65_536,
   list: Size = 0,    // how many first tasks have no children
   long_task: Size?,  // which of those doesn't end until the others have
 }
@@ -49,7 +50,7 @@ Batch is Driver {
 
 fn main() -> u8 {
   batch = cli.read<Batch>("long") catch e { return cli.report(e) }
-  options = Options { workers: batch.workers, capacity: batch.capacity }
+  options = Options { workers: batch.workers, capacity: batch.capacity, backlog: batch.backlog }
   with Runs = Tally { times_run: List.filled(batch.list, u8(0)) } {
     report = stealing.with_pool(options, batch)
     Console.print("ran {Runs.count()}, once {Runs.count_once()}, reported {report.tasks_run()}")

@@ -16,8 +16,10 @@ pub port Backlog<Task: Plain> {
 }
 
 // The list's room is only reserved, so it takes no memory until tasks are put there.
-pub locked type LockedBacklog<Task: Plain> { pub readonly tasks: List<Task>, capacity: Size }
-  where tasks.size <= capacity
+pub locked type LockedBacklog<Task: Plain> {
+  pub readonly tasks: List<Task>,
+  pub readonly capacity: Size,
+} where tasks.size <= capacity
   claim every method { @capacity == old @capacity }
 
 pub fn LockedBacklog.new(capacity: Size) -> LockedBacklog<Task> {

@@ -45,14 +45,15 @@ pub fn lead(edit leader: Worker<AnyJob>, job: Frozen<AnyJob>, roots: [Int]) -> R
   // The roots have the first call on the backlog, before any task can run and put others there.
   claim before Board<AnyJob>.open(_) { Worker.deal called and Worker.stock called }
 
-  // It deals before it opens its one batch, and only touches other tasks while it's in that batch.
+  // It gives out roots before it opens its one batch, and then only touches tasks while it's in it.
   claim Board<AnyJob>.open.calls.size == 1
   claim before Worker.deal(_, _) { Board<AnyJob>.open never called }
   claim before Worker.hand_out(_, _, _) { is_in_batch() }
   claim before Worker.run_all_in_reach(_, _) { is_in_batch() }
   claim before Board<AnyJob>.join() { not is_in_batch() }
   claim never uses Deques except [Worker.deal, Worker.hand_out, Worker.run_all_in_reach]
-  claim never uses Backlog except [Worker.hand_out, Worker.run_all_in_reach]
+  claim never uses Backlog except [Worker.stock, Worker.hand_out, Worker.run_all_in_reach]
+  claim before Worker.stock(_, _) { Board<AnyJob>.open never called or is_in_batch() }
 
   // It only leaves when it has given out every root, and then found no more tasks.
   claim before Board<AnyJob>.leave(_) { is_in_batch() }

@@ -11,9 +11,6 @@ import ./signals { Signal }
 
 // Users get the defaults. Tests make these small, to reach the same code with a few tasks.
 pub data Tuning {
-  // How many tasks the workers can reach beyond those in their deques.
-  backlog_capacity: Size = 65_536,
-
   // A task that goes through a deque takes its lock twice, which can cost more than the task does.
   // So a worker that has popped this many turns to its oldest. That unfolds a tree across its
   // breadth until the deque is full, and from then on nearly all of the tasks run on the spot.
@@ -72,11 +69,13 @@ pub fn Worker.new(
 
 // Runs a batch, and returns once all of its tasks and their children have finished.
 pub fn Worker.lead(edit self, job: Frozen<J>, roots: [J.Task]) -> Report {
+  // The backlog is stocked before the batch opens, or a helper's chain could take the roots' room.
   dealt = @deal(roots)
+  stocked = @stock(roots[dealt..])
   Board<J>.open(job)
   @announce(:news)
   var seen = @count_news()
-  @hand_out(job.value, roots[dealt..])
+  @hand_out(job.value, roots[dealt + stocked..])
 
   loop {
     @run_all_in_reach(job.value)
@@ -115,8 +114,7 @@ fn Worker.deal(self, roots: [J.Task]) -> Size {
   dealt
 }
 
-// Puts the roots that weren't dealt in the backlog. While that's full, the leader spawns them
-// itself.
+// Puts the rest of a long list in the backlog. While that's full, the leader spawns them itself.
 fn Worker.hand_out(edit self, job: J, roots: [J.Task]) {
   var done: Size = 0
   while done < roots.size {

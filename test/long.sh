@@ -17,6 +17,15 @@ check() {
 
 # The long task only ends if the other threads can reach all of the rest.
 for long_task in 100000 66600 0 399999; do
-  check 400000 --workers 4 --list 400000 --long-task $long_task
+  check 400000 --workers 4 --backlog 400000 --list 400000 --long-task $long_task
   grep -qx 'inline 0' "$dir/out"
+done
+
+check 1000 --workers 4 --capacity 2 --backlog 0 --list 1000
+
+# A backlog that can't be reserved stops the program, even if it would never be used.
+for workers in 4; do
+  status=0
+  timeout 60 "$dir/long" --workers $workers --backlog $((1 << 56)) 2> /dev/null || status=$?
+  [ "$status" -eq 102 ]
 done

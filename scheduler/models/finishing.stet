@@ -34,8 +34,9 @@ pub type Pool {
 
   // Every task is the concern of some worker that's still in the batch.
   claim @board.joined == @members.count(member => member.is_in_batch)
-  claim every member in @members {
-    (member.is_in_batch or member.is_clear())
+  claim every worker, member in @members {
+    (member.is_in_batch or (member.in_hand == 0 and not member.has_stored))
+      and (member.is_in_batch or not member.has_stocked or (worker == leader and @is_dealing))
       and (member.deque.tasks.size == 0 or member.has_stored or member.was_dealt)
       and (not member.was_dealt or @is_dealing or @members[leader].is_in_batch)
   }
@@ -66,6 +67,21 @@ pub fn Pool.deal(edit self, owner: Size, roots: [Int]) {
   @members[owner].was_dealt = true
 }
 
+// The leader stocks the roots that it didn't deal, and learns how many of them fitted.
+pub fn Pool.stock_roots(edit self, roots: [Int]) -> Size {
+  require @board.joined == 0
+
+  // An earlier batch has left nothing there, so they have all of the room.
+  claim if not old @members[leader].has_stocked { result == min(roots.size, @backlog.capacity) }
+
+  count = @backlog.stock(roots)
+  @is_dealing = true
+  @unfinished += count
+  @members[leader].has_stocked = true
+  @last_to_stock = leader
+  count
+}
+
 pub fn Pool.open(edit self) {
   @board.open(Frozen.of(0))
   @members[leader].is_in_batch = true
@@ -92,7 +108,7 @@ pub fn Pool.leave(edit self, worker: Size) -> Bool {
   @board.leave(Report {}) is not none
 }
 
-// The worker is given a child, or a root that wasn't dealt.
+// The worker is given a child, or a root that wasn't dealt or stocked before the batch opened.
 pub fn Pool.spawn(edit self, worker: Size) {
   require @has_joined(worker)
 

@@ -24,3 +24,14 @@ test "a batch can finish, with a task that has been everywhere" {
   pool.pop(1, true)
   expect pool.leave(1) and pool.join(leader)
 }
+
+test "a batch can finish, with a root that was stocked before it opened" {
+  var pool = Pool.new(2, 2, 1), loot = Ring<Int>.new(1)
+  expect pool.stock_roots([1, 2]) == 1
+  pool.open()
+  pool.draw(leader, edit loot)
+  _ = loot.pop()
+  pool.finish_task(leader)
+  pool.draw(leader, edit loot)
+  expect pool.leave(leader)
+}
