@@ -23,6 +23,17 @@ done
 
 check 1000 --workers 4 --capacity 2 --backlog 0 --list 1000
 
+# Each link is followed by side tasks with children, which push it out of its deque.
+check 10000255 --workers 1 --backlog 10000255 --list 255 --chains 2 --links 1000000
+check 105200000 --workers 1 --backlog 2000000 --chains 1 --links 400000 --younger 130
+check 5000000 --workers 4 --capacity 2 --backlog 5000000 --chains 1 --links 1000000
+check 5000000 --workers 1 --capacity 2 --backlog 5000000 --chains 1 --links 1000000
+
+# A worker that's alone runs them in the same order every time.
+mv "$dir/out" "$dir/first"
+check 5000000 --workers 1 --capacity 2 --backlog 5000000 --chains 1 --links 1000000
+cmp "$dir/first" "$dir/out"
+
 # A backlog that can't be reserved stops the program, even if it would never be used.
 for workers in 4; do
   status=0
