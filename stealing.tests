@@ -419,3 +419,48 @@ test "no mix of chains nests half as deep as one is long, whatever room there is
   expect report.tasks_run() == roots.sum(root => root.count_tasks())
   expect Stacks.deepest() < length / 2
 }
+
+// A forest whose tasks follow how deep they nest.
+type Measured { forest: Forest }
+
+Measured is Job {
+  Task = Int
+
+  fn run(self, worker: Int, task: Int, spawn: fn(Int)) {
+    Stacks.enter(worker)
+    @forest.run(worker, task, spawn)
+    Stacks.leave(worker)
+  }
+}
+
+Measured is Driver {
+  Job = Measured
+  Result = Batch
+
+  fn drive(self, run_batch: fn(Frozen<Measured>, [Int]) -> Report) -> Batch {
+    report = run_batch(Frozen.of(self), @forest.children_of(none))
+    Batch { report, runs: Journal.runs() }
+  }
+}
+
+// Each entry picks a task's parent from the four before it, which makes long and bushy chains.
+type DeepShape = List<Few> where it.size <= 30
+
+fn deep_forest_of(shape: DeepShape) -> Forest {
+  Forest { parents: List.filled_by(shape.size, task => Size.of(task - 1 - shape[task])) }
+}
+
+test "no forest nests past the limit, if the backlog has a place for each task" (
+  capacity: SmallCapacity,
+  limits: (Few, Few),
+  shape: DeepShape,
+) with Stacks = Depths {} {
+  forest = deep_forest_of(shape)
+  tuning = Tuning { pops_before_filling: limits.0, nesting: limits.1 }
+  options = Options { workers: each(1, 2, 4), capacity, backlog: shape.size }
+  batch = simulate(only: [], () => with_tuned_pool(options, tuning, Measured { forest }))
+  expect batch.ran_each_once(forest)
+
+  // Those that run on the spot are on top of one that was popped or stolen.
+  expect Stacks.deepest() <= tuning.nesting + 1
+}

@@ -107,6 +107,11 @@ internal fn spawn(edit worker: Worker<Childless>, take held: Held<Int>, depth: S
   claim has_offered<Childless>(held.task)
   claim before Childless.run(_, _, _, _) { was_refused(held.task) }
 
+  // Nor does anything nest past the limit, unless the backlog has refused it too.
+  claim before Childless.run(_, _, _, _) {
+    depth < (old worker).tuning.nesting or was_refused_by_backlog(held.task)
+  }
+
   // A refused task does run, and just once, however deep the worker's stack is.
   claim not was_refused(held.task) or Childless.run(_, _, held.task) called
   claim Childless.run.calls.size <= 1
@@ -150,6 +155,10 @@ pub fn help(edit helper: Worker<AnyJob>) {
 
 spec fn was_refused(task: Int) -> Bool {
   any Worker<Childless>.offer(_, held) returned some(_) { held.task == task }
+}
+
+spec fn was_refused_by_backlog(task: Int) -> Bool {
+  any Backlog<Int>.stock(tasks) returned 0 { tasks == [task] }
 }
 
 spec fn is_in_batch() -> Bool {

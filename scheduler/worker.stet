@@ -33,7 +33,7 @@ pub type Worker<J: Job> {
   pub readonly index: Int,
   pool_size: Int,
   capacity: Capacity,
-  tuning: Tuning,
+  pub readonly tuning: Tuning,
   loot: Ring<J.Task>,
   victims: random.Rng,
   bell: tasks.Notify,  // Resting workers wait on this for a signal.
