@@ -70,10 +70,7 @@ pub fn with_pool<D: Driver>(options: Options, driver: D) -> D.Result uses tasks 
 fn with_tuned_pool<D: Driver>(options: Options, tuning: Tuning, driver: D) -> D.Result {
   (bell, all_ready) = (tasks.Notify.new(), tasks.Notify.new())
   deques = List.filled_by(options.workers, _ => LockedDeque<TaskOf<D.Job>>.new(options.capacity))
-
-  // A worker that's alone has nobody to share a backlog with.
-  backlog_capacity = if options.workers > 1 { options.backlog } else { 0 }
-  backlog = LockedBacklog<TaskOf<D.Job>>.new(backlog_capacity)
+  backlog = LockedBacklog<TaskOf<D.Job>>.new(options.backlog)
   board = LockedBoard<D.Job>.new()
   with Deques = take deques,
       Backlog = take backlog,

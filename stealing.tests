@@ -65,7 +65,9 @@ fn Batch.ran_each_once(self, forest: Forest) -> Bool {
 }
 
 test "a task that finds its deque full runs on the spot, and the rest are popped newest first" {
-  batches = run_in_turn(Options { workers: 1, capacity: 2 }, [flat(5)])
+  alone = Options { workers: 1, capacity: 2 }
+  options = each(alone, Options { ..alone, backlog: 0 }, Options { ..alone, backlog: 1000 })
+  batches = run_in_turn(options, [flat(5)])
   expect batches[0].runs.map(run => run.task) == [2, 3, 4, 1, 0]
   expect batches[0].report == Report { popped: 2, run_inline: 3 }
 }
@@ -418,6 +420,12 @@ test "no mix of chains nests half as deep as one is long, whatever room there is
   report = simulate(only: [], () => with_tuned_pool(options, tuning, Chains { roots }))
   expect report.tasks_run() == roots.sum(root => root.count_tasks())
   expect Stacks.deepest() < length / 2
+}
+
+test "a worker that's alone runs a chain of a thousand on the spot" with Stacks = Depths {} {
+  roots = [Link {}, Link { left: 999 }]
+  report = with_pool(Options { workers: 1, capacity: 1 }, Chains { roots })
+  expect report == Report { popped: 1, run_inline: 1000 } and Stacks.deepest() == 1000
 }
 
 // A forest whose tasks follow how deep they nest.

@@ -1,7 +1,8 @@
-// Tasks that no deque has been given yet, which any worker may draw on when its own is empty.
+// Tasks that wait outside the deques, which any worker may draw on when its own is empty.
 //
 // Other threads can't read the list that a driver passes. If the leader kept the rest of a long
-// list to itself, everyone else would run dry whenever it met a long task.
+// list to itself, everyone else would run dry whenever it met a long task. It also takes the
+// tasks that would otherwise nest too deep on a worker's stack.
 
 import ./ring { Ring }
 

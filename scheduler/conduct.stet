@@ -36,7 +36,9 @@ pub Childless is Job {
 }
 
 pub fn lead(edit leader: Worker<AnyJob>, job: Frozen<AnyJob>, roots: [Int]) -> Report {
-  // Each root is dealt, stocked or spawned, just once.
+  // Each root is dealt, stocked or spawned, just once. The proof of the count needs the bound
+  // first.
+  claim count_given() <= roots.size
   claim count_given() == roots.size
   claim before Worker<AnyJob>.deal(_, given) { given == roots and count_given() == 0 }
   claim before Worker<AnyJob>.stock(_, rest) { rest == roots[count_given()..] }
@@ -112,9 +114,15 @@ internal fn spawn(edit worker: Worker<Childless>, take held: Held<Int>, depth: S
     depth < (old worker).tuning.nesting or was_refused_by_backlog(held.task)
   }
 
-  // A refused task does run, and just once, however deep the worker's stack is.
-  claim not was_refused(held.task) or Childless.run(_, _, held.task) called
-  claim Childless.run.calls.size <= 1
+  // Short of that limit, the backlog is left alone.
+  claim before Backlog<Int>.stock(tasks) {
+    depth >= (old worker).tuning.nesting and was_refused(held.task) and tasks == [held.task]
+  }
+
+  // A refused task either runs or goes to the backlog, and just once.
+  claim Childless.run.calls.size + Backlog<Int>.stock.calls.sum(call => call.result else 0)
+    == Int(was_refused(held.task))
+  claim before Childless.run(_, _, task, _) { task == held.task }
   claim before Childless.run(_, number, _, _) { number == old worker.index }
 
   worker.spawn(Childless {}, held, depth)

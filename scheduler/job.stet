@@ -7,7 +7,7 @@ pub trait Job: Copy + Owned {
   // locked port, and adds children to the batch with `spawn`.
   //
   // Careful: if the deque is full, the child runs inside the call of `spawn`, on the same stack.
-  // Deep in a chain, other waiting tasks may run there too.
+  // Deep in a chain, while the backlog is full, other waiting tasks may run there too.
   // allow(may-not-terminate): that nests at most a few times as deep as the job's generations.
   concurrent nonblocking run(self, worker: Int, task: Self.Task, spawn: fn(Self.Task))
 }

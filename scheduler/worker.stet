@@ -1,5 +1,6 @@
 // One thread's part in a pool. Worker 0 leads each batch, and the others help with it.
 
+import hint
 import random
 import tasks
 import ./backlog { Backlog }
@@ -16,8 +17,8 @@ pub data Tuning {
   // breadth until the deque is full, and from then on nearly all of the tasks run on the spot.
   pops_before_filling: Size = 1024,
 
-  // A long chain of tasks would then use up the stack. So once they've nested this deep, the
-  // worker makes room in its deque.
+  // A long chain of tasks would then use up the stack. So once they've nested this deep, those that
+  // the deque refuses go to the backlog.
   nesting: Size = 1024,
 }
 
@@ -129,14 +130,21 @@ internal fn Worker.spawn_root(edit self, job: J, root: J.Task) {
   @spawn(job, Held { task: root }, 0)
 }
 
-// Adds tasks to the backlog, and returns how many of them fitted.
+// Adds roots to the backlog, and returns how many of them fitted. A worker that's alone has nobody
+// to share them with, and keeps the room for its chains.
 fn Worker.stock(self, tasks: [J.Task]) -> Size {
-  claim Backlog<J.Task>.stock.calls.size == 1
-    and last Backlog<J.Task>.stock returned count
-    and count == result
+  claim if @pool_size > 1 {
+    Backlog<J.Task>.stock.calls.size == 1
+      and last Backlog<J.Task>.stock returned count
+      and count == result
+  } else {
+    Backlog<J.Task>.stock never called and result == 0
+  }
+
   claim before Backlog<J.Task>.stock(given) { identical(given, tasks) }
   claim after Backlog<J.Task>.stock(_) returned count { count == 0 or Worker.announce_stock called }
 
+  if @pool_size == 1 { return 0 }
   count = Backlog<J.Task>.stock(tasks)
   if count > 0 { @announce_stock() }
   count
@@ -272,9 +280,8 @@ fn Worker.pop(edit self) -> Held<J.Task>? {
   Held { task: try task }
 }
 
-// It only fills its deque on purpose while the backlog is empty, and so has room for `make_room`. A
-// worker that's alone has no backlog, and always takes its newest task, as does one that's making
-// room.
+// It only fills its deque on purpose while the backlog is empty, and so has room for a chain. A
+// worker that's alone always takes its newest task, as does one that's making room.
 fn Worker.should_fill(self) -> Bool {
   @report.popped >= @tuning.pops_before_filling
     and @pool_size > 1
@@ -293,27 +300,43 @@ internal fn Worker.run(edit self, job: J, take held: Held<J.Task>, depth: Size) 
 // `depth` is the parent's.
 internal inline fn Worker.spawn(edit self, job: J, take held: Held<J.Task>, depth: Size) {
   refused = @offer(held) else return
-  @report.run_inline += 1
-  if @should_make_room(depth + 1) {
-    // allow(may-not-terminate): as in `run`.
-    @run_deep(job, refused, depth + 1)
-  } else {
+  if depth < @tuning.nesting {
+    @report.run_inline += 1
+
     // allow(may-not-terminate): as in `run`.
     @run(job, refused, depth + 1)
+  } else {
+    // allow(may-not-terminate): as in `run`.
+    @spawn_deep(job, refused, depth + 1)
+  }
+}
+
+// Keeps a task that its deque has refused off a deep stack. Any child may be a chain's next link,
+// so they all go to the backlog, and only run on the spot while that's full. `depth` is the
+// child's.
+inline fn Worker.spawn_deep(edit self, job: J, take held: Held<J.Task>, depth: Size) {
+  refused = @shelve(held) else return
+  @report.run_inline += 1
+  if @should_make_room(depth) {
+    // allow(may-not-terminate): as in `run`.
+    @run_deep(job, refused, depth)
+  } else {
+    // allow(may-not-terminate): as in `run`.
+    @run(job, refused, depth)
   }
 }
 
 // `run_deep` takes about twice the stack that `run` does. So if a round of turns hasn't helped, the
 // worker skips seven before it tries again.
 inline fn Worker.should_make_room(self, depth: Size) -> Bool {
-  depth > @tuning.nesting and depth / (@tuning.nesting + 1) % 8 == 1
+  depth / (@tuning.nesting + 1) % 8 == 1
 }
 
 // Runs a task, and makes room for one of its children.
 //
-// A chain only leaves the stack if its next link finds room, and nothing says which child that is.
-// So each generation tries the next child in turn. If room were made for them all, the link would
-// be run to make way for its younger siblings.
+// While the backlog is full, a chain only leaves the stack if its next link finds room in the
+// deque, and nothing says which child that is. So each generation tries the next child in turn. If
+// room were made for them all, the link would be run to make way for its younger siblings.
 fn Worker.run_deep(edit self, job: J, take held: Held<J.Task>, depth: Size) {
   Held { task } = take held
   turns = @tuning.nesting + 1
@@ -371,6 +394,8 @@ fn Worker.shelve(self, take held: Held<J.Task>) -> Held<J.Task>? {
   claim after Backlog<J.Task>.stock(_) returned count { count == 0 or Worker.announce_stock called }
   claim holds(result, if Backlog<J.Task>.stock returned 0 { some(held.task) } else { none })
 
+  // If this were inlined, every task that runs on the spot would take more stack and more time.
+  hint.no_inline()
   Held { task } = take held
   if Backlog<J.Task>.stock([task]) == 0 { return Held { task } }
   @announce_stock()

@@ -98,12 +98,24 @@ test "a worker that has popped many tasks takes its oldest, unless there's a bac
   expect pop_task(edit worker) == 3
 }
 
-test "a chain stops nesting once the deque has been emptied into the backlog" {
+test "a chain stops nesting once its next link is in the backlog" {
   var worker = new_worker(0, Tuning { nesting: 10 })
   spawn_all(edit worker, [1, 1, 1, 1, 100])
-  expect worker.report.run_inline == 11
+  expect worker.report.run_inline == 10 and Deques<Int>.size(0) == 4
   worker.run_all_in_reach(Chain {})
-  expect worker.report == Report { popped: 93, run_inline: 11 }
+  expect worker.report == Report { popped: 94, run_inline: 10 }
+}
+
+test "a task of any depth goes to the backlog as soon as that has room again" {
+  var worker = new_worker(0, Tuning { nesting: 10 }), loot = Ring<Int>.new(1)
+  depth = each(10..200)
+  expect worker.stock([1; 5]) == 5
+  spawn_all(edit worker, [1; 4])
+  worker.spawn(Chain {}, Held { task: 1 }, depth)
+  expect worker.report == Report { run_inline: 1 }
+  Backlog<Int>.draw(edit loot)
+  worker.spawn(Chain {}, Held { task: 1 }, depth)
+  expect worker.report == Report { run_inline: 1 } and worker.stock([1]) == 0
 }
 
 test "an older task that the backlog has no room for stays in its deque" {

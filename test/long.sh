@@ -35,7 +35,7 @@ check 5000000 --workers 1 --capacity 2 --backlog 5000000 --chains 1 --links 1000
 cmp "$dir/first" "$dir/out"
 
 # A backlog that can't be reserved stops the program, even if it would never be used.
-for workers in 4; do
+for workers in 1 4; do
   status=0
   timeout 60 "$dir/long" --workers $workers --backlog $((1 << 56)) 2> /dev/null || status=$?
   [ "$status" -eq 102 ]

@@ -223,25 +223,26 @@ fn main() {
     Console.print("{report}")
   }
 
-  for workers in [1, 2, 4] {
-    // These fill the backlog with empty tasks, and are far too long for the stack.
-    check_walks(Options { workers }, Walks { count: 1, length: 3_000_000 })
-    check_walks(Options { workers }, Walks { count: 4, length: 3_000_000 })
+  // These walks have to finish even when the backlog is full, as the small ones soon are.
+  for (workers, backlog) in [(1, 65_536), (2, 65_536), (4, 65_536), (1, 0), (1, 3), (2, 3)] {
+    options = Options { workers, backlog }
+
+    // These are far too long for the stack.
+    check_walks(options, Walks { count: 1, length: 3_000_000 })
+    check_walks(options, Walks { count: 4, length: 3_000_000 })
 
     // On one worker, the first of these takes the deque's last place, and the second is refused.
     for sides in 0..=2 {
-      check_walks(
-        Options { workers },
-        Walks { count: 2, length: 3_000_000, sides, empty_roots: 255 },
-      )
+      check_walks(options, Walks { count: 2, length: 3_000_000, sides, empty_roots: 255 })
     }
 
     // The side tasks mustn't always get the room that's made for the link.
-    check_walks(Options { workers, capacity: 1 }, Walks { count: 1, length: 3_000_000, sides: 2 })
-    check_walks(Options { workers, capacity: 1 }, Walks { count: 4, length: 1_000_000 })
+    narrow = Options { ..options, capacity: 1 }
+    check_walks(narrow, Walks { count: 1, length: 3_000_000, sides: 2 })
+    check_walks(narrow, Walks { count: 4, length: 1_000_000 })
 
-    // A follower pushes the link out of the deque again, so on one worker this walk is nearly all
-    // on the stack. README.md gives this length.
-    check_walks(Options { workers, capacity: 1 }, Walks { count: 4, length: 250_000, followers: 1 })
+    // A follower pushes the link out of the deque again, so on one worker with no backlog this walk
+    // is nearly all on the stack. README.md gives this length.
+    check_walks(narrow, Walks { count: 4, length: 250_000, followers: 1 })
   }
 }
