@@ -9,11 +9,12 @@ data Batch {
   workers: WorkerCount,
   capacity: Capacity = 256,
   backlog: Size = 65_536,
-  list: Size = 0,       // how many first tasks have no children
-  long_task: Size?,     // which of those doesn't end until the others have
-  chains: Size = 0,     // how many chains come after those
-  links: Positive = 1,  // the length of each chain
-  younger: Size = 1,    // how many side tasks a link spawns after the next link
+  list: Size = 0,         // how many first tasks have no children
+  long_task: Size?,       // which of those doesn't end until the others have
+  chains: Size = 0,       // how many chains come after those
+  links: Positive = 1,    // the length of each chain
+  younger: Size = 1,      // how many side tasks a link spawns after the next link
+  dry_run: Bool = false,  // whether to get everything ready, and then skip the batch
 }
 
 type Positive = Size where it >= 1
@@ -66,7 +67,8 @@ Batch is Driver {
 
   fn drive(self, run_batch: fn(Frozen<Batch>, [Int]) -> Report) -> Report {
     chains = List.filled_by(@chains, chain => @start_of_chain(chain))
-    run_batch(Frozen.of(self), List.filled_by(@list, task => task) + chains)
+    (job, roots) = (Frozen.of(self), List.filled_by(@list, task => task) + chains)
+    if @dry_run { Report {} } else { run_batch(job, roots) }
   }
 }
 

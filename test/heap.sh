@@ -7,6 +7,7 @@ set -e
 dir=$(mktemp -d)
 trap 'rm -r "$dir"' EXIT
 stet build --debug heap bench/rounds.stet -o "$dir/rounds"
+stet build --debug heap bench/long.stet -o "$dir/long"
 
 # Prints how many records a log has, apart from its notes on resident memory. Those come and go with
 # the process's peak, which it inherits from whatever started it.
@@ -42,4 +43,34 @@ for workers in 1 4; do
   fi
 
   rm "$dir"/rounds.*.heap
+done
+
+# Runs a long batch with the given options, and checks that it has that many tasks and leaves as many
+# records as a dry run.
+check_long() {
+  tasks=$1
+  shift
+  "$dir/long" "$@" --dry-run > /dev/null
+  at_startup=$(count_records "$dir"/long.*.heap)
+  [ "$at_startup" -gt 0 ]
+  rm "$dir"/long.*.heap
+  timeout 100 "$dir/long" "$@" > "$dir/out"
+  grep -q "^ran $tasks," "$dir/out"
+  records=$(count_records "$dir"/long.*.heap)
+  if [ "$records" -ne "$at_startup" ]; then
+    echo "a pool allocated after startup: $*" >&2
+    stet profile "$dir"/long.*.heap >&2
+    exit 1
+  fi
+
+  rm "$dir"/long.*.heap
+}
+
+check_long 10000255 --workers 1 --backlog 10000255 --list 255 --chains 2 --links 1000000
+for workers in 1 4; do
+  check_long 5000000 --workers $workers --capacity 2 --backlog 5000000 --chains 1 --links 1000000
+done
+
+for long_task in 66600 0 399999; do
+  check_long 400000 --workers 4 --backlog 400000 --list 400000 --long-task $long_task
 done
