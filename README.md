@@ -12,6 +12,8 @@ none, it sleeps until there are. A task that finds its deque full runs on the sp
 - **A worker runs its newest task first, until it has run 1,024 without a rest.** Then it takes its
   oldest, which fills its deque if the tasks form a large tree. Nearly all of the rest then run on
   the spot, with no lock, while the thieves still have a full deque to steal from.
+- **Once 1,024 generations have run on the spot, the next goes to the backlog,** if that has room.
+  So a long chain doesn't use up the stack. That's all that a pool of one worker uses it for.
 
 ## The demo
 
@@ -127,15 +129,28 @@ fn main() {
   about 6 microseconds.
 - **For the same result on every run,** have each task store its result in a place of its own, as
   the demo does. Floats that are added up as tasks finish depend on the order.
-- **Split a range in halves, and not into a chain.** A child that runs on the spot is on its
-  parent's stack. After a thousand generations or so, a worker makes room for a chain's next link.
-  It moves its waiting tasks to the backlog, or if they don't fit, runs the newer half of them. If
-  you do write a chain, spawn its next link last. Making room may not help a link that's followed by
-  siblings with children, or that's in the middle of over a thousand. Then the stack sets the limit.
-  It's tested to hold 250,000 generations of a small task, and may run out soon after that, or
-  sooner if a task or its locals are large.
+- **Split a range in halves, and not into a chain,** so that one theft moves a lot of the work.
 - A task can't wait or fail, and a driver can't fail, so report errors as values. A panic ends the
   program.
+
+### Choosing the backlog's size
+
+The backlog never grows. Its room is reserved at startup, and only becomes resident memory when it's
+used, so a generous size costs little. One that can't be reserved stops the program before the
+driver begins. **A place for each task of your largest batch, children included, is always enough.**
+
+- **For a long list, make it at least as long as the list.** With two or more workers, every first
+  task is then within every worker's reach, and none runs on the spot. What doesn't fit stays with
+  the calling thread, where a long task holds it up.
+- **For a long chain, make it large enough that it doesn't fill.** While it has room, no chain of
+  small tasks runs out of stack, whatever its shape, the capacity or the number of workers. Most
+  need far less than a place for each task, since only about one generation in a thousand goes
+  there. A chain of 400,000 links and 105 million tasks is tested with a backlog of 2 million.
+
+Once the backlog is full, the stack may set the limit, and the program then stops with `Depth`. The
+stack is tested to hold 250,000 generations of a small task, and may run out soon after that, or
+sooner if a task or its locals are large. A worker still tries to make room for a chain in its
+deque, by running other waiting tasks, which works best if each link spawns the next one last.
 
 ## How sure it is
 
@@ -154,13 +169,15 @@ of stack.
   is closed and no batch is under way, anyone who asks to join is told so.
 
 **Proved of each worker's code,** whatever the others do:
-- Each of a batch's first tasks is dealt, put in the backlog or spawned, just once. All that
-  weren't dealt are offered to the backlog before the batch opens. Whatever a worker pops, draws or
-  steals reaches its hands or its own deque, and a thief counts what it moved.
+- Each of a batch's first tasks is dealt, put in the backlog or spawned, just once. With two or more
+  workers, all that weren't dealt are offered to the backlog before the batch opens. Whatever a
+  worker pops, draws or steals reaches its hands or its own deque, and a thief counts what it moved.
 - To run a task with no children, it calls the job's `run` just once, at any depth, and with its own
-  number. When it spawns one, it offers that to its deque. It runs it on the spot, once, if it's
-  refused, and otherwise runs nothing. That leaves out making room beforehand, deep in a chain,
-  which is only tested.
+  number. When it spawns one, it offers that to its deque. If it's refused, it either runs it on the
+  spot or puts it in the backlog, just once, and otherwise it runs nothing.
+- Short of the limit on nesting, it puts no child in the backlog. Past that limit, it only runs one
+  on the spot if the backlog has refused it too. Counting the depth from parent to child is only
+  tested, and so is making room in the deque while the backlog is full.
 - It only takes tasks while it's in a batch. It only leaves when it has found its own deque, the
   backlog and every other deque empty, since it last stored a task.
 - The leader only returns when the board says that the batch is finished, and with its report.
@@ -205,12 +222,16 @@ has just given up, and a batch doesn't open while another is under way.
   the counts of tasks popped, stolen and run inline.
 - That the pool allocates nothing after startup. test/heap.sh counts the blocks in the heap's log
   after 60,000 batches and after none. That has every large block and a sample of the small ones, so
-  it could miss a small allocation that's rare. The backlog's room is reserved at startup, and only
-  becomes resident memory when it's used. Other tests check that no thread is still setting up when
-  the driver begins, and that a job can be edited between batches without a copy.
-- How long a chain can be. A generated test measures how deep mixes of chains nest. Walks of three
-  million links run on 1, 2 and 4 workers, and so do walks of 250,000 that can't be kept off the
-  stack.
+  it could miss a small allocation that's rare. It does the same for long chains and long lists in
+  large backlogs. Other tests check that no thread is still setting up when the driver begins, and
+  that a job can be edited between batches without a copy. That the backlog's unused room isn't
+  resident was only measured by hand.
+- How long a chain can be. Generated tests measure how deep any forest nests when the backlog has a
+  place for each task, and mixes of chains when it's full. test/long.sh runs chains of a million
+  links, and checks that one worker repeats its order. Walks of three million links run with the
+  default backlog and with next to none, and so do walks of 250,000 that then stay on the stack.
+- That a long task doesn't hold up a list that fits the backlog, from end to end. That's simulated
+  for short lists, and run on real threads for one of 400,000.
 - The demo. Its forces are compared bit for bit with a plain tree and walk, and for accuracy with a
   direct sum. `--verify` compares them with a whole run on one thread, which has its own stars and
   tree. It's only proved that the tree's parts divide the stars without gaps or overlaps, and that a
