@@ -1,6 +1,5 @@
 // One thread's part in a pool. Worker 0 leads each batch, and the others help with it.
 
-import hint
 import random
 import tasks
 import ./backlog { Backlog }
@@ -300,36 +299,24 @@ internal fn Worker.run(edit self, job: J, take held: Held<J.Task>, depth: Size) 
 // `depth` is the parent's.
 internal inline fn Worker.spawn(edit self, job: J, take held: Held<J.Task>, depth: Size) {
   refused = @offer(held) else return
-  if depth < @tuning.nesting {
-    @report.run_inline += 1
 
-    // allow(may-not-terminate): as in `run`.
-    @run(job, refused, depth + 1)
-  } else {
-    // allow(may-not-terminate): as in `run`.
-    @spawn_deep(job, refused, depth + 1)
-  }
-}
-
-// Keeps a task that its deque has refused off a deep stack. Any child may be a chain's next link,
-// so they all go to the backlog, and only run on the spot while that's full. `depth` is the
-// child's.
-inline fn Worker.spawn_deep(edit self, job: J, take held: Held<J.Task>, depth: Size) {
-  refused = @shelve(held) else return
+  // Deep in a chain, any child may be the next link, so none of them runs on the spot while the
+  // backlog has room.
+  child = if depth < @tuning.nesting { refused } else { @shelve(refused) else return }
   @report.run_inline += 1
-  if @should_make_room(depth) {
+  if @should_make_room(depth + 1) {
     // allow(may-not-terminate): as in `run`.
-    @run_deep(job, refused, depth)
+    @run_deep(job, child, depth + 1)
   } else {
     // allow(may-not-terminate): as in `run`.
-    @run(job, refused, depth)
+    @run(job, child, depth + 1)
   }
 }
 
 // `run_deep` takes about twice the stack that `run` does. So if a round of turns hasn't helped, the
 // worker skips seven before it tries again.
 inline fn Worker.should_make_room(self, depth: Size) -> Bool {
-  depth / (@tuning.nesting + 1) % 8 == 1
+  depth > @tuning.nesting and depth / (@tuning.nesting + 1) % 8 == 1
 }
 
 // Runs a task, and makes room for one of its children.
@@ -394,8 +381,6 @@ fn Worker.shelve(self, take held: Held<J.Task>) -> Held<J.Task>? {
   claim after Backlog<J.Task>.stock(_) returned count { count == 0 or Worker.announce_stock called }
   claim holds(result, if Backlog<J.Task>.stock returned 0 { some(held.task) } else { none })
 
-  // If this were inlined, every task that runs on the spot would take more stack and more time.
-  hint.no_inline()
   Held { task } = take held
   if Backlog<J.Task>.stock([task]) == 0 { return Held { task } }
   @announce_stock()

@@ -45,8 +45,8 @@ for workers in 1 4; do
   rm "$dir"/rounds.*.heap
 done
 
-# Runs a long batch with the given options, and checks that it has that many tasks and leaves as many
-# records as a dry run.
+# Runs a long batch with the given options, and checks that it has that many tasks and leaves as
+# many records as a dry run.
 check_long() {
   tasks=$1
   shift
