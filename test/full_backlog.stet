@@ -2,7 +2,7 @@
 // That depends on the machine code, so it needs a real build. Each pool has one worker, since a
 // thief would take a chain off the stack.
 
-import stealing { Driver, Job, Options, Report }
+import stealing { Driver, Job, Options, Report, TaskOf }
 
 const generations = 250_000
 
@@ -55,6 +55,65 @@ Flooded is Driver {
   }
 }
 
+// The same chain with no backlog. A generation's share of the stack depends on the size of a task
+// and on where the job spawns, so these differ in both.
+data Step<Load: Plain> { left: Int, load: Load }
+
+// A step with none left is a side task, whose child has -1.
+fn Step.with_left(self, left: Int) -> Step<Load> { Step { left, load: @load } }
+
+type Straight<Load: Plain> {}
+
+Straight<Load> is Job {
+  Task = Step<Load>
+
+  fn run(self, _worker: Int, step: Step<Load>, spawn: fn(Step<Load>)) {
+    Runs.add()
+    if step.left == 0 { spawn(step.with_left(-1)) }
+    if step.left > 1 {
+      spawn(step.with_left(0))
+      spawn(step.with_left(step.left - 1))
+      spawn(step.with_left(0))
+    }
+  }
+}
+
+type Looped<Load: Plain> { sides: Int }
+
+Looped<Load> is Job {
+  Task = Step<Load>
+
+  fn run(self, _worker: Int, step: Step<Load>, spawn: fn(Step<Load>)) {
+    Runs.add()
+    if step.left == 0 { spawn(step.with_left(-1)) }
+    if step.left > 1 {
+      for _ in 0..@sides { spawn(step.with_left(0)) }
+      spawn(step.with_left(step.left - 1))
+      for _ in 0..@sides { spawn(step.with_left(0)) }
+    }
+  }
+}
+
+type OneBatch<J: Job> { job: J, root: TaskOf<J> }
+
+OneBatch<J> is Driver {
+  Job = J
+  Result = Report
+
+  fn drive(self, run_batch: fn(Frozen<J>, [TaskOf<J>]) -> Report) -> Report {
+    run_batch(Frozen.of(@job), [@root])
+  }
+}
+
+fn check_chains<Load: Plain>(load: Load) {
+  options = Options { workers: 1, capacity: 1, backlog: 0 }
+  root = Step { left: generations + 1, load }
+  straight = OneBatch<Straight<Load>> { job: Straight {}, root }
+  check(stealing.with_pool(options, straight), 1 + 5 * generations)
+  looped = OneBatch<Looped<Load>> { job: Looped { sides: 2 }, root }
+  check(stealing.with_pool(options, looped), 1 + 9 * generations)
+}
+
 fn check(report: Report, expected: Int) {
   runs = Runs.take_count()
   if runs != expected { panic("{runs} tasks ran, and not {expected}") }
@@ -64,6 +123,11 @@ fn check(report: Report, expected: Int) {
 
 fn main() {
   with Runs = Tally {} {
+    // These make tasks of 16, 24 and 32 bytes.
+    check_chains(1)
+    check_chains((1, 2))
+    check_chains((1, 2, 3))
+
     options = Options { workers: 1 }
     in_flood = flood_length + 2 + options.backlog
     in_chain = 1 + 5 * generations
