@@ -148,9 +148,9 @@ driver begins. **A place for each task of your largest batch, children included,
   there. A chain of 400,000 links and 105 million tasks is tested with a backlog of 2 million.
 
 Once the backlog is full, the stack may set the limit, and the program then stops with `Depth`. The
-stack is tested to hold 250,000 generations of a small task, and may run out soon after that, or
-sooner if a task or its locals are large. A worker still tries to make room for a chain in its
-deque, by running other waiting tasks, which works best if each link spawns the next one last.
+stack is tested to hold 250,000 generations of a task of up to 32 bytes, and may run out soon after
+that, or sooner if a task or its locals are larger. A worker still tries to make room for a chain in
+its deque, by running other waiting tasks, which works best if each link spawns the next one last.
 
 ## How sure it is
 
@@ -173,8 +173,9 @@ of stack.
   workers, all that weren't dealt are offered to the backlog before the batch opens. Whatever a
   worker pops, draws or steals reaches its hands or its own deque, and a thief counts what it moved.
 - To run a task with no children, it calls the job's `run` just once, at any depth, and with its own
-  number. When it spawns one, it offers that to its deque. If it's refused, it either runs it on the
-  spot or puts it in the backlog, just once, and otherwise it runs nothing.
+  number. When it spawns one, it offers that to its deque, unless it takes the deque to be full. If
+  there's no room, it either runs it on the spot or puts it in the backlog, just once, and otherwise
+  it runs nothing.
 - Short of the limit on nesting, it puts no child in the backlog. Past that limit, it only runs one
   on the spot if the backlog has refused it too. Counting the depth from parent to child is only
   tested, and so is making room in the deque while the backlog is full.
@@ -229,7 +230,8 @@ has just given up, and a batch doesn't open while another is under way.
 - How long a chain can be. Generated tests measure how deep any forest nests when the backlog has a
   place for each task, and mixes of chains when it's full. test/long.sh runs chains of a million
   links, and checks that one worker repeats its order. Walks of three million links run with the
-  default backlog and with next to none, and so do walks of 250,000 that then stay on the stack.
+  default backlog and with next to none. test/full_backlog.stet runs chains of 250,000 that stay on
+  the stack, for seven jobs. Another job's frames may be larger.
 - That a long task doesn't hold up a list that fits the backlog, from end to end. That's simulated
   for short lists, and run on real threads for one of 400,000.
 - The demo. Its forces are compared bit for bit with a plain tree and walk, and for accuracy with a

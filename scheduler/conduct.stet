@@ -9,7 +9,7 @@ import ./backlog { Backlog }
 import ./board { Board, Report }
 import ./deques { Deques }
 import ./job { Job }
-import ./worker { Held, Worker, has_offered }
+import ./worker { Held, Worker }
 
 pub port Children {
   next(parent: Int) -> Int?
@@ -88,7 +88,7 @@ pub fn lead(edit leader: Worker<AnyJob>, job: Frozen<AnyJob>, roots: [Int]) -> R
 
 // `lead` counts each of these calls as giving out a root.
 pub fn spawn_root(edit leader: Worker<AnyJob>, root: Int) {
-  claim has_offered<AnyJob>(root)
+  claim any Worker<AnyJob>.spawn(_, _, held, depth) returned _ { held.task == root and depth == 0 }
 
   leader.spawn_root(AnyJob {}, root)
 }
@@ -104,9 +104,19 @@ internal fn run(edit worker: Worker<Childless>, take held: Held<Int>, depth: Siz
   worker.run(Childless {}, held, depth)
 }
 
+// The same goes for a task that has waited in a deque.
+internal fn run_outermost(edit worker: Worker<Childless>, take held: Held<Int>) {
+  claim Childless.run.calls.size == 1
+  claim before Childless.run(_, number, task, _) {
+    number == old worker.index and task == held.task
+  }
+
+  worker.run_outermost(Childless {}, held)
+}
+
 internal fn spawn(edit worker: Worker<Childless>, take held: Held<Int>, depth: Size) {
-  // Nothing runs on the spot unless the deque has refused the task.
-  claim has_offered<Childless>(held.task)
+  // Nothing runs on the spot unless the deque has refused the task, or is known to be still full.
+  claim was_offered(held.task) or was_known_full()
   claim before Childless.run(_, _, _, _) { was_refused(held.task) }
 
   // Nor does anything nest past the limit, unless the backlog has refused it too.
@@ -161,8 +171,16 @@ pub fn help(edit helper: Worker<AnyJob>) {
   helper.help()
 }
 
+spec fn was_offered(task: Int) -> Bool {
+  any Worker<Childless>.offer(_, held) returned _ { held.task == task }
+}
+
+spec fn was_known_full() -> Bool {
+  Worker<Childless>.is_still_full returned true and Worker<Childless>.offer never called
+}
+
 spec fn was_refused(task: Int) -> Bool {
-  any Worker<Childless>.offer(_, held) returned some(_) { held.task == task }
+  was_known_full() or any Worker<Childless>.offer(_, held) returned some(_) { held.task == task }
 }
 
 spec fn was_refused_by_backlog(task: Int) -> Bool {

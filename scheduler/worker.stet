@@ -26,7 +26,7 @@ pub data Tuning {
 const most_runs_for_room = 8
 
 // A task that's in a worker's hands. The compiler doesn't let one be copied or dropped, so it has
-// to end up in `offer`, `shelve` or `run`, just once.
+// to end up in `offer` or `shelve`, or be run, just once.
 internal unique type Held<Task: Plain> { pub readonly task: Task } must finish
 
 pub type Worker<J: Job> {
@@ -236,7 +236,14 @@ fn Worker.rest(self, seen: Int) -> Bool {
 }
 
 fn Worker.run_all_in_reach(edit self, job: J) {
-  while take @find_task() is some(held) { @run(job, held, 0) }
+  while take @find_task() is some(held) { @run_outermost(job, held) }
+}
+
+// This is `run` at a depth of 0. It calls the job itself so that it can be inlined, which saves a
+// call for each task that has waited in a deque.
+internal inline fn Worker.run_outermost(edit self, job: J, take held: Held<J.Task>) {
+  Held { task } = take held
+  job.run(@index, task, child => @spawn(job, Held { task: child }, 0))
 }
 
 inline fn Worker.find_task(edit self) -> Held<J.Task>? {
@@ -297,26 +304,44 @@ internal fn Worker.run(edit self, job: J, take held: Held<J.Task>, depth: Size) 
 }
 
 // `depth` is the parent's.
+//
+// Careful: this is inlined wherever a job spawns, so what it needs is on the stack for every
+// generation of a chain. That's why all but the simplest case is left to `place`.
 internal inline fn Worker.spawn(edit self, job: J, take held: Held<J.Task>, depth: Size) {
-  refused = @offer(held) else return
+  child = if depth < @tuning.nesting and @is_still_full() {
+    held
+  } else {
+    // allow(may-not-terminate): as in `run`.
+    @place(job, held, depth) else return
+  }
+
+  @report.run_inline += 1
+
+  // allow(may-not-terminate): as in `run`.
+  @run(job, child, depth + 1)
+}
+
+// Finds a child a place to wait, or runs it by `run_deep`, or else gives it back to be run. `depth`
+// is the parent's.
+fn Worker.place(edit self, job: J, take held: Held<J.Task>, depth: Size) -> Held<J.Task>? {
+  refused = try @offer(held)
+  if depth < @tuning.nesting { return refused }
 
   // Deep in a chain, any child may be the next link, so none of them runs on the spot while the
   // backlog has room.
-  child = if depth < @tuning.nesting { refused } else { @shelve(refused) else return }
+  child = try @shelve(refused)
+  if not @should_make_room(depth + 1) { return child }
   @report.run_inline += 1
-  if @should_make_room(depth + 1) {
-    // allow(may-not-terminate): as in `run`.
-    @run_deep(job, child, depth + 1)
-  } else {
-    // allow(may-not-terminate): as in `run`.
-    @run(job, child, depth + 1)
-  }
+
+  // allow(may-not-terminate): as in `run`.
+  @run_deep(job, child, depth + 1)
+  none
 }
 
-// `run_deep` takes about twice the stack that `run` does. So if a round of turns hasn't helped, the
-// worker skips seven before it tries again.
+// `run_deep` takes about three times the stack that `run` does. So if a round of turns hasn't
+// helped, the worker skips seven before it tries again.
 inline fn Worker.should_make_room(self, depth: Size) -> Bool {
-  depth > @tuning.nesting and depth / (@tuning.nesting + 1) % 8 == 1
+  depth / (@tuning.nesting + 1) % 8 == 1
 }
 
 // Runs a task, and makes room for one of its children.
@@ -324,7 +349,7 @@ inline fn Worker.should_make_room(self, depth: Size) -> Bool {
 // While the backlog is full, a chain only leaves the stack if its next link finds room in the
 // deque, and nothing says which child that is. So each generation tries the next child in turn. If
 // room were made for them all, the link would be run to make way for its younger siblings.
-fn Worker.run_deep(edit self, job: J, take held: Held<J.Task>, depth: Size) {
+inline fn Worker.run_deep(edit self, job: J, take held: Held<J.Task>, depth: Size) {
   Held { task } = take held
   turns = @tuning.nesting + 1
   var spawned = 0
@@ -355,7 +380,13 @@ inline fn Worker.offer(edit self, take held: Held<J.Task>) -> Held<J.Task>? {
 }
 
 // Only a theft can make room behind the worker's back, so it can tell without the lock.
-inline fn Worker.is_still_full(self) -> Bool { @was_full and Signal.room.count() == @seen_room }
+inline fn Worker.is_still_full(self) -> Bool {
+  claim if result {
+    @was_full and last Signal.count(:room) returned count and count == @seen_room
+  }
+
+  @was_full and Signal.room.count() == @seen_room
+}
 
 // Returns false if the deque is full.
 fn Worker.push(edit self, task: J.Task) -> Bool {
@@ -545,10 +576,6 @@ spec fn is_run_of<Task: Plain>(part: [Task], tasks: [Task], start: Int) -> Bool 
 }
 
 spec fn count_dealt<J: Job>() -> Int { Deques<J.Task>.deal.calls.sum(call => call.result else 0) }
-
-internal spec fn has_offered<J: Job>(task: J.Task) -> Bool {
-  any Worker<J>.offer(_, held) returned _ { identical(held.task, task) }
-}
 
 spec fn has_announced<J: Job>() -> Bool { Worker<J>.announce(signal: :news) called }
 
