@@ -19,7 +19,8 @@
 8. A pool runs one batch at a time, and a task can't start a batch or wait for one.
 9. With two or more workers, first tasks wait in the backlog, and don't run on the spot while it has
    room. A list that's no longer than the backlog is wholly within every worker's reach, so a long
-   task doesn't keep the rest of it from the other threads.
+   task doesn't keep the rest of it from the other threads. For a longer list, room is only looked
+   for as the open question says.
 10. While the backlog has room, no chain of small tasks runs out of stack, whatever its shape, the
     capacity or the number of workers. Once it's full, the stack may set the limit.
 
