@@ -1,11 +1,7 @@
 # Notes
 
 ## Open questions
-- **Should a list that's longer than the backlog top it up before each task?** First tasks aren't to
-  run on the spot while the backlog has room, but a longer list is to work as it always has. Here
-  the second wins: the calling thread fills the backlog, spawns a deque's worth of tasks itself, and
-  only then looks for room again. Looking before each task made lists of near-empty tasks take
-  twice as long, and a long task would still hold up whatever didn't fit.
+None.
 
 ## Rules that must always hold
 1. Every task runs exactly once, whether it's popped, stolen or run on the spot, and whatever the
@@ -14,15 +10,25 @@
 3. Workers that rob each other never deadlock, and a batch whose tasks end always returns.
 4. A deque never holds more than its capacity, and a thief takes half of what's waiting in it.
 5. No thread rests while tasks are waiting that it could steal.
-6. The scheduler allocates nothing after startup, so the backlog never grows.
+6. The scheduler allocates nothing after startup, however many pieces a sweep has. So the backlog
+   never grows.
 7. The forces match a single-threaded run exactly, bit for bit.
-8. A pool runs one batch at a time, and a task can't start a batch or wait for one.
+8. A pool runs one batch at a time, and a task can't start a batch or wait for one. A sweep is a
+   batch, and each of its pieces is a task.
 9. With two or more workers, first tasks wait in the backlog, and don't run on the spot while it has
    room. A list that's no longer than the backlog is wholly within every worker's reach, so a long
-   task doesn't keep the rest of it from the other threads. For a longer list, room is only looked
-   for as the open question says.
+   task doesn't keep the rest of it from the other threads. For a longer list, the calling thread
+   fills the backlog, spawns a deque's worth of tasks itself, and only then looks for room again.
 10. While the backlog has room, no chain of small tasks runs out of stack, whatever its shape, the
     capacity or the number of workers. Once it's full, the stack may set the limit.
+11. A sweep's total and results are the same, bit for bit, on every run, whatever the workers,
+    capacity or backlog. Within a piece, shares are combined from left to right. A run of pieces is
+    cut in two, with half of them, rounded down, in the earlier part, which goes on the left.
+12. Each item of a sweep is worked out exactly once, and the sweep returns only when all have been,
+    with each result in its item's place. The list is neither copied nor resized.
+13. A list of another length, a negative count or a piece size under 1 is refused before any item
+    runs.
+14. With two or more workers, a long item holds up only the rest of its own piece.
 
 ## Other rules that a user would notice
 - Startup ends when the driver begins, which waits until every thread is ready, unless a cancel or a
@@ -39,6 +45,10 @@
   the calling thread runs any later batches alone, so a driver should test `tasks.is_canceled()`.
 - A report counts a task as stolen only if the thief ran it at once. The rest of the loot is counted
   as moved, and each of those tasks is then popped or stolen again.
+- A sweep's pieces don't wait in the deques or the backlog, so neither size affects it, and its
+  report counts none as run inline.
+- A sweep that's wrong in several ways is refused for its count, then its piece size, and then its
+  list. A piece size under 1 is refused even with no items. A refusal leaves the list as it was.
 - The demo exits with 1 if `--verify` finds a difference, and with 2 for a bad argument. Running out
-  of memory isn't one, and exits with 102. Its timings leave out the verifying, and count moving the
-  stars as part of the forces.
+  of memory isn't one, and exits with 102. Its timings leave out the verifying and the energy, and
+  count moving the stars as part of the forces. Its table's counts of tasks are only for the forces.
