@@ -11,3 +11,15 @@ pub trait Job: Copy + Owned {
   // allow(may-not-terminate): that nests at most a few times as deep as the job's generations.
   concurrent nonblocking run(self, worker: Int, task: Self.Task, spawn: fn(Self.Task))
 }
+
+// A job that can also be swept, which works out each of a range of items and totals their shares.
+pub trait SweepJob: Job {
+  type Result: Plain
+  type Share: Plain
+
+  // Works out one item on the thread whose number is `worker`.
+  concurrent nonblocking work_out(self, worker: Int, item: Int) -> (Self.Result, Self.Share)
+
+  // This needn't be associative or commutative, since the order of combining is fixed.
+  concurrent nonblocking combine(self, earlier: Self.Share, later: Self.Share) -> Self.Share
+}

@@ -1,0 +1,115 @@
+// One thread's part in a sweep.
+//
+// The pieces are the leaves of a tree, which halves them again and again and so fixes the order of
+// combining. A worker walks that tree once for each stretch that it takes on, and skips whatever
+// isn't its own. Inside the stretch it combines on its stack, and only at the ends in the ledger.
+
+import tasks
+import ./board { Report }
+import ./job { SweepJob }
+import ./ledger { Ledger }
+import ./pieces { Count, Plan, Span }
+import ./signals { Signal }
+import ./stretches { Stretches }
+
+pub type Sweeper<J: SweepJob> {
+  pub readonly index: Int,
+  pool_size: Int,
+  bell: tasks.Notify,
+  report: Report = Report {},
+  in_hand: Count? = none,  // the piece that it will work out next
+} where 0 <= index < pool_size
+
+pub fn Sweeper.new(index: Int, pool_size: Int, bell: tasks.Notify) -> Sweeper<J> {
+  Sweeper { index, pool_size, bell }
+}
+
+// Gives each worker an equal stretch. It ignores thieves' marks, so the caller has to wake
+// everyone.
+pub fn Sweeper.deal(self, pieces: Span) {
+  var start = pieces.start
+  for owner in 0..@pool_size {
+    end = start + (pieces.end - start).ceil_div(@pool_size - owner)
+    _ = Stretches.assign(owner, Span { start, end })
+    start = end
+  }
+}
+
+// Works out pieces until it finds none waiting, and returns its report on them.
+pub fn Sweeper.run_pieces(edit self, job: J) -> Report {
+  plan = Ledger<J.Share>.plan() else return Report {}
+  while @find_piece() is some(first) {
+    @in_hand = first
+    if @total_run(job, plan, plan.pieces()) is some(total) { Ledger<J.Share>.record(total) }
+  }
+
+  replace(edit @report, Report {})
+}
+
+// Works out this worker's pieces in a run. Returns the run's total, unless another worker will.
+fn Sweeper.total_run(edit self, job: J, plan: Plan, run: Span) -> J.Share? {
+  decreases run.size()
+
+  piece = try @in_hand
+  if not run.has(piece) { return none }
+  if run.size() == 1 {
+    total = @total_piece(job, plan.items_of(piece))
+
+    // The next piece stays within the thieves' reach until this one has ended.
+    @in_hand = @pop()
+    return total
+  }
+
+  (earlier, later) = run.halves()
+  left = @total_run(job, plan, earlier)
+  right = @total_run(job, plan, later)
+  join(job, later.start, left, right)
+}
+
+// Combines the totals of the parts on each side of a cut, as far as this worker has them.
+internal fn join<J: SweepJob>(job: J, cut: Count, left: J.Share?, right: J.Share?) -> J.Share? {
+  match (left, right) {
+    (some(earlier), some(later)) => job.combine(earlier, later)
+    (some(earlier), none) => job.combine(earlier, try Ledger<J.Share>.meet(cut, earlier))
+    (none, some(later)) => job.combine(try Ledger<J.Share>.meet(cut, later), later)
+    (none, none) => none
+  }
+}
+
+internal fn Sweeper.total_piece(edit self, job: J, items: Span) -> J.Share {
+  var total = job.work_out(@index, items.start).1
+  for item in items.start + 1..items.end {
+    total = job.combine(total, job.work_out(@index, item).1)
+  }
+
+  total
+}
+
+fn Sweeper.find_piece(edit self) -> Count? { @pop() else @steal() }
+
+fn Sweeper.pop(edit self) -> Count? {
+  piece = try Stretches.pop(@index)
+  @report.popped += 1
+  piece
+}
+
+// Tries each other worker once, beginning with the next. As with tasks, it returns one piece of the
+// loot, and the rest become its own stretch.
+fn Sweeper.steal(edit self) -> Count? {
+  for offset in 1..@pool_size {
+    loot = Stretches.steal_half((@index + offset) % @pool_size)
+    if loot.size() == 0 { continue }
+    rest = Span { ..loot, start: loot.start + 1 }
+    if rest.size() > 0 and Stretches.assign(@index, rest) is :awaited { @wake_thieves() }
+    @report.stolen += 1
+    @report.moved += rest.size()
+    return loot.start
+  }
+
+  none
+}
+
+fn Sweeper.wake_thieves(self) {
+  Signal.news.raise()
+  @bell.wake_all()
+}

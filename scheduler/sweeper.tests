@@ -1,0 +1,70 @@
+// These play the workers of a sweep by hand, a step at a time.
+
+import ./job { Job }
+import ./ledger { LockedLedger }
+import ./stretches { LockedStretch }
+
+const workers = 3
+
+with Stretches = List.filled_by(workers, _ => LockedStretch.new()),
+  Ledger = LockedLedger<Int>.new(workers)
+
+// Its total depends on the order of combining.
+type Lopsided {}
+
+Lopsided is Job {
+  Task = ()
+
+  fn run(self, _worker: Int, _task: (), _spawn: fn(())) {}
+}
+
+Lopsided is SweepJob {
+  Result = Int
+  Share = Int
+
+  fn work_out(self, _worker: Int, item: Int) -> (Int, Int) { (item * item, item + 1) }
+  fn combine(self, earlier: Int, later: Int) -> Int { 2 * earlier + 3 * later }
+}
+
+fn new_sweeper(index: Int) -> Sweeper<Lopsided> {
+  Sweeper<Lopsided>.new(index, workers, tasks.Notify.new())
+}
+
+test "pieces are dealt evenly, and in order" {
+  (count, ends) = each((1, [1, 1, 1]), (6, [2, 4, 6]), (7, [3, 5, 7]))
+  new_sweeper(0).deal(Span { end: count })
+  for owner, end in ends { expect Stretches.steal_half(owner).end == end }
+}
+
+test "any one worker can finish a sweep, by robbing the others" {
+  var sweeper = new_sweeper(each(0..workers))
+  plan = Plan.new(10, 2)
+  Ledger<Int>.begin(plan)
+  sweeper.deal(plan.pieces())
+  report = sweeper.run_pieces(Lopsided {})
+  expect report.tasks_run() == 5 and report.stolen >= 3
+  expect Ledger<Int>.end() == 2288
+}
+
+test "a thief works out one piece of its loot, and counts the rest as moved" {
+  var thief = new_sweeper(1)
+  Ledger<Int>.begin(Plan.new(4, 1))
+  _ = Stretches.assign(0, Span { end: 4 })
+
+  // It takes two of the four, and then one at a time.
+  expect thief.run_pieces(Lopsided {}) == Report { popped: 1, stolen: 3, moved: 1 }
+}
+
+test "a thief wakes a worker that had found its stretch empty" {
+  var thief = new_sweeper(1), idle = new_sweeper(2)
+  expect idle.steal() is none
+  _ = Stretches.assign(0, Span { end: 4 })
+  before = Signal.news.count()
+  expect thief.steal() == 2 and Signal.news.count() != before
+}
+
+test "there's nothing to work out during an ordinary batch" {
+  var sweeper = new_sweeper(0)
+  expect sweeper.run_pieces(Lopsided {}) == Report {}
+  expect Stretches.pop never called
+}
