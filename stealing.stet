@@ -68,27 +68,47 @@ pub fn with_pool<D: Driver>(options: Options, driver: D) -> D.Result uses tasks 
 }
 
 fn with_tuned_pool<D: Driver>(options: Options, tuning: Tuning, driver: D) -> D.Result {
-  (bell, all_ready) = (tasks.Notify.new(), tasks.Notify.new())
-  deques = List.filled_by(options.workers, _ => LockedDeque<TaskOf<D.Job>>.new(options.capacity))
-  backlog = LockedBacklog<TaskOf<D.Job>>.new(options.backlog)
-  board = LockedBoard<D.Job>.new()
-  with Deques = take deques,
-      Backlog = take backlog,
-      Board = take board,
-      Startup = Countdown { unready: options.workers },
-      Outcome = Slot<D.Result> {} {
-    cores.each(options.workers, index => {
-      var worker = Worker<D.Job>.new(index, options.workers, options.capacity, tuning, bell)
+  bell = tasks.Notify.new()
+  with Deques = new_deques<D.Job>(options),
+      Backlog = LockedBacklog<TaskOf<D.Job>>.new(options.backlog),
+      Board = LockedBoard<D.Job>.new() {
+    run_threads(
+      options.workers,
+      index => Worker<D.Job>.new(index, options.workers, options.capacity, tuning, bell),
+      (edit worker) => worker.help(),
+      (edit worker) => {
+        outcome = driver.drive((job, roots) => worker.lead(job, roots))
+        worker.dismiss_helpers()
+        outcome
+      },
+    )
+  }
+}
+
+fn new_deques<J: Job>(options: Options) -> List<LockedDeque<J.Task>> {
+  List.filled_by(options.workers, _ => LockedDeque<J.Task>.new(options.capacity))
+}
+
+// Sets up each thread, and has all but the first help. That one leads, once they're all ready.
+fn run_threads<State: Owned, Result: Copy + Owned>(
+  count: WorkerCount,
+  set_up: concurrent fn(Int) -> State,
+  help: concurrent fn(edit State),
+  lead: concurrent fn(edit State) -> Result,
+) -> Result {
+  all_ready = tasks.Notify.new()
+  with Startup = Countdown { unready: count }, Outcome = Slot<Result> {} {
+    cores.each(count, index => {
+      var state = set_up(index)
       if Startup.report_ready() { all_ready.wake_all() }
-      if index > 0 { return worker.help() }
+      if index > 0 { return help(edit state) }
 
       // A thread allocates as it starts. A cancel ends this wait, and the driver still runs.
       _ = all_ready.wait_until(forever, () => Startup.is_over())
-      Outcome<D.Result>.put(driver.drive((job, roots) => worker.lead(job, roots)))
-      worker.dismiss_helpers()
+      Outcome<Result>.put(lead(edit state))
     })
 
-    Outcome<D.Result>.remove() else panic("the driver's thread ended without a result")
+    Outcome<Result>.remove() else panic("the driver's thread ended without a result")
   }
 }
 
