@@ -3,6 +3,8 @@
 // Each worker thread owns a deque of a fixed capacity, behind a lock. An idle worker steals half of
 // another's waiting tasks, and a task that finds its deque full runs on the spot. A Job says how to
 // run a task, a Driver says which batches to run, and `with_pool` keeps the threads for them.
+//
+// `with_sweeping_pool` can also sweep a range of items, for their results and a repeatable total.
 
 pub module
 
@@ -12,7 +14,11 @@ import ./scheduler/backlog { Backlog, LockedBacklog }
 import ./scheduler/board { Board, LockedBoard }
 import ./scheduler/deques { Deques, LockedDeque }
 import ./scheduler/job
+import ./scheduler/ledger { Ledger, LockedLedger }
+import ./scheduler/pieces
 import ./scheduler/ring
+import ./scheduler/stretches { LockedStretch, Stretches }
+import ./scheduler/sweeping { Desk, Member, MemberSlot }
 import ./scheduler/worker { Tuning, Worker }
 
 // Tasks only move by way of the functions whose claims account for them.
@@ -28,7 +34,10 @@ claim never uses Backlog.stock except [Worker.stock, Worker.shelve]
 claim never uses Backlog.draw except [Worker.draw]
 
 pub trait Job = job.Job
+pub trait SweepJob = job.SweepJob
 pub type Report = board.Report
+pub type Swept<Share: Plain> = sweeping.Swept<Share>
+pub type Refusal = pieces.Refusal
 pub type Capacity = ring.Capacity
 
 // `cores.each` starts at most 256 threads.
@@ -75,10 +84,52 @@ fn with_tuned_pool<D: Driver>(options: Options, tuning: Tuning, driver: D) -> D.
     run_threads(
       options.workers,
       index => Worker<D.Job>.new(index, options.workers, options.capacity, tuning, bell),
-      (edit worker) => worker.help(),
-      (edit worker) => {
+      (take worker) => worker.help(),
+      (take worker) => {
         outcome = driver.drive((job, roots) => worker.lead(job, roots))
         worker.dismiss_helpers()
+        outcome
+      },
+    )
+  }
+}
+
+// A driver that can run sweeps as well as ordinary batches, in any order. Each call returns when
+// its batch has finished.
+pub trait SweepDriver {
+  type Job: SweepJob
+  type Result: Copy + Owned
+
+  concurrent drive(self, run_batch: RunBatch<Self.Job>, sweep: Sweep<Self.Job>) -> Self.Result
+}
+
+// This is the same as a Driver's `run_batch`.
+pub type RunBatch<J: Job> = fn(job: Frozen<J>, tasks: [J.Task]) -> Report
+
+// Works out the items from 0 to `count - 1`, in pieces, and returns the total of their shares.
+//
+// Within a piece, shares are combined from left to right. A run of pieces is cut in two, with half
+// of them, rounded down, in the earlier part, and the parts' totals are combined in order.
+pub type Sweep<J: SweepJob> =
+  fn(job: Frozen<J>, count: Int, piece_size: Int) -> Swept<J.Share> fails Refusal
+
+type ShareOf<J: SweepJob> = J.Share
+
+// This is `with_pool` for a driver that sweeps.
+pub fn with_sweeping_pool<D: SweepDriver>(options: Options, driver: D) -> D.Result uses tasks {
+  bell = tasks.Notify.new()
+  with Deques = new_deques<D.Job>(options),
+      Backlog = LockedBacklog<TaskOf<D.Job>>.new(options.backlog),
+      Board = LockedBoard<D.Job>.new(),
+      Stretches = List.filled_by(options.workers, _ => LockedStretch.new()),
+      Ledger = LockedLedger<ShareOf<D.Job>>.new(options.workers) {
+    run_threads(
+      options.workers,
+      index => Member<D.Job>.new(index, options.workers, options.capacity, bell),
+      (take member) => member.help(),
+      (take member) => with Desk = MemberSlot<D.Job> { member } {
+        outcome = driver.drive(sweeping.run_batch, sweeping.sweep)
+        sweeping.dismiss_helpers<D.Job>()
         outcome
       },
     )
@@ -93,19 +144,19 @@ fn new_deques<J: Job>(options: Options) -> List<LockedDeque<J.Task>> {
 fn run_threads<State: Owned, Result: Copy + Owned>(
   count: WorkerCount,
   set_up: concurrent fn(Int) -> State,
-  help: concurrent fn(edit State),
-  lead: concurrent fn(edit State) -> Result,
+  help: concurrent fn(take State),
+  lead: concurrent fn(take State) -> Result,
 ) -> Result {
   all_ready = tasks.Notify.new()
   with Startup = Countdown { unready: count }, Outcome = Slot<Result> {} {
     cores.each(count, index => {
-      var state = set_up(index)
+      state = set_up(index)
       if Startup.report_ready() { all_ready.wake_all() }
-      if index > 0 { return help(edit state) }
+      if index > 0 { return help(state) }
 
       // A thread allocates as it starts. A cancel ends this wait, and the driver still runs.
       _ = all_ready.wait_until(forever, () => Startup.is_over())
-      Outcome<Result>.put(lead(edit state))
+      Outcome<Result>.put(lead(state))
     })
 
     Outcome<Result>.remove() else panic("the driver's thread ended without a result")

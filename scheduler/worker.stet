@@ -67,8 +67,14 @@ pub fn Worker.new(
   Worker { index, pool_size, capacity, tuning, loot, victims: random.new(index), bell }
 }
 
-// Runs a batch, and returns once all of its tasks and their children have finished.
-pub fn Worker.lead(edit self, job: Frozen<J>, roots: [J.Task]) -> Report {
+// Runs a batch, and returns once all of its tasks and their children have finished. Each time that
+// a worker joins a batch, it also calls `run_pieces`, to do all that it can of a sweep.
+pub fn Worker.lead(
+  edit self,
+  job: Frozen<J>,
+  roots: [J.Task],
+  run_pieces: fn(J) -> Report = no_pieces,
+) -> Report {
   // The backlog is stocked before the batch opens, or a helper's chain could take the roots' room.
   dealt = @deal(roots)
   stocked = @stock(roots[dealt..])
@@ -78,6 +84,7 @@ pub fn Worker.lead(edit self, job: Frozen<J>, roots: [J.Task]) -> Report {
   @hand_out(job.value, roots[dealt + stocked..])
 
   loop {
+    @report.add(run_pieces(job.value))
     @run_all_in_reach(job.value)
     if Board<J>.leave(@take_report()) is some(report) { return report }
 
@@ -94,6 +101,8 @@ pub fn Worker.lead(edit self, job: Frozen<J>, roots: [J.Task]) -> Report {
     }
   }
 }
+
+pub fn no_pieces<J: Job>(_job: J) -> Report { Report {} }
 
 // Gives each deque an equal run of the roots, so that the workers needn't begin by stealing.
 // Returns how many of them fitted.
@@ -169,7 +178,7 @@ pub fn Worker.dismiss_helpers(self) {
 
 // Helps with each batch, until the pool is closed or the thread is canceled. It has no tasks when
 // it rests, so it can stop there without losing any.
-pub fn Worker.help(edit self) {
+pub fn Worker.help(edit self, run_pieces: fn(J) -> Report = no_pieces) {
   loop {
     // This is read before looking for tasks, so that none that come afterward are missed.
     seen = @count_news()
@@ -178,6 +187,7 @@ pub fn Worker.help(edit self) {
     // without a copy.
     has_joined = match Board<J>.join() {
       :joined(job) => {
+        @report.add(run_pieces(job.value))
         @run_all_in_reach(job.value)
         true
       }

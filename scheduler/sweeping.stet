@@ -1,0 +1,72 @@
+// The threads of a pool that sweeps, and the calls that its driver makes.
+//
+// A sweep is a batch with no tasks in the deques. So it's opened, joined and finished as any other
+// is, and each worker that joins it works out pieces until it finds none.
+
+import tasks
+import ./board { Report }
+import ./job { SweepJob }
+import ./ledger { Ledger }
+import ./pieces { Plan, Refusal }
+import ./ring { Capacity }
+import ./sweeper { Sweeper }
+import ./worker { Tuning, Worker }
+
+pub data Swept<Share: Plain> {
+  total: Share?,   // This is none if there were no items.
+  report: Report,  // Each piece is one task.
+}
+
+pub type Member<J: SweepJob> { worker: Worker<J>, sweeper: Sweeper<J> }
+
+pub fn Member.new(index: Int, pool_size: Int, capacity: Capacity, bell: tasks.Notify) -> Member<J> {
+  Member {
+    worker: Worker<J>.new(index, pool_size, capacity, Tuning {}, bell),
+    sweeper: Sweeper<J>.new(index, pool_size, bell),
+  }
+}
+
+pub fn Member.help(take self) { @worker.help(job => @sweeper.run_pieces(job)) }
+
+fn Member.sweep(edit self, job: Frozen<J>, plan: Plan) -> Swept<J.Share> {
+  if plan.count == 0 { return Swept { total: none, report: Report {} } }
+  Ledger<J.Share>.begin(plan)
+  @sweeper.deal(plan.pieces())
+  report = @worker.lead(job, [], value => @sweeper.run_pieces(value))
+  Swept { total: Ledger<J.Share>.end(), report }
+}
+
+pub fn run_batch<J: SweepJob>(job: Frozen<J>, roots: [J.Task]) -> Report {
+  with_leader<J, Report>((edit leader) => leader.worker.lead(job, roots))
+}
+
+pub fn sweep<J: SweepJob>(job: Frozen<J>, count: Int, piece_size: Int) -> Swept<J.Share>
+    fails Refusal {
+  plan = Plan.new(count, piece_size)
+  with_leader<J, Swept<J.Share>>((edit leader) => leader.sweep(job, plan))
+}
+
+pub fn dismiss_helpers<J: SweepJob>() {
+  with_leader<J, ()>((edit leader) => leader.worker.dismiss_helpers())
+}
+
+// The leader waits here between the driver's calls. The driver is given several functions, and they
+// couldn't all edit one variable.
+pub port Desk<J: SweepJob> {
+  put(take leader: Member<J>)
+  remove() -> Member<J>?
+}
+
+pub data MemberSlot<J: SweepJob> { member: Member<J>? }
+
+pub MemberSlot<J> is Desk<J> {
+  fn put(edit self, take leader: Member<J>) { @member = leader }
+  fn remove(edit self) -> Member<J>? { @member.take() }
+}
+
+fn with_leader<J: SweepJob, R: Owned>(call: fn(edit Member<J>) -> R) -> R {
+  var leader = Desk<J>.remove() else panic("a batch began before the last one had finished")
+  outcome = call(edit leader)
+  Desk<J>.put(leader)
+  outcome
+}

@@ -1,0 +1,200 @@
+// Sweeps from end to end, on simulated threads. test/sweeps.stet has the large ones.
+
+import sim
+import stealing { Job, Options, Refusal, Report, RunBatch, Sweep, SweepDriver, SweepJob, Swept }
+import tasks
+
+// Records what the job is asked to do.
+locked port Journal = Calls { note_item, note_combining, items, item_count, workers, combinings }
+
+type Calls { worked_out: List<(Int, Int)> = [], combined: List<(Int, Int)> = [] }
+
+fn Calls.note_item(edit self, item: Int, worker: Int) { @worked_out.push((item, worker)) }
+fn Calls.note_combining(edit self, earlier: Int, later: Int) { @combined.push((earlier, later)) }
+fn Calls.items(self) -> List<Int> { @worked_out.map(call => call.0).sorted() }
+fn Calls.item_count(self) -> Int { @worked_out.size }
+fn Calls.workers(self) -> List<Int> { @worked_out.map(call => call.1).sorted() }
+fn Calls.combinings(self) -> List<(Int, Int)> { @combined.sorted() }
+
+with Journal = Calls {}
+
+// Each of the long items doesn't end until `awaited` items have begun.
+type Lopsided { long_items: List<Int> = [], awaited: Int = 0 }
+
+Lopsided is Job {
+  Task = Int
+
+  fn run(self, _worker: Int, _task: Int, _spawn: fn(Int)) {}
+}
+
+Lopsided is SweepJob {
+  Result = Int
+  Share = Int
+
+  fn work_out(self, worker: Int, item: Int) -> (Int, Int) {
+    Journal.note_item(item, worker)
+    if @long_items.has(item) { wait_for_items(@awaited) }
+    (item * item, item + 1)
+  }
+
+  fn combine(self, earlier: Int, later: Int) -> Int {
+    Journal.note_combining(earlier, later)
+    (2 * earlier + 3 * later) % 1_000_000_007
+  }
+}
+
+// As in stealing.tests, the simulator needs both many looks and the delay.
+fn wait_for_items(count: Int) {
+  for _ in 0..20_000 {
+    if Journal.item_count() >= count { return }
+    sim.block_core(1s)
+  }
+
+  panic("an item was left waiting")
+}
+
+// The ticket's rule, on lists, with none of the scheduler's code.
+fn plain_total(count: Int, piece_size: Int) -> Int? {
+  if count == 0 { return none }
+  total_of_pieces(List.filled_by(count, item => item + 1).chunks(piece_size).map(total_of_shares))
+}
+
+fn total_of_shares(shares: [Int]) -> Int {
+  var total = shares[0]
+  for share in shares[1..] { total = (2 * total + 3 * share) % 1_000_000_007 }
+  total
+}
+
+fn total_of_pieces(totals: [Int]) -> Int {
+  if totals.size == 1 { return totals[0] }
+  half = totals.size / 2
+  total_of_shares([total_of_pieces(totals[..half]), total_of_pieces(totals[half..])])
+}
+
+type Call = batch(Size) | sweep(Int, Int)
+
+// What had happened by the moment that a call returned.
+data Answer { total: Int? = none, tasks: Int = 0, items: Int = 0, refusal: Refusal? = none }
+
+type InTurn { job: Lopsided, calls: List<Call> }
+
+InTurn is SweepDriver {
+  Job = Lopsided
+  Result = List<Answer>
+
+  fn drive(self, run_batch: RunBatch<Lopsided>, sweep: Sweep<Lopsided>) -> List<Answer> {
+    job = Frozen.of(@job)
+    @calls.map(call => {
+      before = Journal.item_count()
+      swept = match call {
+        :batch(size) => Swept<Int> { total: none, report: run_batch(job, List.filled(size, 0)) }
+        :sweep(count, piece_size) => sweep(job, count, piece_size)
+      } catch refusal {
+        return Answer { refusal }
+      }
+
+      items = Journal.item_count() - before
+      Answer { total: swept.total, tasks: swept.report.tasks_run(), items }
+    })
+  }
+}
+
+fn run_in_turn(options: Options, calls: [Call], job: Lopsided = Lopsided {}) -> List<Answer> {
+  stealing.with_sweeping_pool(options, InTurn { job, calls })
+}
+
+fn every_pool() -> List<Options> {
+  [1, 2, 4, 64].flat_map(
+    workers => [
+      Options { workers },
+      Options { workers, capacity: 1, backlog: 0 },
+      Options { workers, capacity: 3, backlog: 7 },
+    ].list()
+  )
+}
+
+fn numbers_below(count: Int) -> List<Int> { List.filled_by(count, number => number) }
+
+test "the size of the pieces decides the total, and the pool doesn't" {
+  (piece_size, total, pieces) =
+    each((2, 2288, 5), (3, 1192, 4), (1, 2120, 10), (10, 5084, 1), (Int.max_value(), 5084, 1))
+  answers = run_in_turn(each(every_pool()), [:sweep(10, piece_size)])
+  expect answers == [Answer { total, tasks: pieces, items: 10 }]
+  expect Journal.items() == numbers_below(10)
+}
+
+test "five pieces are combined as two and three" {
+  _ = run_in_turn(each(every_pool()), [:sweep(10, 2)])
+  within_pieces = [(1, 2), (3, 4), (5, 6), (7, 8), (9, 10)].list()
+  across_pieces = [(8, 18), (38, 48), (28, 220), (70, 716)].list()
+  expect Journal.combinings() == (within_pieces + across_pieces).sorted()
+}
+
+test "no items have no total, and one item's share is its own" {
+  answers = run_in_turn(each(every_pool()), [:sweep(0, 5), :sweep(1, 5)])
+  expect answers == [Answer {}, Answer { total: 1, tasks: 1, items: 1 }]
+  expect Journal.combinings() == []
+}
+
+test "a bad count or size of piece is refused, and the pool carries on" {
+  (call, refusal) = each(
+    (Call.sweep(-1, 2), Refusal.negative_count),
+    (Call.sweep(10, 0), Refusal.piece_size_under_one),
+    (Call.sweep(0, -1), Refusal.piece_size_under_one),
+  )
+
+  answers = run_in_turn(Options { workers: each(1, 4) }, [call, :sweep(10, 2)])
+  expect answers == [Answer { refusal }, Answer { total: 2288, tasks: 5, items: 10 }]
+  expect Journal.items() == numbers_below(10)
+}
+
+type FewWorkers = Int where 2 <= it <= 4
+type ItemCount = Int where 0 <= it <= 40
+type PieceSize = Int where 1 <= it <= 4
+
+fn expected_answer(count: Int, piece_size: Int) -> Answer {
+  Answer { total: plain_total(count, piece_size), tasks: count.ceil_div(piece_size), items: count }
+}
+
+test "any sweeps and batches mix, however the threads interleave" (
+  workers: FewWorkers,
+  first: (ItemCount, PieceSize),
+  second: (ItemCount, PieceSize),
+) {
+  calls: List<Call> = [:sweep(first.0, first.1), :batch(5), :sweep(second.0, second.1)]
+  answers = simulate(only: [], () => run_in_turn(Options { workers, capacity: 2 }, calls))
+  expect answers[0] == expected_answer(first.0, first.1) and answers[1] == Answer { tasks: 5 }
+  expect answers[2] == expected_answer(second.0, second.1)
+  expect Journal.items() == (numbers_below(first.0) + numbers_below(second.0)).sorted()
+}
+
+test "a deadline doesn't cut a sweep short" {
+  calls: List<Call> = [:batch(6), :sweep(31, 2), :batch(6), :sweep(10, 2)]
+  answers = simulate(only: [], () => {
+    tasks.limit_waits(1ms * Sim.below(20), () => run_in_turn(Options { workers: 4 }, calls))
+  })
+
+  batch = Answer { tasks: 6 }
+  expect answers == [batch, expected_answer(31, 2), batch, expected_answer(10, 2)]
+}
+
+type PieceCount = Int where 1 <= it <= 12
+
+test "long items hold up only their own pieces, while any worker is free" (
+  workers: FewWorkers,
+  pieces: PieceCount,
+  picks: [u8; 3],
+) {
+  // Each is the first of a piece's two items, so the second is all that can't begin.
+  long_items = Set.of(picks[..workers - 1].map(pick => Int(pick) % pieces * 2)).keys()
+  job = Lopsided { long_items, awaited: 2 * pieces - long_items.size }
+  options = Options { workers, capacity: 1, backlog: 0 }
+  answers = simulate(only: [], () => run_in_turn(options, [:sweep(2 * pieces, 2)], job))
+  expect answers == [expected_answer(2 * pieces, 2)]
+}
+
+test "each item is told its own worker's number" {
+  job = Lopsided { long_items: [0, 1, 2], awaited: 3 }
+  _ = simulate(only: [], () => run_in_turn(Options { workers: 3 }, [:sweep(3, 1)], job))
+  expect Journal.workers() == [0, 1, 2]
+}
