@@ -16,6 +16,7 @@ import ./scheduler/deques { Deques, LockedDeque }
 import ./scheduler/job
 import ./scheduler/ledger { Ledger, LockedLedger }
 import ./scheduler/pieces
+import ./scheduler/places { LockedPlaces, Places }
 import ./scheduler/ring
 import ./scheduler/stretches { LockedStretch, Stretches }
 import ./scheduler/sweeping { Desk, Member, MemberSlot }
@@ -100,7 +101,12 @@ pub trait SweepDriver {
   type Job: SweepJob
   type Result: Copy + Owned
 
-  concurrent drive(self, run_batch: RunBatch<Self.Job>, sweep: Sweep<Self.Job>) -> Self.Result
+  concurrent drive(
+    self,
+    run_batch: RunBatch<Self.Job>,
+    sweep: Sweep<Self.Job>,
+    sweep_into: SweepInto<Self.Job>,
+  ) -> Self.Result
 }
 
 // This is the same as a Driver's `run_batch`.
@@ -113,6 +119,16 @@ pub type RunBatch<J: Job> = fn(job: Frozen<J>, tasks: [J.Task]) -> Report
 pub type Sweep<J: SweepJob> =
   fn(job: Frozen<J>, count: Int, piece_size: Int) -> Swept<J.Share> fails Refusal
 
+// The same, but it also puts each item's result in its place in `results`, whose length has to be
+// `count`. The list is neither copied nor resized.
+pub type SweepInto<J: SweepJob> = fn(
+  job: Frozen<J>,
+  count: Int,
+  piece_size: Int,
+  edit results: List<J.Result>,
+) -> Swept<J.Share> fails Refusal
+
+type ResultOf<J: SweepJob> = J.Result
 type ShareOf<J: SweepJob> = J.Share
 
 // This is `with_pool` for a driver that sweeps.
@@ -122,13 +138,14 @@ pub fn with_sweeping_pool<D: SweepDriver>(options: Options, driver: D) -> D.Resu
       Backlog = LockedBacklog<TaskOf<D.Job>>.new(options.backlog),
       Board = LockedBoard<D.Job>.new(),
       Stretches = List.filled_by(options.workers, _ => LockedStretch.new()),
-      Ledger = LockedLedger<ShareOf<D.Job>>.new(options.workers) {
+      Ledger = LockedLedger<ShareOf<D.Job>>.new(options.workers),
+      Places = LockedPlaces<ResultOf<D.Job>>.new() {
     run_threads(
       options.workers,
       index => Member<D.Job>.new(index, options.workers, options.capacity, bell),
       (take member) => member.help(),
       (take member) => with Desk = MemberSlot<D.Job> { member } {
-        outcome = driver.drive(sweeping.run_batch, sweeping.sweep)
+        outcome = driver.drive(sweeping.run_batch, sweeping.sweep, sweeping.sweep_into)
         sweeping.dismiss_helpers<D.Job>()
         outcome
       },

@@ -21,17 +21,24 @@ pub fn Span.halves(self) -> (Span, Span) {
 }
 
 // Why a sweep wasn't run.
-pub type Refusal = negative_count | piece_size_under_one
+pub type Refusal = negative_count | piece_size_under_one | list_of_another_length
 
-pub type Plan { pub readonly count: Count, pub readonly piece_size: Count } where piece_size >= 1
+pub type Plan {
+  pub readonly count: Count,
+  pub readonly piece_size: Count,
+  pub readonly keeps_results: Bool,
+} where piece_size >= 1
 
-pub fn Plan.new(count: Int, piece_size: Int) -> Plan fails Refusal {
-  claim fails == (count < 0 or piece_size < 1)
+// `places` is the length of the list for the results, if there is one.
+pub fn Plan.new(count: Int, piece_size: Int, places: Size? = none) -> Plan fails Refusal {
+  claim fails == (count < 0 or piece_size < 1 or (places is some(length) and length != count))
   claim if succeeds { result.count == count and result.piece_size == piece_size }
+  claim if succeeds { result.keeps_results == (places is not none) }
 
   if count < 0 { fail :negative_count }
   if piece_size < 1 { fail :piece_size_under_one }
-  Plan { count, piece_size }
+  if places is some(length) and length != count { fail :list_of_another_length }
+  Plan { count, piece_size, keeps_results: places is not none }
 }
 
 pub fn Plan.pieces(self) -> Span {

@@ -9,8 +9,12 @@ import ./board { Report }
 import ./job { SweepJob }
 import ./ledger { Ledger }
 import ./pieces { Count, Plan, Span }
+import ./places { Places }
 import ./signals { Signal }
 import ./stretches { Stretches }
+
+// A worker gathers this many results before it takes the lock on the driver's list.
+const results_per_store = 1024
 
 pub type Sweeper<J: SweepJob> {
   pub readonly index: Int,
@@ -18,10 +22,16 @@ pub type Sweeper<J: SweepJob> {
   bell: tasks.Notify,
   report: Report = Report {},
   in_hand: Count? = none,  // the piece that it will work out next
+
+  // Results that haven't been stored yet. They're of consecutive items, from `first_gathered` on.
+  gathered: List<J.Result>,
+  first_gathered: Count = 0,
 } where 0 <= index < pool_size
 
 pub fn Sweeper.new(index: Int, pool_size: Int, bell: tasks.Notify) -> Sweeper<J> {
-  Sweeper { index, pool_size, bell }
+  var gathered = List<J.Result>()
+  gathered.reserve(results_per_store)
+  Sweeper { index, pool_size, bell, gathered }
 }
 
 // Gives each worker an equal stretch. It ignores thieves' marks, so the caller has to wake
@@ -40,7 +50,9 @@ pub fn Sweeper.run_pieces(edit self, job: J) -> Report {
   plan = Ledger<J.Share>.plan() else return Report {}
   while @find_piece() is some(first) {
     @in_hand = first
+    @first_gathered = plan.items_of(first).start
     if @total_run(job, plan, plan.pieces()) is some(total) { Ledger<J.Share>.record(total) }
+    if not @gathered.is_empty() { @store_results() }
   }
 
   replace(edit @report, Report {})
@@ -53,7 +65,7 @@ fn Sweeper.total_run(edit self, job: J, plan: Plan, run: Span) -> J.Share? {
   piece = try @in_hand
   if not run.has(piece) { return none }
   if run.size() == 1 {
-    total = @total_piece(job, plan.items_of(piece))
+    total = @total_piece(job, plan.items_of(piece), plan.keeps_results)
 
     // The next piece stays within the thieves' reach until this one has ended.
     @in_hand = @pop()
@@ -76,13 +88,29 @@ internal fn join<J: SweepJob>(job: J, cut: Count, left: J.Share?, right: J.Share
   }
 }
 
-internal fn Sweeper.total_piece(edit self, job: J, items: Span) -> J.Share {
-  var total = job.work_out(@index, items.start).1
+internal fn Sweeper.total_piece(edit self, job: J, items: Span, keeps_results: Bool) -> J.Share {
+  var total = @work_out(job, items.start, keeps_results)
   for item in items.start + 1..items.end {
-    total = job.combine(total, job.work_out(@index, item).1)
+    total = job.combine(total, @work_out(job, item, keeps_results))
   }
 
   total
+}
+
+inline fn Sweeper.work_out(edit self, job: J, item: Count, keeps_result: Bool) -> J.Share {
+  (outcome, share) = job.work_out(@index, item)
+  if keeps_result {
+    @gathered.push(outcome)
+    if @gathered.size == results_per_store { @store_results() }
+  }
+
+  share
+}
+
+fn Sweeper.store_results(edit self) {
+  Places<J.Result>.store(@first_gathered, @gathered)
+  @first_gathered += @gathered.size
+  @gathered.clear()
 }
 
 fn Sweeper.find_piece(edit self) -> Count? { @pop() else @steal() }

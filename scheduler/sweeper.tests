@@ -6,8 +6,17 @@ import ./stretches { LockedStretch }
 
 const workers = 3
 
+// Records the first item of each store, and how many results it had.
+type Counted { stores: List<(Int, Int)> = [] }
+
+Counted is Places<Int> {
+  fn exchange(edit self, edit _list: List<Int>) {}
+  fn store(edit self, first: Count, results: [Int]) { @stores.push((first, results.size)) }
+}
+
 with Stretches = List.filled_by(workers, _ => LockedStretch.new()),
-  Ledger = LockedLedger<Int>.new(workers)
+  Ledger = LockedLedger<Int>.new(workers),
+  Places = Counted {}
 
 // Its total depends on the order of combining.
 type Lopsided {}
@@ -23,7 +32,7 @@ Lopsided is SweepJob {
   Share = Int
 
   fn work_out(self, _worker: Int, item: Int) -> (Int, Int) { (item * item, item + 1) }
-  fn combine(self, earlier: Int, later: Int) -> Int { 2 * earlier + 3 * later }
+  fn combine(self, earlier: Int, later: Int) -> Int { (2 * earlier + 3 * later) % 1_000_000_007 }
 }
 
 fn new_sweeper(index: Int) -> Sweeper<Lopsided> {
@@ -61,6 +70,15 @@ test "a thief wakes a worker that had found its stretch empty" {
   _ = Stretches.assign(0, Span { end: 4 })
   before = Signal.news.count()
   expect thief.steal() == 2 and Signal.news.count() != before
+}
+
+test "results are stored many at a time, whatever the size of the pieces" {
+  var sweeper = new_sweeper(0), places = Counted {}
+  plan = Plan.new(2500, each(1, 7, 2500), 2500)
+  Ledger<Int>.begin(plan)
+  _ = Stretches.assign(0, plan.pieces())
+  with Places = edit places { _ = sweeper.run_pieces(Lopsided {}) }
+  expect places.stores == [(0, 1024), (1024, 1024), (2048, 452)]
 }
 
 test "there's nothing to work out during an ordinary batch" {

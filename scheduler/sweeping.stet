@@ -8,6 +8,7 @@ import ./board { Report }
 import ./job { SweepJob }
 import ./ledger { Ledger }
 import ./pieces { Plan, Refusal }
+import ./places { Places }
 import ./ring { Capacity }
 import ./sweeper { Sweeper }
 import ./worker { Tuning, Worker }
@@ -44,6 +45,19 @@ pub fn sweep<J: SweepJob>(job: Frozen<J>, count: Int, piece_size: Int) -> Swept<
     fails Refusal {
   plan = Plan.new(count, piece_size)
   with_leader<J, Swept<J.Share>>((edit leader) => leader.sweep(job, plan))
+}
+
+pub fn sweep_into<J: SweepJob>(
+  job: Frozen<J>,
+  count: Int,
+  piece_size: Int,
+  edit results: List<J.Result>,
+) -> Swept<J.Share> fails Refusal {
+  plan = Plan.new(count, piece_size, results.size)
+  Places<J.Result>.exchange(edit results)
+  swept = with_leader<J, Swept<J.Share>>((edit leader) => leader.sweep(job, plan))
+  Places<J.Result>.exchange(edit results)
+  swept
 }
 
 pub fn dismiss_helpers<J: SweepJob>() {

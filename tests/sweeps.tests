@@ -1,7 +1,9 @@
 // Sweeps from end to end, on simulated threads. test/sweeps.stet has the large ones.
 
 import sim
-import stealing { Job, Options, Refusal, Report, RunBatch, Sweep, SweepDriver, SweepJob, Swept }
+import stealing {
+  Job, Options, Refusal, Report, RunBatch, Sweep, SweepDriver, SweepInto, SweepJob, Swept,
+}
 import tasks
 
 // Records what the job is asked to do.
@@ -71,10 +73,17 @@ fn total_of_pieces(totals: [Int]) -> Int {
   total_of_shares([total_of_pieces(totals[..half]), total_of_pieces(totals[half..])])
 }
 
-type Call = batch(Size) | sweep(Int, Int)
+// A sweep has a count and a size of piece, and perhaps the length of a list that's filled with -1.
+type Call = batch(Size) | sweep(Int, Int) | sweep_into(Int, Int, Size)
 
 // What had happened by the moment that a call returned.
-data Answer { total: Int? = none, tasks: Int = 0, items: Int = 0, refusal: Refusal? = none }
+data Answer {
+  total: Int? = none,
+  tasks: Int = 0,
+  items: Int = 0,
+  results: List<Int> = [],
+  refusal: Refusal? = none,
+}
 
 type InTurn { job: Lopsided, calls: List<Call> }
 
@@ -82,19 +91,29 @@ InTurn is SweepDriver {
   Job = Lopsided
   Result = List<Answer>
 
-  fn drive(self, run_batch: RunBatch<Lopsided>, sweep: Sweep<Lopsided>) -> List<Answer> {
+  fn drive(
+    self,
+    run_batch: RunBatch<Lopsided>,
+    sweep: Sweep<Lopsided>,
+    sweep_into: SweepInto<Lopsided>,
+  ) -> List<Answer> {
     job = Frozen.of(@job)
     @calls.map(call => {
       before = Journal.item_count()
+      var results = List<Int>()
       swept = match call {
         :batch(size) => Swept<Int> { total: none, report: run_batch(job, List.filled(size, 0)) }
         :sweep(count, piece_size) => sweep(job, count, piece_size)
+        :sweep_into(count, piece_size, places) => {
+          results.grow_to(places, -1)
+          sweep_into(job, count, piece_size, edit results)
+        }
       } catch refusal {
-        return Answer { refusal }
+        return Answer { results, refusal }
       }
 
       items = Journal.item_count() - before
-      Answer { total: swept.total, tasks: swept.report.tasks_run(), items }
+      Answer { total: swept.total, tasks: swept.report.tasks_run(), items, results }
     })
   }
 }
@@ -104,13 +123,14 @@ fn run_in_turn(options: Options, calls: [Call], job: Lopsided = Lopsided {}) -> 
 }
 
 fn every_pool() -> List<Options> {
-  [1, 2, 4, 64].flat_map(
-    workers => [
-      Options { workers },
-      Options { workers, capacity: 1, backlog: 0 },
-      Options { workers, capacity: 3, backlog: 7 },
-    ].list()
-  )
+  var pools = List<Options>()
+  for workers in [1, 2, 4, 64] {
+    pools.push(Options { workers })
+    pools.push(Options { workers, capacity: 1, backlog: 0 })
+    pools.push(Options { workers, capacity: 3, backlog: 7 })
+  }
+
+  pools
 }
 
 fn numbers_below(count: Int) -> List<Int> { List.filled_by(count, number => number) }
@@ -131,8 +151,8 @@ test "five pieces are combined as two and three" {
 }
 
 test "no items have no total, and one item's share is its own" {
-  answers = run_in_turn(each(every_pool()), [:sweep(0, 5), :sweep(1, 5)])
-  expect answers == [Answer {}, Answer { total: 1, tasks: 1, items: 1 }]
+  answers = run_in_turn(each(every_pool()), [:sweep(0, 5), :sweep_into(0, 5, 0), :sweep(1, 5)])
+  expect answers == [Answer {}, Answer {}, Answer { total: 1, tasks: 1, items: 1 }]
   expect Journal.combinings() == []
 }
 
@@ -148,6 +168,21 @@ test "a bad count or size of piece is refused, and the pool carries on" {
   expect Journal.items() == numbers_below(10)
 }
 
+test "a list is refused, and left as it was, unless the sweep fits it" {
+  (count, piece_size, places, refusal) = each(
+    (100_003, 64, 100_002, Refusal.list_of_another_length),
+    (100_003, 64, 100_004, Refusal.list_of_another_length),
+    (3, 64, 0, Refusal.list_of_another_length),
+    (0, 64, 3, Refusal.list_of_another_length),
+    (3, 0, 3, Refusal.piece_size_under_one),
+    (-1, 0, 3, Refusal.negative_count),
+  )
+
+  answers = run_in_turn(each(every_pool()), [:sweep_into(count, piece_size, places)])
+  expect answers == [Answer { results: List.filled(places, -1), refusal }]
+  expect Journal.items() == []
+}
+
 type FewWorkers = Int where 2 <= it <= 4
 type ItemCount = Int where 0 <= it <= 40
 type PieceSize = Int where 1 <= it <= 4
@@ -156,26 +191,41 @@ fn expected_answer(count: Int, piece_size: Int) -> Answer {
   Answer { total: plain_total(count, piece_size), tasks: count.ceil_div(piece_size), items: count }
 }
 
+fn with_squares(answer: Answer) -> Answer {
+  Answer { ..answer, results: List.filled_by(answer.items, item => item * item) }
+}
+
+test "results reach their places, even if there are more than a worker gathers at once" {
+  (count, piece_size) = (each(1023, 1024, 1025, 4100), each(100, 5000))
+  answers = run_in_turn(Options { workers: each(1, 3) }, [:sweep_into(count, piece_size, count)])
+  expect answers == [with_squares(expected_answer(count, piece_size))]
+}
+
 test "any sweeps and batches mix, however the threads interleave" (
   workers: FewWorkers,
   first: (ItemCount, PieceSize),
   second: (ItemCount, PieceSize),
 ) {
-  calls: List<Call> = [:sweep(first.0, first.1), :batch(5), :sweep(second.0, second.1)]
+  calls: List<Call> = [
+    :sweep_into(first.0, first.1, first.0),
+    :batch(5),
+    :sweep(second.0, second.1),
+  ]
   answers = simulate(only: [], () => run_in_turn(Options { workers, capacity: 2 }, calls))
-  expect answers[0] == expected_answer(first.0, first.1) and answers[1] == Answer { tasks: 5 }
+  expect answers[0] == with_squares(expected_answer(first.0, first.1))
+  expect answers[1] == Answer { tasks: 5 }
   expect answers[2] == expected_answer(second.0, second.1)
   expect Journal.items() == (numbers_below(first.0) + numbers_below(second.0)).sorted()
 }
 
 test "a deadline doesn't cut a sweep short" {
-  calls: List<Call> = [:batch(6), :sweep(31, 2), :batch(6), :sweep(10, 2)]
+  calls: List<Call> = [:batch(6), :sweep_into(31, 2, 31), :batch(6), :sweep(10, 2)]
   answers = simulate(only: [], () => {
     tasks.limit_waits(1ms * Sim.below(20), () => run_in_turn(Options { workers: 4 }, calls))
   })
 
   batch = Answer { tasks: 6 }
-  expect answers == [batch, expected_answer(31, 2), batch, expected_answer(10, 2)]
+  expect answers == [batch, with_squares(expected_answer(31, 2)), batch, expected_answer(10, 2)]
 }
 
 type PieceCount = Int where 1 <= it <= 12
