@@ -1,0 +1,269 @@
+// Runs large sweeps on real threads.
+
+import arrays
+import runtime
+import stealing { Job, Options, Report, RunBatch, Sweep, SweepDriver, SweepInto, SweepJob }
+import tasks
+
+// Counts how often each item has been worked out.
+locked port Runs = Tally { record, count, count_once }
+
+type Tally { times_run: List<u8>, runs: Int = 0 }
+
+fn Tally.record(edit self, item: Int) {
+  @times_run[item] += 1
+  @runs += 1
+}
+
+fn Tally.count(self) -> Int { @runs }
+fn Tally.count_once(self) -> Int { @times_run.count(times => times == 1) }
+
+fn tally(items: Size) -> Tally { Tally { times_run: List.filled(items, u8(0)) } }
+
+data Lopsided {
+  count: Size,
+  piece_size: Int,
+  is_counted: Bool = false,
+  long_item: Int? = none,        // This doesn't end until the others have,
+  until: MonotonicTime? = none,  // or else until this time.
+  ballast: List<u8> = [],
+}
+
+Lopsided is Job {
+  Task = Int
+
+  fn run(self, _worker: Int, _task: Int, _spawn: fn(Int)) {}
+}
+
+Lopsided is SweepJob {
+  Result = Int
+  Share = Int
+
+  fn work_out(self, _worker: Int, item: Int) -> (Int, Int) {
+    if @long_item == item { @wait() }
+    if @is_counted { Runs.record(item) }
+    (item * item, item + 1)
+  }
+
+  fn combine(self, earlier: Int, later: Int) -> Int { (2 * earlier + 3 * later) % 1_000_000_007 }
+}
+
+fn Lopsided.wait(self) {
+  limit = @until else Clock.monotonic() + 60s
+  while Clock.monotonic() < limit {
+    if @until is none and Runs.count() == @count - 1 { return }
+  }
+
+  if @until is none { panic("a long item held up other pieces") }
+}
+
+// Sweeps the job with a list and without, and checks the total and the number of tasks each time.
+data Repeat { job: Lopsided, total: Int, pieces: Int, lists: List<Bool> = [true, false] }
+
+Repeat is SweepDriver {
+  Job = Lopsided
+  Result = ()
+
+  fn drive(
+    self,
+    _run_batch: RunBatch<Lopsided>,
+    sweep: Sweep<Lopsided>,
+    sweep_into: SweepInto<Lopsided>,
+  ) {
+    job = Frozen.of(@job)
+    for has_list in @lists {
+      var results = List.filled(if has_list { job.count } else { 0 }, -1)
+      swept = match has_list {
+        true => sweep_into(job, job.count, job.piece_size, edit results)
+        false => sweep(job, job.count, job.piece_size)
+      } catch refusal {
+        panic("a sweep was refused: {refusal}")
+      }
+
+      if swept.total != @total { panic("a sweep's total wasn't {@total}") }
+      if swept.report.tasks_run() != @pieces { panic("a sweep didn't report {@pieces} tasks") }
+      if has_list and not are_squares(results, job.count) { panic("a result is out of place") }
+    }
+  }
+}
+
+fn are_squares(results: [Int], count: Size) -> Bool {
+  results == List.filled_by(count, item => item * item)
+}
+
+fn check_once_each(options: Options, repeat: Repeat) {
+  with Runs = tally(repeat.job.count) {
+    stealing.with_sweeping_pool(options, repeat)
+    if Runs.count_once() != repeat.job.count { panic("an item wasn't worked out exactly once") }
+  }
+}
+
+// Adds up a million fractions, whose sum depends on the order.
+type Harmonic {}
+
+Harmonic is Job {
+  Task = ()
+
+  fn run(self, _worker: Int, _task: (), _spawn: fn(())) {}
+}
+
+Harmonic is SweepJob {
+  Result = ()
+  Share = F32
+
+  fn work_out(self, _worker: Int, item: Int) -> ((), F32) { ((), 1.0 / F32(item + 1)) }
+  fn combine(self, earlier: F32, later: F32) -> F32 { earlier + later }
+}
+
+Harmonic is SweepDriver {
+  Job = Harmonic
+  Result = Bool
+
+  // Returns true if the sums had the right bits every time.
+  fn drive(
+    self,
+    _run_batch: RunBatch<Harmonic>,
+    sweep: Sweep<Harmonic>,
+    _sweep_into: SweepInto<Harmonic>,
+  ) -> Bool {
+    job = Frozen.of(self)
+    for _ in 0..100 {
+      for (piece_size, bits) in [(1000, 0x4166_48a3), (1_000_000, 0x4165_b7bd)] {
+        swept = sweep(job, 1_000_000, piece_size) catch _ { return false }
+        if swept.total.map(total => Int(total.bits())) != bits { return false }
+      }
+    }
+
+    true
+  }
+}
+
+// A batch, a sweep, the batch again and another sweep. The first sweep lasts at least until
+// `until`.
+data Mix { until: MonotonicTime }
+data Mixed { tasks: [Int; 4], totals: [Int?; 2], has_squares: Bool, is_canceled: Bool }
+
+Mix is SweepDriver {
+  Job = Lopsided
+  Result = Mixed?
+
+  fn drive(
+    self,
+    run_batch: RunBatch<Lopsided>,
+    sweep: Sweep<Lopsided>,
+    sweep_into: SweepInto<Lopsided>,
+  ) -> Mixed? {
+    job = Frozen.of(Lopsided { count: 100_003, piece_size: 64, long_item: 50_000, until: @until })
+    var results = List.filled(job.count, -1)
+    before = run_batch(job, [0; 1000])
+    large = sweep_into(job, job.count, job.piece_size, edit results) catch _ { return none }
+    is_canceled = tasks.is_canceled()
+    after = run_batch(job, [0; 1000])
+    small = sweep(job, 10, 2) catch _ { return none }
+    Mixed {
+      tasks: arrays.map([before, large.report, after, small.report], Report.tasks_run),
+      totals: [large.total, small.total],
+      has_squares: are_squares(results, job.count),
+      is_canceled,
+    }
+  }
+}
+
+fn check_mix(deadline: Duration, pause: Duration) {
+  mixed = tasks.limit_waits(deadline, () => {
+    stealing.with_sweeping_pool(Options { workers: 4 }, Mix { until: Clock.monotonic() + pause })
+  })
+
+  expected = Mixed {
+    tasks: [1000, 1563, 1000, 5],
+    totals: [715_502_489, 2288],
+    has_squares: true,
+    is_canceled: deadline < pause,
+  }
+
+  if mixed != expected { panic("sweeps and batches didn't mix") }
+}
+
+// Edits a large job between sweeps into a large list.
+data Edits { bytes: Size }
+
+Edits is SweepDriver {
+  Job = Lopsided
+  Result = Bool
+
+  // Returns true if neither was ever copied.
+  fn drive(
+    self,
+    run_batch: RunBatch<Lopsided>,
+    sweep: Sweep<Lopsided>,
+    sweep_into: SweepInto<Lopsided>,
+  ) -> Bool {
+    ballast = List.filled(@bytes, u8(1))
+    var job = Frozen.of(Lopsided { count: @bytes / 8, piece_size: 4096, ballast })
+    var results = List.filled(job.count, -1)
+    limit = memory_in_use() + @bytes / 2
+    for round in 0..2000 {
+      _ = match round % 200 {
+        0 => sweep_into(job, job.count, job.piece_size, edit results).report
+        1 => run_batch(job, [0; 1000])
+        else => sweep(job, 1000, 1).report
+      } catch _ {
+        return false
+      }
+
+      job.edit_value(value => { value.ballast[0] +%= 1 })
+      if memory_in_use() > limit { return false }
+    }
+
+    true
+  }
+}
+
+fn memory_in_use() -> Int {
+  runtime.read(:memory_long_lived) else panic("can't measure memory")
+}
+
+fn check_pool(options: Options) {
+  if not stealing.with_sweeping_pool(options, Harmonic {}) { panic("a sum of floats was off") }
+  job = Lopsided { count: 100_003, piece_size: 64 }
+  repeat = Repeat { job, total: 715_502_489, pieces: 1563 }
+  stealing.with_sweeping_pool(options, repeat)
+  check_once_each(options, Repeat {
+    ..repeat,
+    job: Lopsided { ..job, is_counted: true },
+    lists: [true],
+  })
+}
+
+fn check_all() {
+  // This comes first, while there's no freed memory for a copy to reuse.
+  if not stealing.with_sweeping_pool(Options { workers: 4 }, Edits { bytes: 64 << 20 }) {
+    panic("a job or a list was copied")
+  }
+
+  for workers in [1, 2, 4, 64] {
+    check_pool(Options { workers })
+    check_pool(Options { workers, capacity: 1, backlog: 0 })
+    check_pool(Options { workers, capacity: 3, backlog: 7 })
+  }
+
+  for long_item in [0, 30_000, 59_999] {
+    job = Lopsided { count: 60_000, piece_size: 1, is_counted: true, long_item }
+    repeat = Repeat { job, total: 288_648_785, pieces: 60_000, lists: [false] }
+    check_once_each(Options { workers: 4 }, repeat)
+  }
+
+  job = Lopsided { count: 5_000_000, piece_size: 1 }
+  many_pieces = Repeat { job, total: 30_029_899, pieces: 5_000_000 }
+  for workers in [1, 4, 256] {
+    stealing.with_sweeping_pool(Options { workers }, many_pieces)
+    stealing.with_sweeping_pool(Options { workers, backlog: 1000 }, many_pieces)
+  }
+
+  check_mix(deadline: 1h, pause: 0s)
+  check_mix(deadline: 500ms, pause: 1s)
+}
+
+fn main() {
+  with Runs = tally(0) { check_all() }
+}
