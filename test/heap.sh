@@ -8,6 +8,7 @@ dir=$(mktemp -d)
 trap 'rm -r "$dir"' EXIT
 stet build --debug heap bench/rounds.stet -o "$dir/rounds"
 stet build --debug heap bench/long.stet -o "$dir/long"
+stet build --debug heap bench/sweep.stet -o "$dir/sweep"
 
 # Prints how many records a log has, apart from its notes on resident memory. Those come and go with
 # the process's peak, which it inherits from whatever started it.
@@ -73,4 +74,38 @@ done
 
 for long_task in 66600 0 399999; do
   check_long 400000 --workers 4 --backlog 400000 --list 400000 --long-task $long_task
+done
+
+# Runs that many sweeps with the given options, and checks that the last has that total and they
+# leave as many records as none do. A copy of the job or of the list of results would add one.
+check_sweeps() {
+  rounds=$1
+  total=$2
+  shift 2
+  "$dir/sweep" "$@" --rounds 0 > /dev/null
+  at_startup=$(count_records "$dir"/sweep.*.heap)
+  [ "$at_startup" -gt 0 ]
+  rm "$dir"/sweep.*.heap
+  timeout 100 "$dir/sweep" "$@" --rounds "$rounds" > "$dir/out"
+  grep -qx "total $total" "$dir/out"
+  records=$(count_records "$dir"/sweep.*.heap)
+  if [ "$records" -ne "$at_startup" ]; then
+    echo "a sweep allocated after startup: $*" >&2
+    stet profile "$dir"/sweep.*.heap >&2
+    exit 1
+  fi
+
+  rm "$dir"/sweep.*.heap
+}
+
+for workers in 1 4; do
+  for backlog in 65536 1000; do
+    check_sweeps 1 30029899 --workers $workers --backlog $backlog --items 5000000
+    check_sweeps 1 30029899 --workers $workers --backlog $backlog --items 5000000 --list
+  done
+
+  check_sweeps 30000 2120 --workers $workers --items 10 --list --mix
+
+  # Editing takes a few bytes of its own, so these are too few to add up to a sample.
+  check_sweeps 200 2120 --workers $workers --items 10 --list --mix --edit-job
 done

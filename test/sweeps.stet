@@ -1,7 +1,6 @@
 // Runs large sweeps on real threads.
 
 import arrays
-import runtime
 import stealing { Job, Options, Report, RunBatch, Sweep, SweepDriver, SweepInto, SweepJob }
 import tasks
 
@@ -26,7 +25,6 @@ data Lopsided {
   is_counted: Bool = false,
   long_item: Int? = none,        // This doesn't end until the others have,
   until: MonotonicTime? = none,  // or else until this time.
-  ballast: List<u8> = [],
 }
 
 Lopsided is Job {
@@ -184,45 +182,6 @@ fn check_mix(deadline: Duration, pause: Duration) {
   if mixed != expected { panic("sweeps and batches didn't mix") }
 }
 
-// Edits a large job between sweeps into a large list.
-data Edits { bytes: Size }
-
-Edits is SweepDriver {
-  Job = Lopsided
-  Result = Bool
-
-  // Returns true if neither was ever copied.
-  fn drive(
-    self,
-    run_batch: RunBatch<Lopsided>,
-    sweep: Sweep<Lopsided>,
-    sweep_into: SweepInto<Lopsided>,
-  ) -> Bool {
-    ballast = List.filled(@bytes, u8(1))
-    var job = Frozen.of(Lopsided { count: @bytes / 8, piece_size: 4096, ballast })
-    var results = List.filled(job.count, -1)
-    limit = memory_in_use() + @bytes / 2
-    for round in 0..2000 {
-      _ = match round % 200 {
-        0 => sweep_into(job, job.count, job.piece_size, edit results).report
-        1 => run_batch(job, [0; 1000])
-        else => sweep(job, 1000, 1).report
-      } catch _ {
-        return false
-      }
-
-      job.edit_value(value => { value.ballast[0] +%= 1 })
-      if memory_in_use() > limit { return false }
-    }
-
-    true
-  }
-}
-
-fn memory_in_use() -> Int {
-  runtime.read(:memory_long_lived) else panic("can't measure memory")
-}
-
 fn check_pool(options: Options) {
   if not stealing.with_sweeping_pool(options, Harmonic {}) { panic("a sum of floats was off") }
   job = Lopsided { count: 100_003, piece_size: 64 }
@@ -236,11 +195,6 @@ fn check_pool(options: Options) {
 }
 
 fn check_all() {
-  // This comes first, while there's no freed memory for a copy to reuse.
-  if not stealing.with_sweeping_pool(Options { workers: 4 }, Edits { bytes: 64 << 20 }) {
-    panic("a job or a list was copied")
-  }
-
   for workers in [1, 2, 4, 64] {
     check_pool(Options { workers })
     check_pool(Options { workers, capacity: 1, backlog: 0 })
