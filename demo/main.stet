@@ -3,6 +3,7 @@
 import cli
 import cores
 import stealing { Options, WorkerCount }
+import ./energy
 import ./galaxies
 import ./picture
 import ./simulation { Simulation, Step }
@@ -17,7 +18,8 @@ data Arguments {
   steps: Positive = 12,
   workers: WorkerCount?,     // threads, or one for each core if it's left out
   capacity: Positive = 256,  // the most tasks that can wait in each worker's deque
-  verify: Bool,              // run it all again on one thread, and compare the forces
+  verify: Bool,              // run it all again on one thread, and compare the forces and energy
+  energy: Bool,              // add up the kinetic energy after each step
 }
 
 Arguments is cli.Cli {}
@@ -26,25 +28,47 @@ fn main() -> u8 {
   arguments = cli.read<Arguments>("galaxies") catch e { return cli.report(e) }
   workers = arguments.workers else cores.count()
   stars = galaxies.about_to_collide(arguments.stars)
-  simulation = Simulation { stars, steps: arguments.steps, verifies: arguments.verify }
+  simulation = Simulation {
+    stars,
+    steps: arguments.steps,
+    verifies: arguments.verify,
+    sweeps_energy: arguments.energy,
+  }
+
   outcome = simulation.run(Options { workers, capacity: arguments.capacity })
 
   Console.print(picture.draw(outcome.stars))
   print_steps(outcome.steps, workers)
-  if not arguments.verify { return 0 }
-  if outcome.steps.find_where(step => not step.is_verified) is some(i) {
+  if arguments.verify { report_differences(outcome.steps) } else { 0 }
+}
+
+// Returns the exit code.
+fn report_differences(steps: [Step]) -> u8 {
+  if steps.find_where(step => not step.is_verified) is some(i) {
     Log.line("the forces of step {i + 1} differ from a single thread's")
     return 1
   }
 
   Console.print("Every force matches a single thread's, bit for bit.")
+  if steps.find_where(step => step.energy?.is_verified == false) is some(i) {
+    Log.line("the energy of step {i + 1} differs from a single thread's")
+    return 1
+  }
+
+  if has_energy(steps) { Console.print("So does the energy after every step.") }
   0
 }
 
+fn has_energy(steps: [Step]) -> Bool { steps.any(step => step.energy is not none) }
+
 fn print_steps(steps: [Step], workers: Int) {
-  print_row(["step", "popped", "stolen", "inline", "work/star", "forces ms", "total ms", "busy"])
+  print_row(
+    ["step", "popped", "stolen", "inline", "work/star", "forces ms", "total ms", "busy"],
+    if has_energy(steps) { "kinetic energy" } else { none },
+  )
+
   for i, step in steps {
-    print_row([
+    cells = [
       "{i + 1}",
       "{step.report.popped}",
       "{step.report.stolen}",
@@ -53,7 +77,9 @@ fn print_steps(steps: [Step], workers: Int) {
       (step.batch_time.float_seconds() * 1000.0).to_fixed(1),
       (step.total_time.float_seconds() * 1000.0).to_fixed(1),
       percent(step.busy, step.batch_time * workers),
-    ])
+    ]
+
+    print_row(cells, step.energy.map(measured => energy.text_of(measured.kinetic)))
   }
 
   busy = steps.sum(step => step.busy)
@@ -65,8 +91,9 @@ fn print_steps(steps: [Step], workers: Int) {
   Console.print("Time spent on forces: {of_batches} during the batches, {of_run} overall.")
 }
 
-fn print_row(cells: [Text]) {
-  Console.print(cells.map(cell => cell.pad_start(11)).join(""))
+fn print_row(cells: [Text], wide_cell: Text?) {
+  row = cells.map(cell => cell.pad_start(11)).join("")
+  Console.print(if wide_cell is some(cell) { "{row} {cell.pad_start(23)}" } else { row })
 }
 
 fn percent(part: Duration, whole: Duration) -> Text {

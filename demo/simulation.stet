@@ -1,7 +1,8 @@
 // Moves the stars, with two of the scheduler's batches for each step. The first builds the tree,
-// and the second works out the forces.
+// and the second works out the forces. A sweep may then add up their energy.
 
-import stealing { Driver, Job, Options, Report }
+import stealing { Job, Options, Report, RunBatch, Sweep, SweepDriver, SweepInto, SweepJob }
+import ./energy
 import ./gravity { GroupPulls, Pull, pull_on_group }
 import ./order { Order }
 import ./star { Bounds, Star }
@@ -12,7 +13,7 @@ const time_step: F32 = 0.05
 // There's a part of the tree for each worker, up to this many. Every walk has to step through them.
 const most_parts = 16
 
-// What the tasks read. They have `stars` while they build the tree, and `tree` afterward.
+// What the tasks read. They have `tree` while they work out the forces, and otherwise `stars`.
 type Field { stars: List<Star> = [], order: Order = Order.new(), tree: List<Part> = [] }
 
 type Chore = build(Size) | pull(Groups)
@@ -45,6 +46,14 @@ Field is Job {
       }
     }
   }
+}
+
+Field is SweepJob {
+  Result = ()
+  Share = F64
+
+  fn work_out(self, _worker: Int, item: Int) -> ((), F64) { ((), energy.of_star(@stars[item])) }
+  fn combine(self, earlier: F64, later: F64) -> F64 { earlier + later }
 }
 
 fn Field.pull_and_move(self, part: Part, group: Size) {
@@ -152,8 +161,12 @@ fn bits_of(pull: Pull) -> [u32; 4] {
 pub data Simulation {
   stars: List<Star>,
   steps: Size,
-  verifies: Bool = false,  // Whether to run it on one thread too, and compare the forces.
+  // Whether to run it on one thread too, and compare the forces and energy.
+  verifies: Bool = false,
+  sweeps_energy: Bool = false,
 }
+
+pub data Energy { kinetic: F64, is_verified: Bool }
 
 pub data Step {
   report: Report,
@@ -162,6 +175,7 @@ pub data Step {
   batch_time: Duration,
   total_time: Duration,  // the batch of forces, and building the tree
   is_verified: Bool,
+  energy: Energy?,  // after the step's move
 }
 
 pub data Outcome { stars: List<Star>, steps: List<Step> }
@@ -169,7 +183,7 @@ pub data Outcome { stars: List<Star>, steps: List<Step> }
 pub fn Simulation.run(take self, options: Options) -> Outcome {
   require not @stars.is_empty()
 
-  Simulation { stars, steps, verifies } = take self
+  Simulation { stars, steps, verifies, sweeps_energy } = take self
   kept_groups = if verifies { stars.size.ceil_div(group_size) } else { 0 }
   pulls = List.filled(kept_groups, [Pull {}; group_size])
   tally = Tally { bounds: Bounds.around(stars) }
@@ -177,17 +191,22 @@ pub fn Simulation.run(take self, options: Options) -> Outcome {
 
   // A driver can only read itself, so the stars reach it through the port, without a copy.
   with Results = Sky { stars, tree: parts, pulls, tally } {
-    stealing.with_pool(options, Stepper { steps, verifies })
+    stealing.with_sweeping_pool(options, Stepper { steps, verifies, sweeps_energy })
   }
 }
 
-type Stepper { steps: Size, verifies: Bool }
+type Stepper { steps: Size, verifies: Bool, sweeps_energy: Bool = false }
 
-Stepper is Driver {
+Stepper is SweepDriver {
   Job = Field
   Result = Outcome
 
-  fn drive(self, run_batch: fn(Frozen<Field>, [Chore]) -> Report) -> Outcome {
+  fn drive(
+    self,
+    run_batch: RunBatch<Field>,
+    sweep: Sweep<Field>,
+    _sweep_into: SweepInto<Field>,
+  ) -> Outcome {
     var field = Frozen.of(Field {}), sky = Results.exchange(Sky {}), steps = List<Step>()
     var alone = if @verifies { copy sky.stars } else { [] }
     builds = List.filled_by(sky.tree.size, number => Chore.build(number))
@@ -216,13 +235,24 @@ Stepper is Driver {
       report = lend(edit sky, () => run_batch(field, pulls))
       ended = Clock.monotonic()
 
+      is_verified = @verifies and have_same_bits(sky.pulls, step_alone(edit alone))
+      kinetic = if @sweeps_energy {
+        some(sweep_energy(edit field, edit sky.stars, sweep))
+      } else {
+        none
+      }
+
       steps.push(Step {
         report,
         interactions: (sky.tally.fewest_interactions, sky.tally.most_interactions),
         busy: sky.tally.busy,
         batch_time: ended - batch_started,
         total_time: ended - started,
-        is_verified: @verifies and have_same_bits(sky.pulls, step_alone(edit alone)),
+        is_verified,
+        energy: kinetic.map(total => Energy {
+          kinetic: total,
+          is_verified: @verifies and total.bits() == energy.total_alone(alone).bits(),
+        }),
       })
 
       field.edit_value(value => swap(edit value.tree, edit sky.tree))
@@ -230,6 +260,16 @@ Stepper is Driver {
 
     Outcome { stars: take sky.stars, steps }
   }
+}
+
+fn sweep_energy(edit field: Frozen<Field>, edit stars: List<Star>, sweep: Sweep<Field>) -> F64 {
+  field.edit_value(value => swap(edit value.stars, edit stars))
+  swept = sweep(field, field.stars.size, energy.stars_per_piece) catch refusal {
+    panic("the sweep of the stars was refused: {refusal}")
+  }
+
+  field.edit_value(value => swap(edit value.stars, edit stars))
+  swept.total else panic("a simulation has no stars")
 }
 
 // Lets the tasks of a batch write to `sky`.

@@ -50,9 +50,25 @@ test "verifying notices if the workers build a different tree" {
   if is_wrong { bounds.low.x -= 7.0 }
   pulls = List.filled(5, [Pull {}; group_size])
   with Results = Sky { stars, tree: tree.parts_for(70, 3), pulls, tally: Tally { bounds } } {
-    outcome = stealing.with_pool(Options { workers: 3 }, Stepper { steps: 2, verifies: true })
+    stepper = Stepper { steps: 2, verifies: true, sweeps_energy: true }
+    outcome = stealing.with_sweeping_pool(Options { workers: 3 }, stepper)
     expect outcome.steps.map(step => step.is_verified) == [not is_wrong, not is_wrong]
+    expect outcome.steps.all(step => step.energy?.is_verified == not is_wrong)
   }
+}
+
+test "the energy is half of each star's mass times its speed squared, after the move" {
+  set_time_limit(120s)
+  stars = galaxies.about_to_collide(5000)
+  outcome = Simulation { stars, steps: 3, sweeps_energy: true }.run(Options { workers: 3 })
+  var alone = copy stars
+  for step in outcome.steps {
+    _ = step_alone(edit alone)
+    expected = alone.sum(star => F64(star.mass) * F64(star.velocity.length()).powi(2) / 2.0)
+    expect step.energy is some(measured) and (measured.kinetic / expected - 1.0).abs() < 1e-6
+  }
+
+  expect outcome.stars == alone
 }
 
 test "a planet goes around its sun in the time that Kepler gave" {

@@ -26,6 +26,23 @@ done
 "$dir/galaxies" --steps 120 > "$dir/merged"
 [ "$(picture "$dir/merged" | cksum)" = "1109166408 2385" ]
 
+# The energy is the same on any number of threads, and the rest of the run is as it is without.
+energies() { awk '$1 ~ /^[0-9]+$/ { print $9 }' "$1"; }
+
+"$dir/galaxies" --stars 5000 --steps 3 > "$dir/plain"
+[ -z "$(energies "$dir/plain")" ]
+[ "$(grep -c energy "$dir/plain")" -eq 0 ]
+for workers in 1 3 16; do
+  timeout 60 "$dir/galaxies" --energy --verify --stars 5000 --steps 3 --workers $workers > "$dir/swept"
+  grep -q 'So does the energy' "$dir/swept"
+  [ "$(picture "$dir/swept")" = "$(picture "$dir/plain")" ]
+  energies "$dir/swept" > "$dir/energies-$workers"
+  [ "$(grep -cE '^0\.0*[1-9][0-9]{16}$' "$dir/energies-$workers")" -eq 3 ]
+  cmp "$dir/energies-1" "$dir/energies-$workers"
+done
+
+"$dir/galaxies" --energy --verify | grep -q 'So does the energy'
+"$dir/galaxies" --stars 1 --energy --verify | grep -q 'So does the energy'
 "$dir/galaxies" --stars 1 --verify | grep -q 'bit for bit'
 
 for options in "--stars 0" "--workers 257" "--capacity 0"; do
