@@ -19,6 +19,7 @@ import ./scheduler/pieces
 import ./scheduler/places { LockedPlaces, Places }
 import ./scheduler/ring
 import ./scheduler/stretches { LockedStretch, Stretches }
+import ./scheduler/sweeper { Sweeper }
 import ./scheduler/sweeping { Desk, Member, MemberSlot }
 import ./scheduler/worker { Tuning, Worker }
 
@@ -33,6 +34,11 @@ claim never uses Worker.steal except [Worker.find_task]
 claim never uses Worker.draw except [Worker.find_task]
 claim never uses Backlog.stock except [Worker.stock, Worker.shelve]
 claim never uses Backlog.draw except [Worker.draw]
+
+// The same goes for a sweep's pieces.
+claim never uses Stretches.assign except [Sweeper.deal, Sweeper.steal]
+claim never uses Stretches.pop except [Sweeper.pop]
+claim never uses Stretches.steal_half except [Sweeper.steal]
 
 pub trait Job = job.Job
 pub trait SweepJob = job.SweepJob

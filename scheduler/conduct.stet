@@ -15,6 +15,11 @@ pub port Children {
   next(parent: Int) -> Int?
 }
 
+// Stands for a worker's part in a sweep.
+pub port Pieces {
+  run() -> Report
+}
+
 pub type AnyJob {}
 
 pub AnyJob is Job {
@@ -83,7 +88,14 @@ pub fn lead(edit leader: Worker<AnyJob>, job: Frozen<AnyJob>, roots: [Int]) -> R
   claim Board<AnyJob>.leave returned some(result) or Board<AnyJob>.join returned :finished(result)
   claim not is_in_batch()
 
-  leader.lead(job, roots)
+  // It looks for a sweep's pieces whenever it's in the batch, and only then.
+  claim before Pieces.run() { is_in_batch() }
+  claim before Board<AnyJob>.leave(_) { has_run_pieces() }
+  claim before Worker.rest(_, _) {
+    after Worker.count_news(_) returned _ { Pieces.run called }
+  }
+
+  leader.lead(job, roots, _ => Pieces.run())
 }
 
 // `lead` counts each of these calls as giving out a root.
@@ -168,7 +180,16 @@ pub fn help(edit helper: Worker<AnyJob>) {
   claim Board<AnyJob>.join returned :closed or Worker.rest returned false
   claim before Worker.rest(_, _) { not Board<AnyJob>.join returned :closed }
 
-  helper.help()
+  // It looks for a sweep's pieces whenever it's in the batch, and only then.
+  claim before Pieces.run() { is_in_batch() }
+  claim before Board<AnyJob>.leave(_) { has_run_pieces() }
+  claim before Worker.rest(_, _) {
+    after Worker.count_news(_) returned _ {
+      Pieces.run called or Board<AnyJob>.join returned :finished(_)
+    }
+  }
+
+  helper.help(_ => Pieces.run())
 }
 
 spec fn was_offered(task: Int) -> Bool {
@@ -200,6 +221,10 @@ spec fn has_found_nothing() -> Bool {
     and after Deques<Int>.push(_, _) returned _ { has_searched() }
     and after Backlog<Int>.stock(_) returned _ { has_searched() }
     and after Worker<AnyJob>.find_task(_) returned some(_) { has_searched() }
+}
+
+spec fn has_run_pieces() -> Bool {
+  Pieces.run called and after Board<AnyJob>.join() returned :joined(_) { Pieces.run called }
 }
 
 spec fn has_searched() -> Bool { Worker<AnyJob>.find_task returned none }

@@ -37,6 +37,13 @@ pub fn Sweeper.new(index: Int, pool_size: Int, bell: tasks.Notify) -> Sweeper<J>
 // Gives each worker an equal stretch. It ignores thieves' marks, so the caller has to wake
 // everyone.
 pub fn Sweeper.deal(self, pieces: Span) {
+  // Each stretch begins where the last one ended, and the last of them ends with the pieces.
+  claim before Stretches.assign(owner, stretch) {
+    owner == Stretches.assign.calls.size and stretch.start == pieces.start + count_assigned()
+  }
+
+  claim Stretches.assign.calls.size == @pool_size and count_assigned() == pieces.size()
+
   var start = pieces.start
   for owner in 0..@pool_size {
     end = start + (pieces.end - start).ceil_div(@pool_size - owner)
@@ -113,9 +120,21 @@ fn Sweeper.store_results(edit self) {
   @gathered.clear()
 }
 
-fn Sweeper.find_piece(edit self) -> Count? { @pop() else @steal() }
+fn Sweeper.find_piece(edit self) -> Count? {
+  // It only steals when it has no stretch of its own, and only gives up if that fails too.
+  claim before Sweeper.steal(_) { Sweeper<J>.pop returned none }
+  claim Sweeper<J>.pop.calls.size == 1
+  claim every Sweeper<J>.pop(_) returned piece { piece is none or result == piece }
+  claim every Sweeper<J>.steal(_) returned piece { result == piece }
+  claim if result is none { Sweeper<J>.steal returned none }
+
+  @pop() else @steal()
+}
 
 fn Sweeper.pop(edit self) -> Count? {
+  claim Stretches.pop.calls.size == 1
+  claim every Stretches.pop(owner) returned piece { owner == @index and result == piece }
+
   piece = try Stretches.pop(@index)
   @report.popped += 1
   piece
@@ -124,7 +143,43 @@ fn Sweeper.pop(edit self) -> Count? {
 // Tries each other worker once, beginning with the next. As with tasks, it returns one piece of the
 // loot, and the rest become its own stretch.
 fn Sweeper.steal(edit self) -> Count? {
+  // It only gives up once it has found every other stretch empty.
+  claim if result is none {
+    Stretches.assign never called
+      and every other in 0..@pool_size { other == @index or Stretches.steal_half(other) called }
+  }
+
+  // It stops at the first theft that gets anything, and none of the loot is lost or repeated.
+  claim before Stretches.steal_half(_) {
+    every Stretches.steal_half(_) returned loot { loot.size() == 0 }
+  }
+
+  claim if result is not none {
+    any Stretches.steal_half(_) returned loot { loot.size() > 0 }
+  }
+
+  claim every Stretches.steal_half(_) returned loot {
+    if loot.size() > 0 {
+      result == loot.start and Stretches.assign.calls.size == Int(loot.size() > 1)
+    }
+  }
+
+  claim before Stretches.assign(owner, rest) {
+    owner == old @index
+      and last Stretches.steal_half returned loot
+      and rest.start == loot.start + 1
+      and rest.end == loot.end
+  }
+
+  claim after Stretches.assign(_, _) returned :awaited { Sweeper.wake_thieves called }
+
   for offset in 1..@pool_size {
+    invariant every other in 0..@pool_size {
+      if @index < other < @index + offset or other < @index + offset - @pool_size {
+        Stretches.steal_half(other) called
+      }
+    }
+
     loot = Stretches.steal_half((@index + offset) % @pool_size)
     if loot.size() == 0 { continue }
     rest = Span { ..loot, start: loot.start + 1 }
@@ -141,3 +196,5 @@ fn Sweeper.wake_thieves(self) {
   Signal.news.raise()
   @bell.wake_all()
 }
+
+spec fn count_assigned() -> Int { Stretches.assign.calls.sum(call => call.args.pieces.size()) }
