@@ -14,12 +14,15 @@ none, it sleeps until there are. A task that finds its deque full runs on the sp
   the spot, with no lock, while the thieves still have a full deque to steal from.
 - **Once 1,024 generations have run on the spot, the next goes to the backlog,** if that has room.
   So a long chain doesn't use up the stack. That's all that a pool of one worker uses it for.
+- **A [sweep](#sweeping-a-range-of-items) works out a range of items,** for their results and a
+  total that's the same on every run.
 
 ## The demo
 
     stet build demo/main.stet -o tmp/galaxies
     tmp/galaxies                 # 50,000 stars and 12 steps, on every core
     tmp/galaxies --verify        # also runs it on one thread, and compares every force
+    tmp/galaxies --energy        # adds each step's kinetic energy, which --verify also compares
     tmp/galaxies --steps 200     # long enough to see the collision pull out tails
     tmp/galaxies --capacity 2    # makes most of the tasks run on the spot
 
@@ -127,8 +130,8 @@ fn main() {
 - **Give each task a microsecond of work or more,** unless a batch is a tree of many thousands. A
   task costs about 50 ns if it goes through a deque, and a few if it runs on the spot. A batch costs
   about 6 microseconds.
-- **For the same result on every run,** have each task store its result in a place of its own, as
-  the demo does. Floats that are added up as tasks finish depend on the order.
+- **For the same result on every run,** use a sweep, or have each task store its result in a place
+  of its own, as the demo does. Floats that are added up as tasks finish depend on the order.
 - **Split a range in halves, and not into a chain,** so that one theft moves a lot of the work.
 - A task can't wait or fail, and a driver can't fail, so report errors as values. A panic ends the
   program.
@@ -151,6 +154,109 @@ Once the backlog is full, the stack may set the limit, and the program then stop
 stack is tested to hold 250,000 generations of a task of up to 32 bytes, and may run out soon after
 that, or sooner if a task or its locals are larger. A worker still tries to make room for a chain in
 its deque, by running other waiting tasks, which works best if each link spawns the next one last.
+
+## Sweeping a range of items
+
+A sweep is a batch that works out the items from 0 up to a count. Each gives a result, which can go
+to its place in a list, and a share of the total. You write no splitting and no locking. This
+program is examples/springs.stet, and its first line is `0.8143241147434629` on any number of cores.
+
+```stet
+// Moves a million weights on springs, and prints their total energy after each step.
+
+import cores
+import local/stealing { Job, Options, RunBatch, Sweep, SweepDriver, SweepInto, SweepJob }
+
+data Weight { position: F64, speed: F64 = 0.0 }
+type Springs { weights: List<Weight> }
+
+// The same job could run ordinary batches too. This one has no tasks.
+Springs is Job {
+  Task = ()
+
+  fn run(self, _worker: Int, _task: (), _spawn: fn(())) {}
+}
+
+// An item's result is its weight after the step, and its share is that weight's energy.
+Springs is SweepJob {
+  Result = Weight
+  Share = F64
+
+  fn work_out(self, _worker: Int, item: Int) -> (Weight, F64) {
+    speed = @weights[item].speed - 0.1 * @weights[item].position
+    position = @weights[item].position + 0.1 * speed
+    (Weight { position, speed }, (position * position + speed * speed) / 2.0)
+  }
+
+  fn combine(self, earlier: F64, later: F64) -> F64 { earlier + later }
+}
+
+type Simulation { count: Size, steps: Size }
+
+Simulation is SweepDriver {
+  Job = Springs
+  Result = List<F64>
+
+  fn drive(
+    self,
+    _run_batch: RunBatch<Springs>,
+    _sweep: Sweep<Springs>,
+    sweep_into: SweepInto<Springs>,
+  ) -> List<F64> {
+    weights = List.filled_by(@count, i => Weight { position: 1.0 / F64(i + 1) })
+    var next = copy weights, job = Frozen.of(Springs { weights }), energies = List<F64>()
+    for _ in 0..@steps {
+      swept = sweep_into(job, @count, 1000, edit next) catch refusal { panic("{refusal}") }
+      if swept.total is some(energy) { energies.push(energy) }
+
+      // The results are the next step's data, and nothing is copied.
+      job.edit_value(springs => swap(edit springs.weights, edit next))
+    }
+
+    energies
+  }
+}
+
+fn main() {
+  simulation = Simulation { count: 1_000_000, steps: 3 }
+  energies = stealing.with_sweeping_pool(Options { workers: cores.count() }, simulation)
+  for energy in energies { Console.print("{energy}") }
+}
+```
+
+| Name | What it is |
+|-|-|
+| `with_sweeping_pool(options, driver)` | `with_pool` for a `SweepDriver`, which can mix sweeps and ordinary batches of one type of job, in any order. |
+| `SweepJob` | A `Job` that also says how to work out an item, and how to combine two shares. `Result` and `Share` are any plain types, or `()` if you have no use for one. |
+| `sweep(job, count, piece_size)` | Returns when every item has been worked out, even after a cancel. The results are dropped. |
+| `sweep_into(job, count, piece_size, edit results)` | The same, but each result goes to its item's place in the list, which is neither copied nor resized. |
+| `Swept` | What both return: the `total`, which is none if there are no items, and the `report`, in which each piece is one task. |
+| `Refusal` | What both fail with, before any item runs: `negative_count`, `piece_size_under_one` or `list_of_another_length`. |
+
+**The order of combining is fixed.** The items are cut into pieces in order, and the last may be
+short. Within a piece, shares are combined from left to right. A run of several pieces is cut in
+two, with half of them, rounded down, in the earlier part, and the parts' totals are combined with
+the earlier on the left. So `combine` needn't be associative or commutative, and needs no zero. As
+long as the job's answers don't depend on the worker or the time, the total and the results don't
+either.
+
+Each worker is dealt a stretch of the pieces, and an idle one steals the later half of what's
+waiting in another's. A stretch is just two numbers, so `capacity` and `backlog` don't affect a
+sweep, and nothing is sized by the count. At startup, each worker reserves room for 1,024 results,
+which it stores with one lock, and for 126 shares.
+
+### Choosing the piece size
+
+- **Make it a constant,** and never work it out from the number of workers or cores. It decides the
+  order of combining, so another size may give another total.
+- **Give each piece a microsecond of work or more.** A piece costs 10 to 40 ns, and a sweep about 10
+  microseconds on four cores. For items of a few nanoseconds, 1,000 is a good size.
+- **Leave dozens of pieces for each worker, or more if the items are uneven.** A piece is never
+  shared, so a long item holds up the rest of its own piece. With two or more workers it holds up
+  nothing else, however many pieces there are. For costly items, 1 is fine.
+
+To time the scheduler's own part, build bench/sweep.stet. On four cores, five million cheap items
+take 55 ms in pieces of 1, and 8 ms in pieces of 1,000, or 9 ms with a list.
 
 ## How sure it is
 
@@ -206,18 +312,45 @@ steps in place of the workers' code. That those steps match the second layer's c
 checked by reading, as is that no other code changes what a worker remembers of its deque or the
 backlog. They also assume that a counter only rises, and that a wake reaches every thread.
 
+**Proved of a sweep's parts,** each by itself:
+- A plan is refused just when its count is negative, its piece size is under 1 or its list has
+  another length. Each item is in exactly one piece, and the earlier part of a run has half of its
+  pieces, rounded down.
+- The deal leaves out no piece and repeats none, and nor does a pop or a theft. A thief gets the
+  later half, rounded up. It marks a stretch that it finds empty, and whoever next stores pieces
+  there learns of that.
+- A worker looks for pieces whenever it's in a batch, and only then. A search only fails once it has
+  found every stretch empty.
+- To total a piece, a worker works out each of its items just once, in order and with its own
+  number, and combines their shares from left to right.
+- It combines two parts' totals with the earlier on the left. If it has only one, that either waits
+  or is answered with the one that was left at the same cut.
+- Storing a run of results changes just their places, and not the list's length.
+
+Those that call the job are in scheduler/sweep_conduct.stet, with a stand-in that may give any
+answers. The models leave sweeps out, and putting these parts together is only tested. That includes
+the walk over the pieces, and gathering their results.
+
 **Checked by the compiler:** a task in a worker's hands can't be copied or dropped without being
 unwrapped on purpose, and tasks only move through the functions that have those claims. There are no
 data races, and no thread holds two of the scheduler's locks at once. The deques' operations and
 drawing on the backlog don't allocate.
 
 **Checked at run time,** with a panic: a deque has room for its owner's loot, and for a task that it
-has just given up, and a batch doesn't open while another is under way.
+has just given up, and a batch doesn't open while another is under way. In a sweep, a worker only
+gets a stretch when it has none, a subtotal has room to wait, and the end finds one total and no
+subtotal left over.
 
 **Only tested:**
 - The pool from end to end: that every task runs exactly once, that a batch returns only when it's
   done, and that it does return. The proofs rule out a lost task and a lost wake-up, but don't show
   that a loop ends. The tests try simulated interleavings, and real pools of up to 256 threads.
+- A sweep from end to end: that its total and results are right and the same on every pool, that
+  each item is worked out once before it returns, that a long item holds up no other piece, and that
+  a deadline doesn't cut it short. Simulated interleavings are compared with a plain version, and
+  test/sweeps.stet runs up to five million pieces on real threads. The tests also check its report,
+  and that a refusal comes before any item. test/heap.sh checks that sweeps allocate nothing, and
+  copy neither the job nor the list.
 - Starting and stopping the pool, running a task that has children and passing those on, the bell,
   that idle workers sleep, an even deal, a cancel, the choice of the newest or the oldest task, and
   the counts of tasks popped, stolen and run inline.
@@ -235,6 +368,6 @@ has just given up, and a batch doesn't open while another is under way.
 - That a long task doesn't hold up a list that fits the backlog, from end to end. That's simulated
   for short lists, and run on real threads for one of 400,000.
 - The demo. Its forces are compared bit for bit with a plain tree and walk, and for accuracy with a
-  direct sum. `--verify` compares them with a whole run on one thread, which has its own stars and
-  tree. It's only proved that the tree's parts divide the stars without gaps or overlaps, and that a
-  group's stars and forces are stored in its own places.
+  direct sum. Its energy is compared with a plain sum. `--verify` compares both with a whole run on
+  one thread, which has its own stars and tree. It's only proved that the tree's parts divide the
+  stars without gaps or overlaps, and that a group's stars and forces are stored in its own places.

@@ -33,7 +33,8 @@ energies() { awk '$1 ~ /^[0-9]+$/ { print $9 }' "$1"; }
 [ -z "$(energies "$dir/plain")" ]
 [ "$(grep -c energy "$dir/plain")" -eq 0 ]
 for workers in 1 3 16; do
-  timeout 60 "$dir/galaxies" --energy --verify --stars 5000 --steps 3 --workers $workers > "$dir/swept"
+  options="--energy --verify --stars 5000 --steps 3 --workers $workers"
+  timeout 60 "$dir/galaxies" $options > "$dir/swept"
   grep -q 'So does the energy' "$dir/swept"
   [ "$(picture "$dir/swept")" = "$(picture "$dir/plain")" ]
   energies "$dir/swept" > "$dir/energies-$workers"
