@@ -1,7 +1,11 @@
 # Notes
 
 ## Open questions
-None.
+- Every sweep has to say its piece size, and programs that give one have to compile unchanged. Is a
+  new field in `Swept` close enough to both? It has a default, so code that reads or builds a
+  `Swept` still compiles. But a pattern that lists every field, `Swept { total, report }`, now needs
+  `..`, and comparing or printing a whole `Swept` takes in the size. The other way is a second type
+  of result, and then the calls that exist today wouldn't say their size.
 
 ## Rules that must always hold
 1. Every task runs exactly once, whether it's popped, stolen or run on the spot, and whatever the
@@ -29,6 +33,12 @@ None.
 13. A list of another length, a negative count or a piece size under 1 is refused before any item
     runs.
 14. With two or more workers, a long item holds up only the rest of its own piece.
+15. A picked piece size gives at least 16 pieces for each worker, or else a piece for each item, and
+    never more than 10,000 pieces. It depends on the count alone, since rule 11 holds for it too.
+16. A sweep with a picked size runs just as if it had been given that size. Every sweep says which
+    size it used, and with no items the picked one is 1.
+17. Programs that give a piece size compile unchanged, and keep their answers and their speed. The
+    open question has the one exception.
 
 ## Other rules that a user would notice
 - Startup ends when the driver begins, which waits until every thread is ready, unless a cancel or a
@@ -49,6 +59,7 @@ None.
   report counts none as run inline.
 - A sweep that's wrong in several ways is refused for its count, then its piece size, and then its
   list. A piece size under 1 is refused even with no items. A refusal leaves the list as it was.
+- A sweep of no items that was given a size says that it used that size.
 - The demo exits with 1 if `--verify` finds a difference, and with 2 for a bad argument. Running out
   of memory isn't one, and exits with 102. Its timings leave out the verifying and the energy, and
   count moving the stars as part of the forces. Its table's counts of tasks are only for the forces.
