@@ -230,7 +230,7 @@ fn main() {
 | `SweepJob` | A `Job` that also says how to work out an item, and how to combine two shares. `Result` and `Share` are any plain types, or `()` if you have no use for one. |
 | `sweep(job, count, piece_size)` | Returns when every item has been worked out, even after a cancel. The results are dropped. |
 | `sweep_into(job, count, piece_size, edit results)` | The same, but each result goes to its item's place in the list, which is neither copied nor resized. |
-| `Swept` | What both return: the `total`, which is none if there are no items, and the `report`, in which each piece is one task. |
+| `Swept` | What both return: the `total`, which is none if there are no items; the `report`, in which each piece is one task; and the `piece_size` that was used. |
 | `Refusal` | What both fail with, before any item runs: `negative_count`, `piece_size_under_one` or `list_of_another_length`. |
 
 **The order of combining is fixed.** The items are cut into pieces in order, and the last may be

@@ -16,6 +16,9 @@ import ./worker { Tuning, Worker }
 pub data Swept<Share: Plain> {
   total: Share?,   // This is none if there were no items.
   report: Report,  // Each piece is one task.
+
+  // The size that the sweep used. The default is only for callers that build a Swept themselves.
+  piece_size: Int = 1,
 }
 
 pub type Member<J: SweepJob> { worker: Worker<J>, sweeper: Sweeper<J> }
@@ -30,11 +33,14 @@ pub fn Member.new(index: Int, pool_size: Int, capacity: Capacity, bell: tasks.No
 pub fn Member.help(take self) { @worker.help(job => @sweeper.run_pieces(job)) }
 
 fn Member.sweep(edit self, job: Frozen<J>, plan: Plan) -> Swept<J.Share> {
-  if plan.count == 0 { return Swept { total: none, report: Report {} } }
+  claim result.piece_size == plan.piece_size
+
+  piece_size = plan.piece_size
+  if plan.count == 0 { return Swept { total: none, report: Report {}, piece_size } }
   Ledger<J.Share>.begin(plan)
   @sweeper.deal(plan.pieces())
   report = @worker.lead(job, [], value => @sweeper.run_pieces(value))
-  Swept { total: Ledger<J.Share>.end(), report }
+  Swept { total: Ledger<J.Share>.end(), report, piece_size }
 }
 
 pub fn run_batch<J: SweepJob>(job: Frozen<J>, roots: [J.Task]) -> Report {

@@ -81,6 +81,7 @@ data Answer {
   total: Int? = none,
   tasks: Int = 0,
   items: Int = 0,
+  piece_size: Int = 1,
   results: List<Int> = [],
   refusal: Refusal? = none,
 }
@@ -113,7 +114,8 @@ InTurn is SweepDriver {
       }
 
       items = Journal.item_count() - before
-      Answer { total: swept.total, tasks: swept.report.tasks_run(), items, results }
+      Swept { total, report, piece_size } = swept
+      Answer { total, tasks: report.tasks_run(), items, piece_size, results }
     })
   }
 }
@@ -139,7 +141,7 @@ test "the size of the pieces decides the total, and the pool doesn't" {
   (piece_size, total, pieces) =
     each((2, 2288, 5), (3, 1192, 4), (1, 2120, 10), (10, 5084, 1), (Int.max_value(), 5084, 1))
   answers = run_in_turn(each(every_pool()), [:sweep(10, piece_size)])
-  expect answers == [Answer { total, tasks: pieces, items: 10 }]
+  expect answers == [Answer { total, tasks: pieces, items: 10, piece_size }]
   expect Journal.items() == numbers_below(10)
 }
 
@@ -152,7 +154,8 @@ test "five pieces are combined as two and three" {
 
 test "no items have no total, and one item's share is its own" {
   answers = run_in_turn(each(every_pool()), [:sweep(0, 5), :sweep_into(0, 5, 0), :sweep(1, 5)])
-  expect answers == [Answer {}, Answer {}, Answer { total: 1, tasks: 1, items: 1 }]
+  empty = Answer { piece_size: 5 }
+  expect answers == [empty, empty, Answer { total: 1, tasks: 1, items: 1, piece_size: 5 }]
   expect Journal.combinings() == []
 }
 
@@ -164,7 +167,7 @@ test "a bad count or size of piece is refused, and the pool carries on" {
   )
 
   answers = run_in_turn(Options { workers: each(1, 4) }, [call, :sweep(10, 2)])
-  expect answers == [Answer { refusal }, Answer { total: 2288, tasks: 5, items: 10 }]
+  expect answers == [Answer { refusal }, Answer { total: 2288, tasks: 5, items: 10, piece_size: 2 }]
   expect Journal.items() == numbers_below(10)
 }
 
@@ -188,7 +191,8 @@ type ItemCount = Int where 0 <= it <= 40
 type PieceSize = Int where 1 <= it <= 4
 
 fn expected_answer(count: Int, piece_size: Int) -> Answer {
-  Answer { total: plain_total(count, piece_size), tasks: count.ceil_div(piece_size), items: count }
+  total = plain_total(count, piece_size)
+  Answer { total, tasks: count.ceil_div(piece_size), items: count, piece_size }
 }
 
 fn with_squares(answer: Answer) -> Answer {
