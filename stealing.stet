@@ -134,6 +134,29 @@ pub type SweepInto<J: SweepJob> = fn(
   edit results: List<J.Result>,
 ) -> Swept<J.Share> fails Refusal
 
+// Calls the driver's `sweep` with the smallest piece size that makes no more than 10,000 pieces.
+// That depends only on the count, so the total is still the same on any pool.
+pub fn auto_sweep<J: SweepJob>(sweep: Sweep<J>, job: Frozen<J>, count: Int) -> Swept<J.Share>
+    fails Refusal {
+  sweep(job, count, pieces.pick_size(count))
+}
+
+// The same for the driver's `sweep_into`.
+pub fn auto_sweep_into<J: SweepJob>(
+  sweep_into: SweepInto<J>,
+  job: Frozen<J>,
+  count: Int,
+  edit results: List<J.Result>,
+) -> Swept<J.Share> fails Refusal {
+  sweep_into(job, count, pieces.pick_size(count), edit results)
+}
+
+// A picked size is never refused, leaves no pool short of pieces, and never makes too many.
+claim every count: pieces.Count, workers: WorkerCount {
+  made = pieces.Plan.new(count, pieces.pick_size(count)).pieces().size()
+  (made >= 16 * workers or made == count) and made <= 10_000
+}
+
 type ResultOf<J: SweepJob> = J.Result
 type ShareOf<J: SweepJob> = J.Share
 

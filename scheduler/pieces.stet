@@ -20,6 +20,19 @@ pub fn Span.halves(self) -> (Span, Span) {
   (Span { start: @start, end: middle }, Span { start: middle, end: @end })
 }
 
+// That's enough to keep the largest pool busy, and few enough to cost little.
+const most_picked_pieces = 10_000
+
+// The size decides the order of combining, so it mustn't depend on the pool. A negative count is
+// left for the plan to refuse.
+pub fn pick_size(count: Int) -> Int {
+  // It's the smallest size that makes no more than 10,000 pieces.
+  claim result >= 1 and count <= 10_000 * result
+  claim result == 1 or count > 10_000 * (result - 1)
+
+  if count <= most_picked_pieces { 1 } else { count.ceil_div(most_picked_pieces) }
+}
+
 // Why a sweep wasn't run.
 pub type Refusal = negative_count | piece_size_under_one | list_of_another_length
 

@@ -15,6 +15,21 @@ test "the largest count can be cut up too" {
   expect all_items(Plan.new(most, most - 1)) == [(0, most - 1), (most - 1, most)]
 }
 
+test "a picked size is the smallest that makes at most 10,000 pieces" {
+  (count, piece_size, pieces) = each(
+    (0, 1, 0),
+    (1, 1, 1),
+    (10_000, 1, 10_000),
+    (10_001, 2, 5001),
+    (20_000, 2, 10_000),
+    (20_001, 3, 6667),
+    (Int.max_value(), 922_337_203_685_478, 10_000),
+  )
+
+  expect pick_size(count) == piece_size
+  expect Plan.new(count, piece_size).pieces().size() == pieces
+}
+
 expect Span { start: 2, end: 7 }.halves() == (Span { start: 2, end: 4 }, Span { start: 4, end: 7 })
 
 expect Plan.new(-1, 5) fails :negative_count

@@ -21,7 +21,7 @@ fn Calls.combinings(self) -> List<(Int, Int)> { @combined.sorted() }
 with Journal = Calls {}
 
 // Each of the long items doesn't end until `awaited` items have begun.
-type Lopsided { long_items: List<Int> = [], awaited: Int = 0 }
+type Lopsided { long_items: List<Int> = [], awaited: Int = 0, just_adds: Bool = false }
 
 Lopsided is Job {
   Task = Int
@@ -41,7 +41,7 @@ Lopsided is SweepJob {
 
   fn combine(self, earlier: Int, later: Int) -> Int {
     Journal.note_combining(earlier, later)
-    (2 * earlier + 3 * later) % 1_000_000_007
+    if @just_adds { earlier + later } else { (2 * earlier + 3 * later) % 1_000_000_007 }
   }
 }
 
@@ -73,8 +73,14 @@ fn total_of_pieces(totals: [Int]) -> Int {
   total_of_shares([total_of_pieces(totals[..half]), total_of_pieces(totals[half..])])
 }
 
-// A sweep has a count and a size of piece, and perhaps the length of a list that's filled with -1.
-type Call = batch(Size) | sweep(Int, Int) | sweep_into(Int, Int, Size)
+// A sweep has a count, a size of piece unless that's picked, and perhaps the length of a list
+// that's filled with -1.
+type Call =
+  | batch(Size)
+  | sweep(Int, Int)
+  | sweep_into(Int, Int, Size)
+  | auto_sweep(Int)
+  | auto_sweep_into(Int, Size)
 
 // What had happened by the moment that a call returned.
 data Answer {
@@ -108,6 +114,11 @@ InTurn is SweepDriver {
         :sweep_into(count, piece_size, places) => {
           results.grow_to(places, -1)
           sweep_into(job, count, piece_size, edit results)
+        }
+        :auto_sweep(count) => stealing.auto_sweep(sweep, job, count)
+        :auto_sweep_into(count, places) => {
+          results.grow_to(places, -1)
+          stealing.auto_sweep_into(sweep_into, job, count, edit results)
         }
       } catch refusal {
         return Answer { results, refusal }
@@ -251,4 +262,69 @@ test "each item is told its own worker's number" {
   job = Lopsided { long_items: [0, 1, 2], awaited: 3 }
   _ = simulate(only: [], () => run_in_turn(Options { workers: 3 }, [:sweep(3, 1)], job))
   expect Journal.workers() == [0, 1, 2]
+}
+
+test "a few items get a piece each" {
+  answers = run_in_turn(Options { workers: 4 }, [:auto_sweep(65)], Lopsided { just_adds: true })
+  expect answers == [Answer { total: 2145, tasks: 65, items: 65, piece_size: 1 }]
+}
+
+test "a long item holds up none of a few others, if the size is picked" {
+  job = Lopsided { long_items: [0], awaited: 60, just_adds: true }
+  answers = simulate(only: [], () => run_in_turn(Options { workers: 4 }, [:auto_sweep(60)], job))
+  expect answers == [Answer { total: 1830, tasks: 60, items: 60, piece_size: 1 }]
+}
+
+test "one driver can leave the size out, and then give one" {
+  expect run_in_turn(each(every_pool()), [:auto_sweep(10), :sweep(10, 3)]) == [
+    Answer { total: 2120, tasks: 10, items: 10, piece_size: 1 },
+    Answer { total: 1192, tasks: 4, items: 10, piece_size: 3 },
+  ]
+}
+
+test "a picked size works as a given one does, and is the same on any pool" {
+  calls: List<Call> = [:auto_sweep(10_001), :auto_sweep_into(10_001, 10_001)]
+  answers = run_in_turn(Options { workers: each(1, 4, 64) }, calls)
+  expect answers == [expected_answer(10_001, 2), with_squares(expected_answer(10_001, 2))]
+}
+
+test "with no items, the picked size is 1" {
+  answers = run_in_turn(each(every_pool()), [:auto_sweep(0), :auto_sweep_into(0, 0)])
+  expect answers == List.filled(2, Answer { total: none, tasks: 0, piece_size: 1 })
+  expect Journal.items() == []
+}
+
+test "a bad count or list is refused with a picked size too" {
+  (call, places, refusal) = each(
+    (Call.auto_sweep(-1), 0, Refusal.negative_count),
+    (Call.auto_sweep(Int.min_value()), 0, Refusal.negative_count),
+    (Call.auto_sweep_into(-1, 9), 9, Refusal.negative_count),
+    (Call.auto_sweep_into(10, 9), 9, Refusal.list_of_another_length),
+    (Call.auto_sweep_into(10, 11), 11, Refusal.list_of_another_length),
+  )
+
+  answers = run_in_turn(Options { workers: 4 }, [call])
+  expect answers == [Answer { results: List.filled(places, -1), refusal }]
+  expect Journal.items() == []
+}
+
+// This would stop compiling if a driver's functions changed their types, as by an optional size.
+type SpelledOut {}
+
+SpelledOut is SweepDriver {
+  Job = Lopsided
+  Result = Int?
+
+  fn drive(
+    self,
+    _run_batch: fn(Frozen<Lopsided>, [Int]) -> Report,
+    sweep: fn(Frozen<Lopsided>, Int, Int) -> Swept<Int> fails Refusal,
+    _sweep_into: fn(Frozen<Lopsided>, Int, Int, edit List<Int>) -> Swept<Int> fails Refusal,
+  ) -> Int? {
+    sweep(Frozen.of(Lopsided {}), 10, 3).total catch _ { none }
+  }
+}
+
+test "a driver can spell out the types of its functions" {
+  expect stealing.with_sweeping_pool(Options { workers: 4 }, SpelledOut {}) == 1192
 }
