@@ -11,6 +11,8 @@ data Sweeps {
   items: Size = 5_000_000,
   piece_size: Int = 1,
   rounds: Size = 1,
+  auto: Bool = false,      // whether to have the size picked instead
+  just_add: Bool = false,  // whether combining is a plain sum
   list: Bool = false,      // whether to keep the results
   mix: Bool = false,       // whether to run an ordinary batch before each sweep
   edit_job: Bool = false,  // whether to edit the job after each
@@ -19,7 +21,7 @@ data Sweeps {
 Sweeps is cli.Cli {}
 
 // The ballast is large, so that a copy of the job would be in the heap's log.
-type Lopsided { ballast: List<u8> }
+type Lopsided { ballast: List<u8>, just_adds: Bool }
 
 Lopsided is Job {
   Task = ()
@@ -32,7 +34,9 @@ Lopsided is SweepJob {
   Share = Int
 
   fn work_out(self, _worker: Int, item: Int) -> (Int, Int) { (item *% item, item + 1) }
-  fn combine(self, earlier: Int, later: Int) -> Int { (2 * earlier + 3 * later) % 1_000_000_007 }
+  fn combine(self, earlier: Int, later: Int) -> Int {
+    if @just_adds { earlier + later } else { (2 * earlier + 3 * later) % 1_000_000_007 }
+  }
 }
 
 data Summary { total: Int? = none, tasks: Int = 0, time: Duration = 0s }
@@ -47,14 +51,16 @@ Sweeps is SweepDriver {
     sweep: Sweep<Lopsided>,
     sweep_into: SweepInto<Lopsided>,
   ) -> Summary {
-    var job = Frozen.of(Lopsided { ballast: List.filled(1 << 20, u8(0)) })
+    var job = Frozen.of(Lopsided { ballast: List.filled(1 << 20, u8(0)), just_adds: @just_add })
     var results = List.filled(if @list { @items } else { 0 }, -1), summary = Summary {}
     started = Clock.monotonic()
     for _ in 0..@rounds {
       if @mix { _ = run_batch(job, [(); 100]) }
-      swept = match @list {
-        true => sweep_into(job, @items, @piece_size, edit results)
-        false => sweep(job, @items, @piece_size)
+      swept = match (@list, @auto) {
+        (true, false) => sweep_into(job, @items, @piece_size, edit results)
+        (false, false) => sweep(job, @items, @piece_size)
+        (true, true) => stealing.auto_sweep_into(sweep_into, job, @items, edit results)
+        (false, true) => stealing.auto_sweep(sweep, job, @items)
       } catch refusal {
         panic("the sweep was refused: {refusal}")
       }

@@ -105,7 +105,40 @@ for workers in 1 4; do
   done
 
   check_sweeps 30000 2120 --workers $workers --items 10 --list --mix
+  check_sweeps 30000 2120 --workers $workers --items 10 --auto
+  check_sweeps 30000 2120 --workers $workers --items 10 --auto --list
 
   # Editing takes a few bytes of its own, so these are too few to add up to a sample.
   check_sweeps 200 2120 --workers $workers --items 10 --list --mix --edit-job
 done
+
+# Prints how many blocks were logged after the job's ballast, which is the driver's first. A block's
+# size follows its kind, so that one begins 1 0 0 16 0. Kind 2 frees a block.
+count_blocks_after_ballast() {
+  header=$(od -A n -t u8 -j 8 -N 8 "$1")
+  od -A n -t u1 -v -w8 -j $((16 + header)) "$1" | awk '
+    left > 0 { left--; next }
+    { left = $1 == 5 ? $2 + 256 * $3 + 2 : 4; count += has_begun && $1 !~ /^[256]$/ }
+    /^ +1 +0 +0 +16 +0 / { has_begun = 1 }
+    END { print count + 0; exit left != 0 || !has_begun }'
+}
+
+# How many samples 256 threads leave as they start differs from run to run. So this looks within one
+# log, where only the driver's own blocks may follow the ballast.
+check_largest_pool() {
+  own_blocks=$1
+  shift
+  timeout 100 "$dir/sweep" --workers 256 --items 5000000 --auto --just-add "$@" > "$dir/out"
+  grep -qx "total 12500002500000" "$dir/out"
+  blocks=$(count_blocks_after_ballast "$dir"/sweep.*.heap)
+  if [ "$blocks" -ne "$own_blocks" ]; then
+    echo "a sweep on 256 workers allocated after startup: $*" >&2
+    stet profile "$dir"/sweep.*.heap >&2
+    exit 1
+  fi
+
+  rm "$dir"/sweep.*.heap
+}
+
+check_largest_pool 0
+check_largest_pool 1 --list

@@ -21,7 +21,8 @@ fn tally(items: Size) -> Tally { Tally { times_run: List.filled(items, u8(0)) } 
 
 data Lopsided {
   count: Size,
-  piece_size: Int,
+  piece_size: Int? = none,  // The package picks one if there's none.
+  just_adds: Bool = false,
   is_counted: Bool = false,
   long_item: Int? = none,        // This doesn't end until the others have,
   until: MonotonicTime? = none,  // or else until this time.
@@ -43,7 +44,9 @@ Lopsided is SweepJob {
     (item * item, item + 1)
   }
 
-  fn combine(self, earlier: Int, later: Int) -> Int { (2 * earlier + 3 * later) % 1_000_000_007 }
+  fn combine(self, earlier: Int, later: Int) -> Int {
+    if @just_adds { earlier + later } else { (2 * earlier + 3 * later) % 1_000_000_007 }
+  }
 }
 
 fn Lopsided.wait(self) {
@@ -71,15 +74,18 @@ Repeat is SweepDriver {
     job = Frozen.of(@job)
     for has_list in @lists {
       var results = List.filled(if has_list { job.count } else { 0 }, -1)
-      swept = match has_list {
-        true => sweep_into(job, job.count, job.piece_size, edit results)
-        false => sweep(job, job.count, job.piece_size)
+      swept = match (has_list, job.piece_size) {
+        (true, some(size)) => sweep_into(job, job.count, size, edit results)
+        (false, some(size)) => sweep(job, job.count, size)
+        (true, none) => stealing.auto_sweep_into(sweep_into, job, job.count, edit results)
+        (false, none) => stealing.auto_sweep(sweep, job, job.count)
       } catch refusal {
         panic("a sweep was refused: {refusal}")
       }
 
       if swept.total != @total { panic("a sweep's total wasn't {@total}") }
       if swept.report.tasks_run() != @pieces { panic("a sweep didn't report {@pieces} tasks") }
+      if job.count.ceil_div(swept.piece_size) != @pieces { panic("a sweep misreported its size") }
       if has_list and not are_squares(results, job.count) { panic("a result is out of place") }
     }
   }
@@ -151,10 +157,10 @@ Mix is SweepDriver {
     sweep: Sweep<Lopsided>,
     sweep_into: SweepInto<Lopsided>,
   ) -> Mixed? {
-    job = Frozen.of(Lopsided { count: 100_003, piece_size: 64, long_item: 50_000, until: @until })
+    job = Frozen.of(Lopsided { count: 100_003, long_item: 50_000, until: @until })
     var results = List.filled(job.count, -1)
     before = run_batch(job, [0; 1000])
-    large = sweep_into(job, job.count, job.piece_size, edit results) catch _ { return none }
+    large = sweep_into(job, job.count, 64, edit results) catch _ { return none }
     is_canceled = tasks.is_canceled()
     after = run_batch(job, [0; 1000])
     small = sweep(job, 10, 2) catch _ { return none }
@@ -192,6 +198,30 @@ fn check_pool(options: Options) {
     job: Lopsided { ..job, is_counted: true },
     lists: [true],
   })
+
+  // This total depends on the size, so it shows that every pool picks the same one.
+  picked = Repeat { job: Lopsided { count: 100_003 }, total: 356_023_070, pieces: 9092 }
+  stealing.with_sweeping_pool(options, picked)
+}
+
+fn check_picked_sizes() {
+  million = Lopsided { count: 1_000_000, just_adds: true }
+  for workers in [1, 4, 64] {
+    repeat = Repeat { job: million, total: 500_000_500_000, pieces: 10_000 }
+    stealing.with_sweeping_pool(Options { workers }, repeat)
+  }
+
+  uneven = Lopsided { count: 100_003, just_adds: true, is_counted: true }
+  listed = Repeat { job: uneven, total: 5_000_350_006, pieces: 9092, lists: [true] }
+  check_once_each(Options { workers: 4 }, listed)
+
+  few = Lopsided { count: 60, just_adds: true, is_counted: true, long_item: 0 }
+  held_up = Repeat { job: few, total: 1830, pieces: 60, lists: [false] }
+  check_once_each(Options { workers: 4 }, held_up)
+
+  many = Lopsided { count: 5_000_000, just_adds: true }
+  largest = Repeat { job: many, total: 12_500_002_500_000, pieces: 10_000 }
+  stealing.with_sweeping_pool(Options { workers: 256 }, largest)
 }
 
 fn check_all() {
@@ -214,6 +244,7 @@ fn check_all() {
     stealing.with_sweeping_pool(Options { workers, backlog: 1000 }, many_pieces)
   }
 
+  check_picked_sizes()
   check_mix(deadline: 1h, pause: 0s)
   check_mix(deadline: 500ms, pause: 1s)
 }
