@@ -230,8 +230,9 @@ fn main() {
 | `SweepJob` | A `Job` that also says how to work out an item, and how to combine two shares. `Result` and `Share` are any plain types, or `()` if you have no use for one. |
 | `sweep(job, count, piece_size)` | Returns when every item has been worked out, even after a cancel. The results are dropped. |
 | `sweep_into(job, count, piece_size, edit results)` | The same, but each result goes to its item's place in the list, which is neither copied nor resized. |
-| `Swept` | What both return: the `total`, which is none if there are no items; the `report`, in which each piece is one task; and the `piece_size` that was used. |
-| `Refusal` | What both fail with, before any item runs: `negative_count`, `piece_size_under_one` or `list_of_another_length`. |
+| `auto_sweep`, `auto_sweep_into` | The same two, with the [piece size left out](#leaving-the-piece-size-out). |
+| `Swept` | What they all return: the `total`, which is none if there are no items; the `report`, in which each piece is one task; and the `piece_size` that was used. |
+| `Refusal` | What they all fail with, before any item runs: `negative_count`, `piece_size_under_one` or `list_of_another_length`. |
 
 **The order of combining is fixed.** The items are cut into pieces in order, and the last may be
 short. Within a piece, shares are combined from left to right. A run of several pieces is cut in
@@ -245,10 +246,38 @@ waiting in another's. A stretch is just two numbers, so `capacity` and `backlog`
 sweep, and nothing is sized by the count. At startup, each worker reserves room for 1,024 results,
 which it stores with one lock, and for 126 shares.
 
-### Choosing the piece size
+### Leaving the piece size out
 
-- **Make it a constant,** and never work it out from the number of workers or cores. It decides the
-  order of combining, so another size may give another total.
+Pass the driver's `sweep_into` to `auto_sweep_into`, and the package picks the size. In the program
+above, that's:
+
+```stet
+swept = stealing.auto_sweep_into(sweep_into, job, @count, edit next) catch refusal {
+  panic("{refusal}")
+}
+
+Log.line("swept in pieces of {swept.piece_size}")
+```
+
+Without a list, it's `stealing.auto_sweep(sweep, job, count)`. Either runs just as if you had given
+the size. A size of 0 doesn't mean "pick one", and is refused.
+
+**The picked size is the count divided by 10,000, rounded up, and 1 if there are no items.** So up
+to 10,000 items get a piece each. More are cut into over 5,000 pieces and at most 10,000, which is
+at least 16 for each worker of even the largest pool. The rule ignores the number of workers, so
+the total is still the same on every pool.
+
+The package can't know what an item costs, so a size of your own does better in these cases:
+- **Some thousands of very cheap items, swept very often.** On four cores, 10,000 take 130
+  microseconds with the picked size of 1, and 25 in pieces of 1,000.
+- **Far more than 10,000 items, where a few neighbors have most of the work.** Those may share a
+  piece, and so a thread. Give a smaller size, such as 1.
+- **A total that has to match one from a given size,** bit for bit. Keep giving that size.
+
+### Choosing the piece size yourself
+
+- **Never work it out from the number of workers or cores.** It decides the order of combining, so
+  another size may give another total.
 - **Give each piece a microsecond of work or more.** A piece costs 10 to 40 ns, and a sweep about 10
   microseconds on four cores. For items of a few nanoseconds, 1,000 is a good size.
 - **Leave dozens of pieces for each worker, or more if the items are uneven.** A piece is never
@@ -256,7 +285,8 @@ which it stores with one lock, and for 126 shares.
   nothing else, however many pieces there are. For costly items, 1 is fine.
 
 To time the scheduler's own part, build bench/sweep.stet. On four cores, five million cheap items
-take 55 ms in pieces of 1, and 8 ms in pieces of 1,000, or 9 ms with a list.
+take 55 ms in pieces of 1, and 8 ms in pieces of 1,000, or 9 ms with a list. The picked size, which
+`--auto` asks for, is 500 and just as fast.
 
 ## How sure it is
 
@@ -316,6 +346,10 @@ backlog. They also assume that a counter only rises, and that a wake reaches eve
 - A plan is refused just when its count is negative, its piece size is under 1 or its list has
   another length. Each item is in exactly one piece, and the earlier part of a run has half of its
   pieces, rounded down.
+- For any count of items, the picked size is the smallest that makes at most 10,000 pieces, and is
+  never under 1. On a pool of any size, it gives at least 16 pieces for each worker, or else a piece
+  for each item. A sweep says that it used its plan's size. That the given or picked size reaches
+  the plan is only tested.
 - The deal leaves out no piece and repeats none, and nor does a pop or a theft. A thief gets the
   later half, rounded up. It marks a stretch that it finds empty, and whoever next stores pieces
   there learns of that.
@@ -350,7 +384,7 @@ subtotal left over.
   a deadline doesn't cut it short. Simulated interleavings are compared with a plain version, and
   test/sweeps.stet runs up to five million pieces on real threads. The tests also check its report,
   and that a refusal comes before any item. test/heap.sh checks that sweeps allocate nothing, and
-  copy neither the job nor the list.
+  copy neither the job nor the list. Both kinds of size are tested, given and picked.
 - Starting and stopping the pool, running a task that has children and passing those on, the bell,
   that idle workers sleep, an even deal, a cancel, the choice of the newest or the oldest task, and
   the counts of tasks popped, stolen and run inline.

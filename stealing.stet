@@ -5,6 +5,7 @@
 // run a task, a Driver says which batches to run, and `with_pool` keeps the threads for them.
 //
 // `with_sweeping_pool` can also sweep a range of items, for their results and a repeatable total.
+// `auto_sweep` and `auto_sweep_into` pick the size of its pieces.
 
 pub module
 
