@@ -290,16 +290,21 @@ take 55 ms in pieces of 1, and 8 ms in pieces of 1,000, or 9 ms with a list. The
 
 ## How sure it is
 
-The proofs are in three layers. They only cover calls that return, and so not a panic or running out
-of stack.
+**The scheduler's parts are proved, and the whole is only tested.** So it's tests that show that
+every task runs exactly once, that a batch returns when it's done and no sooner, and that a sweep's
+total and the demo's forces are the same on every pool. The proofs only cover calls that return, and
+so not a panic or running out of stack.
+
+Below, the *leader* is the calling thread, the *board* records which batch is under way and how many
+workers are in it, and *loot* is what a thief has taken.
 
 **Proved of each operation** on a deque, the backlog or the board:
 - A deque never holds more than its capacity, and refuses a task only when it's full.
 - A push, a deal, a pop from either end or a theft loses no task, repeats none, and keeps the rest
   in order. A thief gets the older half, rounded up.
 - The backlog takes as many tasks as fit, and stocking it or drawing on it loses and repeats none.
-- A thief that finds a deque empty marks it. The next push or unloading of loot there learns of the
-  mark and clears it. A deal just clears it, since it's followed by waking everyone.
+- A thief that finds a deque empty marks it. Whoever next stores a task or loot there is told, so
+  that it can wake the thief. A deal just clears the mark, since it's followed by waking everyone.
 - A worker joins the job that was opened. A batch is declared finished exactly when the last worker
   leaves it, with the sum of their reports, and can't be joined until the next begins. Once the pool
   is closed and no batch is under way, anyone who asks to join is told so.
@@ -307,54 +312,52 @@ of stack.
 **Proved of each worker's code,** whatever the others do:
 - Each of a batch's first tasks is dealt, put in the backlog or spawned, just once. With two or more
   workers, all that weren't dealt are offered to the backlog before the batch opens. Whatever a
-  worker pops, draws or steals reaches its hands or its own deque, and a thief counts what it moved.
-- To run a task with no children, it calls the job's `run` just once, at any depth, and with its own
-  number. When it spawns one, it offers that to its deque, unless it takes the deque to be full. If
-  there's no room, it either runs it on the spot or puts it in the backlog, just once, and otherwise
-  it runs nothing.
-- Short of the limit on nesting, it puts no child in the backlog. Past that limit, it only runs one
-  on the spot if the backlog has refused it too. Counting the depth from parent to child is only
-  tested, and so is making room in the deque while the backlog is full.
+  worker pops, draws or steals, it holds or puts in its own deque, and a thief counts what it moved.
+- To run a task, it calls the job's `run` just once, with its own number.
+- A task that it's handed to spawn goes to its deque. If that's full, the task either runs on the
+  spot or goes to the backlog, just once. Short of the limit on nested generations, it runs on the
+  spot. Past that limit, it only does so if the backlog has refused it too.
 - It only takes tasks while it's in a batch. It only leaves when it has found its own deque, the
   backlog and every other deque empty, since it last stored a task.
 - The leader only returns when the board says that the batch is finished, and with its report.
 - It announces that it has opened a batch, finished one for the leader, stocked the backlog, stored
-  tasks in a marked deque or closed the pool. Each announcement raises a counter and then rings the
-  bell that the others wait on.
+  tasks in a marked deque or closed the pool. Each announcement raises a counter. That it also wakes
+  the resting threads is only tested.
 - Before it rests, it reads those counters and then looks for work. It never rests inside a batch.
 - It only takes its deque to be full if that refuses a task, or has refused one and no thief has
   signaled since. A thief that may have robbed a full deque always signals.
 
-The claims that span a whole batch or run a task are in scheduler/conduct.stet. They're proved with
-stand-in jobs: one whose tasks may spawn any children, and one whose tasks have none.
+**Running and spawning are only proved for a task that has no children of its own.** That a child
+which your job passes to `spawn` reaches the scheduler is only tested. So are counting the
+generations, and making room in a deque while the backlog is full. The claims that run a task or
+span a batch are in scheduler/conduct.stet, and use stand-in jobs.
 
 **Proved of any number of workers that keep those rules,** however they interleave:
-- When a batch finishes, no task is waiting, in a worker's hands or still running, and as many have
+- When a batch finishes, no task is waiting, held by a worker or still running, and as many have
   ended as were given or spawned. So the next batch's first tasks have all of the backlog's room.
-- No wake-up is lost. If a worker rests while there's a task that it could steal or draw, a new
-  batch or a closed pool, or the leader rests after its batch has finished, then there's news or
-  someone is about to give it.
+- No announcement is missed. If there's a task that a resting worker could take, a new batch or a
+  closed pool, then that worker has an announcement waiting, or someone is about to make one. The
+  same goes for a resting leader whose batch has finished.
 - When a worker takes its deque to be full without the lock, it is, unless a thief has just made
   room and is about to signal.
 
 These are the models in scheduler/models/. They use the real deques, backlog and board, but have
-steps in place of the workers' code. That those steps match the second layer's claims is only
-checked by reading, as is that no other code changes what a worker remembers of its deque or the
-backlog. They also assume that a counter only rises, and that a wake reaches every thread.
+steps in place of the workers' code. That those steps match the rules above is only checked by
+reading, as is that no other code changes what a worker remembers of its deque or the backlog. They
+also assume that a counter only rises, and that an announcement wakes every resting thread.
 
 **Proved of a sweep's parts,** each by itself:
-- A plan is refused just when its count is negative, its piece size is under 1 or its list has
+- The check of a sweep's arguments refuses just a negative count, a piece size under 1 or a list of
   another length. Each item is in exactly one piece, and the earlier part of a run has half of its
   pieces, rounded down.
 - For any count of items, the picked size is the smallest that makes at most 10,000 pieces, and is
   never under 1. On a pool of any size, it gives at least 16 pieces for each worker, or else a piece
-  for each item. A sweep says that it used its plan's size. That the given or picked size reaches
-  the plan is only tested.
+  for each item. That a sweep uses and reports the given or picked size is only tested.
 - The deal leaves out no piece and repeats none, and nor does a pop or a theft. A thief gets the
   later half, rounded up. It marks a stretch that it finds empty, and whoever next stores pieces
   there learns of that.
-- A worker looks for pieces whenever it's in a batch, and only then. A search only fails once it has
-  found every stretch empty.
+- A worker that looks for a piece only gives up once it has found every stretch empty. That each
+  worker does look, and so shares in the sweep, is only tested.
 - To total a piece, a worker works out each of its items just once, in order and with its own
   number, and combines their shares from left to right.
 - It combines two parts' totals with the earlier on the left. If it has only one, that either waits
@@ -365,7 +368,7 @@ Those that call the job are in scheduler/sweep_conduct.stet, with a stand-in tha
 answers. The models leave sweeps out, and putting these parts together is only tested. That includes
 the walk over the pieces, and gathering their results.
 
-**Checked by the compiler:** a task in a worker's hands can't be copied or dropped without being
+**Checked by the compiler:** a task that a worker holds can't be copied or dropped without being
 unwrapped on purpose, and tasks only move through the functions that have those claims. There are no
 data races, and no thread holds two of the scheduler's locks at once. The deques' operations and
 drawing on the backlog don't allocate.
@@ -377,17 +380,16 @@ subtotal left over.
 
 **Only tested:**
 - The pool from end to end: that every task runs exactly once, that a batch returns only when it's
-  done, and that it does return. The proofs rule out a lost task and a lost wake-up, but don't show
-  that a loop ends. The tests try simulated interleavings, and real pools of up to 256 threads.
+  done, and that it does return. The tests try simulated interleavings, and real pools of up to 256
+  threads.
 - A sweep from end to end: that its total and results are right and the same on every pool, that
   each item is worked out once before it returns, that a long item holds up no other piece, and that
   a deadline doesn't cut it short. Simulated interleavings are compared with a plain version, and
   test/sweeps.stet runs up to five million pieces on real threads. The tests also check its report,
   and that a refusal comes before any item. test/heap.sh checks that sweeps allocate nothing, and
   copy neither the job nor the list. Both kinds of size are tested, given and picked.
-- Starting and stopping the pool, running a task that has children and passing those on, the bell,
-  that idle workers sleep, an even deal, a cancel, the choice of the newest or the oldest task, and
-  the counts of tasks popped, stolen and run inline.
+- Starting and stopping the pool, that idle workers sleep, an even deal, a cancel, the choice of the
+  newest or the oldest task, and the counts of tasks popped, stolen and run inline.
 - That the pool allocates nothing after startup. test/heap.sh counts the blocks in the heap's log
   after 60,000 batches and after none. That has every large block and a sample of the small ones, so
   it could miss a small allocation that's rare. It does the same for long chains and long lists in
@@ -404,4 +406,5 @@ subtotal left over.
 - The demo. Its forces are compared bit for bit with a plain tree and walk, and for accuracy with a
   direct sum. Its energy is compared with a plain sum. `--verify` compares both with a whole run on
   one thread, which has its own stars and tree. It's only proved that the tree's parts divide the
-  stars without gaps or overlaps, and that a group's stars and forces are stored in its own places.
+  stars without gaps or overlaps, and that storing a group's stars and forces changes just one
+  group's places. That they're the right group's is only tested.
