@@ -57,3 +57,69 @@ README.md or NOTES.md names each of these, and each could hurt a user.
   the energy were the same on all five. `--verify` also passes with three million stars, and with
   20,000 steps. Bad arguments exit with 2.
 - Both of README.md's programs print what it says that they do.
+
+## 2027-01-07, of 8b8dbc3
+
+A second review, of what the first left out. One more bug, and no wrong answer, lost task or hang.
+The code hasn't changed since the first, so its bug and gaps still stand.
+
+### Bug: a chain of 1,300 links runs out of stack, though the backlog has a place for every task
+
+**Input.** An ordinary batch, whose job uses 64 KB of scratch space, as 8,192 Ints:
+
+```stet
+data Step { left: Int, is_link: Bool }
+
+fn run(self, _worker: Int, step: Step, spawn: fn(Step)) {
+  var scratch = [0; 8192]
+  for i in 0..8192 { scratch[(i * 7 + step.left) % 8192] += 1 }
+  Sum.add(scratch[step.left % 8192])  // a locked port
+  if step.is_link and step.left > 0 {
+    spawn(Step { left: step.left, is_link: false })
+    spawn(Step { left: step.left - 1, is_link: true })
+  }
+}
+```
+
+The batch is `[Step { left: 1300, is_link: true }]`, on one worker with the default options.
+
+**The right answer** is a report of 2,601 tasks, and a sum of 2,601. The backlog has 65,536 places,
+and README.md says in bold that "a place for each task of your largest batch, children included, is
+always enough". So does the comment on `Options`. Rule 10 of NOTES.md promises the same for "small
+tasks", and doesn't say what's small, but this task is an Int and a Bool. README.md only warns about
+a task's locals for when the backlog is full.
+
+**What it did.** It printed `stopped: Depth` and exited with 101, in ten runs of ten. So did two
+chains of 2,000 links on two workers, and four or eight on four. A backlog of ten million changes
+nothing, and the build gives no warning. With 1,200 links it works, and so does one chain of 2,000
+on four workers, so a small trial passes and the real run dies.
+
+With 32 KB of scratch, chains of 100,000 links work. A `Task` of 32 KB with no scratch crashes too,
+though there the build warns, and one of 16 KB works. Building with `--stack 268435456` gets around
+the crash above.
+
+### A gap, for the owner to decide
+
+**Short batches get very slow when there are far more workers than cores.** On four cores,
+`bench batches` took 2.0 s with 4 workers, 6.0 s with 16, 31 s with 64 and 259 s with 256, and its
+checksum was the same. That's 5 ms for each batch, where README.md says that one "costs about 6
+microseconds", and doesn't say that this depends on the pool. It isn't counted as a bug, since the
+examples start a worker for each core. A machine with that many cores couldn't be tried.
+
+### What else was tried
+
+- Other types as `Task`, `Result` and `Share`: optionals that are often none, `()`, Bool, u8, i128,
+  the extreme Ints, NaNs and -0, a nested variant and an array of three bytes. All matched a plain
+  version, on 1, 2, 4 and 33 workers with three sizes of deque and backlog. So did a `Result` of
+  4 MB on up to 256 workers. A driver may return none, and one type may be both job and driver.
+- Lost wake-ups on real threads: 250,000 batches and sweeps on 2 to 32 workers, in which as many
+  tasks as there are workers wait for each other. They came from a fan, a chain, the middle of a
+  list and the middle of a sweep. Every thread always turned up.
+- A panic in a task or an item, on the leader or a helper, or in the driver, ends the program at
+  once with 101. SIGINT and SIGTERM end it in the middle of a batch. Too little memory for the
+  backlog or the threads ends it with 102.
+- A driver can sleep, or call `cores.map` or `cores.compute`, and pools can alternate with
+  `cores.map`. It doesn't compile if a batch or a pool is started in `tasks.map` or
+  `tasks.isolated`.
+- A project that imports the package passes `stet run`, a test that starts a pool, `stet release`
+  and `stet prove deps`. Chains of 200,000 links run in a `--dev` build, and under `ulimit -s 256`.
