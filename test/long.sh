@@ -40,3 +40,7 @@ for workers in 1 4; do
   timeout 60 "$dir/long" --workers $workers --backlog $((1 << 56)) 2> /dev/null || status=$?
   [ "$status" -eq 102 ]
 done
+
+# The runner makes a development build of this, whose frames differ from an ordinary one's.
+stet build test/large_tasks.stet -o "$dir/large_tasks"
+timeout 120 "$dir/large_tasks"
