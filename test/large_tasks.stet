@@ -1,6 +1,7 @@
 // Runs chains whose tasks or local data are large. How much stack those take depends on the machine
 // code, so long.sh also runs this in an ordinary build.
 
+import random
 import stealing { Driver, Job, Options, Report, TaskOf }
 
 // Each task adds to the sum, and mixes its number into a hash of the order.
@@ -65,8 +66,58 @@ fn check_chains<J: Job>(job: J, first_link: fn(Int) -> TaskOf<J>) {
   }
 }
 
+// README.md's limits, which the job below is right at.
+const task_bytes = 40_000
+const local_bytes = 100_000
+
+// Each link spawns the next, between some older and some younger side tasks. The older ones are
+// plain chains themselves.
+data Bushy { links: Int, older: Int, older_links: Int, younger: Int }
+type Heavy = Step<[Int; task_bytes / 8 - 2]>
+
+fn Bushy.count_tasks(self) -> Int { 1 + @links * (1 + @older * (1 + @older_links) + @younger) }
+
+Bushy is Job {
+  Task = Heavy
+
+  fn run(self, _worker: Int, step: Heavy, spawn: fn(Heavy)) {
+    var scratch = [0; local_bytes / 8]
+    scratch[step.left] = 1
+    if step.left > 0 and step.is_link {
+      for _ in 0..@older { spawn(Step { ..step, left: @older_links, is_link: false }) }
+      spawn(Step { ..step, left: step.left - 1 })
+      for _ in 0..@younger { spawn(Step { ..step, left: 0 }) }
+    } else if step.left > 0 {
+      spawn(Step { ..step, left: step.left - 1 })
+    }
+
+    // Both are still needed once the children have run.
+    Sum.add(scratch[step.left * step.load[step.left]], step.left)
+  }
+}
+
+// No job within the limits runs out of stack, if the backlog has a place for each task.
+fn check_drawn_batch(edit rng: random.Rng) {
+  job = Bushy {
+    links: 100 + rng.below(1500),
+    older: rng.below(3),
+    older_links: rng.below(3),
+    younger: rng.below(3),
+  }
+
+  link = Heavy { left: job.links, is_link: true, load: [1; task_bytes / 8 - 2] }
+  (chains, singles) = (1 + rng.below(4), rng.below(300))
+  roots = List.filled(singles, Heavy { ..link, left: 0 }) + List.filled(chains, link)
+  tasks = singles + chains * job.count_tasks()
+  options = Options { workers: 1 + rng.below(4), capacity: 1 << rng.below(9), backlog: tasks }
+  Log.line("{options} {job}, {chains} chains after {singles} single tasks")
+  _ = check(stealing.with_pool(options, OneBatch { job, roots }), tasks)
+}
+
 fn main() {
   with Sum = Tally {} {
+    var rng = random.new(1)
+    for _ in 0..40 { check_drawn_batch(edit rng) }
     check_chains(Chain<(), 8192> {}, left => Step { left, is_link: true, load: () })
     check_chains(Chain<[Int; 4096], 1> {}, left => Step { left, is_link: true, load: [7; 4096] })
   }
