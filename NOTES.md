@@ -23,8 +23,9 @@
    room. A list that's no longer than the backlog is wholly within every worker's reach, so a long
    task doesn't keep the rest of it from the other threads. For a longer list, the calling thread
    fills the backlog, spawns a deque's worth of tasks itself, and only then looks for room again.
-10. While the backlog has room, no chain of small tasks runs out of stack, whatever its shape, the
-    capacity or the number of workers. Once it's full, the stack may set the limit.
+10. While the backlog has room, no job whose task is at most 40,000 bytes, and whose local data is
+    at most 100,000, runs out of stack in an ordinary build. That's so whatever its shape, the
+    capacity or the number of workers. Once the backlog has filled, the stack may set the limit.
 11. A sweep's total and results are the same, bit for bit, on every run, whatever the workers,
     capacity or backlog. Within a piece, shares are combined from left to right. A run of pieces is
     cut in two, with half of them, rounded down, in the earlier part, which goes on the left.

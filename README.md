@@ -12,7 +12,7 @@ none, it sleeps until there are. A task that finds its deque full runs on the sp
 - **A worker runs its newest task first, until it has run 1,024 without a rest.** Then it takes its
   oldest, which fills its deque if the tasks form a large tree. Nearly all of the rest then run on
   the spot, with no lock, while the thieves still have a full deque to steal from.
-- **Once 1,024 generations have run on the spot, the next goes to the backlog,** if that has room.
+- **Once 128 generations have run on the spot, the next goes to the backlog,** if that has room.
   So a long chain doesn't use up the stack. That's all that a pool of one worker uses it for.
 - **A [sweep](#sweeping-a-range-of-items) works out a range of items,** for their results and a
   total that's the same on every run.
@@ -136,19 +136,37 @@ fn main() {
 - A task can't wait or fail, and a driver can't fail, so report errors as values. A panic ends the
   program.
 
+### How large a job's data can be
+
+**Keep a task within 40,000 bytes, and a job's local data within 100,000.** While the backlog has
+room, such a job never runs out of stack in an ordinary build, whatever its shape, the capacity or
+the number of workers. Local data is the variables of `run` and of whatever it calls, added up. An
+Int is 8 bytes. A List or a Box counts as a few words, whatever it holds, and the job's own fields
+don't count.
+
+However large the backlog is, 129 tasks can be on a thread's stack at once, so a larger job may stop
+with `Depth`. Nothing checks the limits, and a short trial may pass. Beyond them:
+- Keep a task's data in the job, and put its index in the task.
+- Keep scratch space in a List or a Box.
+- Or build with a larger stack than the default 64 MiB, in proportion. `--stack 268435456` is for
+  four times these sizes.
+
+A development build, such as `stet run` makes, may keep another copy of the task for each call of
+`spawn` that's written in `run`. For that build, count those as local data.
+
 ### Choosing the backlog's size
 
 The backlog never grows. Its room is reserved at startup, and only becomes resident memory when it's
 used, so a generous size costs little. One that can't be reserved stops the program before the
-driver begins. **A place for each task of your largest batch, children included, is always enough.**
+driver begins. **With a place for each task of your largest batch, children included, it never
+fills.** That's enough for any job within the [limits above](#how-large-a-jobs-data-can-be).
 
 - **For a long list, make it at least as long as the list.** With two or more workers, every first
   task is then within every worker's reach, and none runs on the spot. What doesn't fit stays with
   the calling thread, where a long task holds it up.
-- **For a long chain, make it large enough that it doesn't fill.** While it has room, no chain of
-  small tasks runs out of stack, whatever its shape, the capacity or the number of workers. Most
-  need far less than a place for each task, since only about one generation in a thousand goes
-  there. A chain of 400,000 links and 105 million tasks is tested with a backlog of 2 million.
+- **For a long chain, make it large enough that it doesn't fill.** Most chains need far less than
+  a place for each task, since only about one generation in 128 goes there. A chain of 400,000
+  links and 105 million tasks is tested with a backlog of 2 million.
 
 Once the backlog is full, the stack may set the limit, and the program then stops with `Depth`. The
 stack is tested to hold 250,000 generations of a task of up to 32 bytes, and may run out soon after
@@ -401,6 +419,9 @@ subtotal left over.
   links, and checks that one worker repeats its order. Walks of three million links run with the
   default backlog and with next to none. test/full_backlog.stet runs chains of 250,000 that stay on
   the stack, for seven jobs. Another job's frames may be larger.
+- That a job within the limits on its data has enough stack. test/large_tasks.stet runs the chains
+  of two large jobs, and 40 drawn batches of one that's at both limits. The frames are the
+  compiler's, so the limits leave over half of the stack spare in an ordinary build.
 - That a long task doesn't hold up a list that fits the backlog, from end to end. That's simulated
   for short lists, and run on real threads for one of 400,000.
 - The demo. Its forces are compared bit for bit with a plain tree and walk, and for accuracy with a

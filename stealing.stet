@@ -56,7 +56,9 @@ pub data Options {
   capacity: Capacity = 256,  // The most tasks that can wait in each worker's deque.
 
   // The most tasks that can wait outside the deques. Its room is reserved at startup, and only
-  // becomes resident memory when it's used. A place for each of a batch's tasks is always enough.
+  // becomes resident memory when it's used. With a place for each of a batch's tasks, it never
+  // fills. A job then has enough stack, if its task is at most 40,000 bytes and its local data at
+  // most 100,000. README.md says what to do beyond that.
   backlog: Size = 65_536,
 }
 

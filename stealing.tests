@@ -133,7 +133,7 @@ test "the same goes for any batches, when workers fill their deques and empty th
   limits: (Few, Few, Few),
   shape: Shape,
 ) {
-  tuning = Tuning { pops_before_filling: limits.1, nesting: limits.2 }
+  tuning = Tuning { pops_before_filling: limits.1, nesting: limits.2, turns: limits.2 + 1 }
   forests = [forest_of(shape), binary_tree(15)]
   options = Options { workers, capacity, backlog: limits.0 }
   batches = simulate(only: [], () => with_tuned_pool(options, tuning, InTurn { forests }))
@@ -302,7 +302,8 @@ test "no task holds up a list that's no longer than the backlog, whatever the ot
 ) with Room = Headcount {} {
   queue = Queue { size, long_task: Int(position) % size, tree_depth }
   options = Options { workers, capacity, backlog: size }
-  report = simulate(only: [], () => with_tuned_pool(options, Tuning { nesting: 0 }, queue))
+  report =
+    simulate(only: [], () => with_tuned_pool(options, Tuning { nesting: 0, turns: 1 }, queue))
   expect report.tasks_run() == 1 + (size - 1) * (2 << tree_depth)
 }
 
@@ -415,17 +416,49 @@ test "no mix of chains nests half as deep as one is long, whatever room there is
   roots = shapes.map(shape => shape.map(sides => Link { left: length, sides }) else Link {})
 
   // Each of a link's seven children gets a turn of its own, as up to 1,025 do in a real pool.
-  tuning = Tuning { pops_before_filling: limits.1, nesting: 6 }
+  tuning = Tuning { pops_before_filling: limits.1, nesting: 6, turns: 7 }
   options = Options { workers: each(1, 2), capacity, backlog: limits.0 }
   report = simulate(only: [], () => with_tuned_pool(options, tuning, Chains { roots }))
   expect report.tasks_run() == roots.sum(root => root.count_tasks())
   expect Stacks.deepest() < length / 2
 }
 
-test "a worker that's alone runs a chain of a thousand on the spot" with Stacks = Depths {} {
-  roots = [Link {}, Link { left: 999 }]
+test "a worker that's alone runs a chain of a hundred on the spot" with Stacks = Depths {} {
+  roots = [Link {}, Link { left: 99 }]
   report = with_pool(Options { workers: 1, capacity: 1 }, Chains { roots })
-  expect report == Report { popped: 1, run_inline: 1000 } and Stacks.deepest() == 1000
+  expect report == Report { popped: 1, run_inline: 100 } and Stacks.deepest() == 100
+}
+
+// A chain whose links spawn the next after many side tasks. A task is how many links are left.
+type Wide { links: Int, sides: Int }
+
+Wide is Job {
+  Task = Int
+
+  fn run(self, worker: Int, left: Int, spawn: fn(Int)) {
+    if left == 0 { return }
+    Stacks.enter(worker)
+    for _ in 0..@sides { spawn(0) }
+    spawn(left - 1)
+    Stacks.leave(worker)
+  }
+}
+
+Wide is Driver {
+  Job = Wide
+  Result = Report
+
+  fn drive(self, run_batch: fn(Frozen<Wide>, [Int]) -> Report) -> Report {
+    run_batch(Frozen.of(self), [@links])
+  }
+}
+
+test "with no backlog, a link gets its turn after more siblings than the limit on nesting"
+    with Stacks = Depths {} {
+  wide = Wide { links: 300, sides: Tuning {}.nesting + 20 }
+  report = with_pool(Options { workers: 1, capacity: 1, backlog: 0 }, wide)
+  expect report.tasks_run() == 1 + wide.links * (1 + wide.sides)
+  expect Stacks.deepest() < wide.links
 }
 
 // A forest whose tasks follow how deep they nest.
@@ -464,7 +497,7 @@ test "no forest nests past the limit, if the backlog has a place for each task" 
   shape: DeepShape,
 ) with Stacks = Depths {} {
   forest = deep_forest_of(shape)
-  tuning = Tuning { pops_before_filling: limits.0, nesting: limits.1 }
+  tuning = Tuning { pops_before_filling: limits.0, nesting: limits.1, turns: limits.1 + 1 }
   options = Options { workers: each(1, 2, 4), capacity, backlog: shape.size }
   batch = simulate(only: [], () => with_tuned_pool(options, tuning, Measured { forest }))
   expect batch.ran_each_once(forest)

@@ -7,6 +7,7 @@ pub trait Job: Copy + Owned {
   // locked port, and adds children to the batch with `spawn`.
   //
   // Careful: if the deque is full, the child runs inside the call of `spawn`, on the same stack.
+  // So keep a task within 40,000 bytes, and the local data of this call within 100,000.
   // Deep in a chain, while the backlog is full, other waiting tasks may run there too.
   // allow(may-not-terminate): that nests at most a few times as deep as the job's generations.
   concurrent nonblocking run(self, worker: Int, task: Self.Task, spawn: fn(Self.Task))

@@ -17,9 +17,15 @@ pub data Tuning {
   pops_before_filling: Size = 1024,
 
   // A long chain of tasks would then use up the stack. So once they've nested this deep, those that
-  // the deque refuses go to the backlog.
-  nesting: Size = 1024,
+  // the deque refuses go to the backlog. That leaves each generation 500 KB of a 64 MiB stack, for
+  // the job's locals and a few copies of its task. README.md's limits on those depend on this.
+  nesting: Size = 128,
+
+  // While the backlog is full, this many of a task's children get a turn at room in the deque.
+  turns: Turns = 1025,
 }
+
+pub type Turns = Size where it >= 1
 
 // A task that's run to make room is on top of a chain that it doesn't descend from. Without a limit
 // to those, the stack could grow far deeper than the job has generations.
@@ -351,7 +357,7 @@ fn Worker.place(edit self, job: J, take held: Held<J.Task>, depth: Size) -> Held
 // `run_deep` takes about three times the stack that `run` does. So if a round of turns hasn't
 // helped, the worker skips seven before it tries again.
 inline fn Worker.should_make_room(self, depth: Size) -> Bool {
-  depth / (@tuning.nesting + 1) % 8 == 1
+  (depth - @tuning.nesting - 1) / @tuning.turns % 8 == 0
 }
 
 // Runs a task, and makes room for one of its children.
@@ -361,7 +367,7 @@ inline fn Worker.should_make_room(self, depth: Size) -> Bool {
 // room were made for them all, the link would be run to make way for its younger siblings.
 inline fn Worker.run_deep(edit self, job: J, take held: Held<J.Task>, depth: Size) {
   Held { task } = take held
-  turns = @tuning.nesting + 1
+  turns = @tuning.turns
   var spawned = 0
 
   // allow(may-not-terminate): as in `run`.

@@ -99,7 +99,7 @@ test "a worker that has popped many tasks takes its oldest, unless there's a bac
 }
 
 test "a chain stops nesting once its next link is in the backlog" {
-  var worker = new_worker(0, Tuning { nesting: 10 })
+  var worker = new_worker(0, Tuning { nesting: 10, turns: 11 })
   spawn_all(edit worker, [1, 1, 1, 1, 100])
   expect worker.report.run_inline == 10 and Deques<Int>.size(0) == 4
   worker.run_all_in_reach(Chain {})
@@ -107,7 +107,7 @@ test "a chain stops nesting once its next link is in the backlog" {
 }
 
 test "a task of any depth goes to the backlog as soon as that has room again" {
-  var worker = new_worker(0, Tuning { nesting: 10 }), loot = Ring<Int>.new(1)
+  var worker = new_worker(0, Tuning { nesting: 10, turns: 11 }), loot = Ring<Int>.new(1)
   depth = each(10..200)
   expect worker.stock([1; 5]) == 5
   spawn_all(edit worker, [1; 4])
@@ -128,7 +128,7 @@ test "an older task that the backlog has no room for stays in its deque" {
 }
 
 test "if the backlog is full, a chain stops nesting once the newest waiting tasks have run" {
-  var worker = new_worker(0, Tuning { nesting: 10 })
+  var worker = new_worker(0, Tuning { nesting: 10, turns: 11 })
   expect worker.stock([1; 5]) == 5
   spawn_all(edit worker, [7, 1, 1, 1, 100])
   expect worker.report == Report { popped: 3, run_inline: 11 }
@@ -138,7 +138,7 @@ test "if the backlog is full, a chain stops nesting once the newest waiting task
 
 test "a task that's run to make room doesn't run the older half for the same reason" {
   // The first that's run overflows the deque again, and so does its second child.
-  var worker = Worker<Fork>.new(0, 2, 4, Tuning { nesting: 0 }, tasks.Notify.new())
+  var worker = Worker<Fork>.new(0, 2, 4, Tuning { nesting: 0, turns: 1 }, tasks.Notify.new())
   expect worker.stock([1; 5]) == 5
   for task in [9, 1, 1, 3] { worker.spawn_root(Fork {}, task) }
   worker.make_room(Fork {})
