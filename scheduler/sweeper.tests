@@ -86,3 +86,38 @@ test "there's nothing to work out during an ordinary batch" {
   expect sweeper.run_pieces(Lopsided {}) == Report {}
   expect Stretches.pop never called
 }
+
+// A share is twice README.md's limit of 1 MB, since a test's frames are smaller than a build's.
+type Bulky {}
+type Bulk = [Int; 262_144]
+
+Bulky is Job {
+  Task = ()
+
+  fn run(self, _worker: Int, _task: (), _spawn: fn(())) {}
+}
+
+Bulky is SweepJob {
+  Result = Int
+  Share = Bulk
+
+  fn work_out(self, _worker: Int, item: Int) -> (Int, Bulk) { (item, [item; 262_144]) }
+  fn combine(self, earlier: Bulk, _later: Bulk) -> Bulk { earlier }
+}
+
+type Doublings = Int where 0 <= it <= 63
+type FewPieces = Int where 1 <= it <= 4
+
+// No test could finish the longest sweeps, but a worker's stack only depends on its own stretch.
+test "a worker has the stack for large shares, anywhere in a sweep of any length" (
+  doublings: Doublings,
+  position: u64,
+  size: FewPieces,
+) with Ledger = LockedLedger<Bulk>.new(1) {
+  count = max(Int.max_value() >> doublings, size)
+  start = Int(position >> 1) % (count - size + 1)
+  var sweeper = Sweeper<Bulky>.new(0, 1, tasks.Notify.new())
+  Ledger<Bulk>.begin(Plan.new(count, 1))
+  _ = Stretches.assign(0, Span { start, end: start + size })
+  expect sweeper.run_pieces(Bulky {}) == Report { popped: size }
+}

@@ -26,3 +26,16 @@ for workers in 1 3 4; do
   check "131072 of 3564100,ran 100" lopsided --workers $workers --items 100
   check "131072 of 249428946,ran 334" lopsided --workers $workers --items 1000 --piece-size 3
 done
+
+# Whatever the count, size and pool, each place has to get the total that a small share does.
+stet build bench/sweep.stet -o "$dir/sweep"
+for items in 1 2 33 257 2049; do
+  for size in 1 5; do
+    "$dir/sweep" --workers 1 --items $items --piece-size $size > "$dir/small"
+    total=$(sed -n 's/^total //p' "$dir/small")
+    for workers in 1 2 7; do
+      check "131072 of $total,ran $(((items + size - 1) / size))" \
+        lopsided --workers $workers --items $items --piece-size $size
+    done
+  done
+done
