@@ -40,6 +40,8 @@
     size it used, and with no items the picked one is 1.
 17. Programs that give a piece size compile unchanged, and keep their answers and their speed. The
     open question has the one exception.
+18. A sweep whose share is at most 1 MB works in an ordinary build, with any count, piece size and
+    pool. The stack that it takes doesn't depend on those.
 
 ## Other rules that a user would notice
 - Startup ends when the driver begins, which waits until every thread is ready, unless a cancel or a

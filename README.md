@@ -245,7 +245,7 @@ fn main() {
 | Name | What it is |
 |-|-|
 | `with_sweeping_pool(options, driver)` | `with_pool` for a `SweepDriver`, which can mix sweeps and ordinary batches of one type of job, in any order. |
-| `SweepJob` | A `Job` that also says how to work out an item, and how to combine two shares. `Result` and `Share` are any plain types, or `()` if you have no use for one. |
+| `SweepJob` | A `Job` that also says how to work out an item, and how to combine two shares. `Result` and `Share` are plain types, or `()` if you have no use for one. A share can be up to 1 MB. |
 | `sweep(job, count, piece_size)` | Returns when every item has been worked out, even after a cancel. The results are dropped. |
 | `sweep_into(job, count, piece_size, edit results)` | The same, but each result goes to its item's place in the list, which is neither copied nor resized. |
 | `auto_sweep`, `auto_sweep_into` | The same two, with the [piece size left out](#leaving-the-piece-size-out). |
@@ -262,7 +262,12 @@ either.
 Each worker is dealt a stretch of the pieces, and an idle one steals the later half of what's
 waiting in another's. A stretch is just two numbers, so `capacity` and `backlog` don't affect a
 sweep, and nothing is sized by the count. At startup, each worker reserves room for 1,024 results,
-which it stores with one lock, and for 126 shares.
+which it stores with one lock, and for 189 shares. That only becomes resident memory when it's used.
+
+**A share can be up to 1 MB, or 1,048,576 bytes,** in an ordinary build, with any count, piece size
+and pool. A thread's stack holds about a dozen shares and a few results, however long the sweep is,
+along with your own locals. So a larger share, or a result of over 4 MB, may stop with `Depth`. For
+those, build with a larger stack in proportion, such as `--stack 268435456` for a share of 4 MB.
 
 ### Leaving the piece size out
 
@@ -422,6 +427,8 @@ subtotal left over.
 - That a job within the limits on its data has enough stack. test/large_tasks.stet runs the chains
   of two large jobs, and 40 drawn batches of one that's at both limits. The frames are the
   compiler's, so the limits leave over half of the stack spare in an ordinary build.
+- That a sweep has enough stack for a share of 1 MB. test/shares.sh runs up to 10,000 pieces with
+  large shares, and a generated test runs a few from anywhere in a sweep of any length.
 - That a long task doesn't hold up a list that fits the backlog, from end to end. That's simulated
   for short lists, and run on real threads for one of 400,000.
 - The demo. Its forces are compared bit for bit with a plain tree and walk, and for accuracy with a

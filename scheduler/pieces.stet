@@ -20,6 +20,9 @@ pub fn Span.halves(self) -> (Span, Span) {
   (Span { start: @start, end: middle }, Span { start: middle, end: @end })
 }
 
+// Even the longest run is down to single pieces after this many halvings.
+pub const most_halvings = 63
+
 // That's enough to keep the largest pool busy, and few enough to cost little.
 const most_picked_pieces = 10_000
 

@@ -2,13 +2,16 @@
 //
 // The pieces are the leaves of a tree, which halves them again and again and so fixes the order of
 // combining. A worker walks that tree once for each stretch that it takes on, and skips whatever
-// isn't its own. Inside the stretch it combines on its stack, and only at the ends in the ledger.
+// isn't its own. Inside the stretch it combines by itself, and only at the ends in the ledger.
+//
+// Careful: a share may be large, so the walk mustn't recurse. With a few shares on the stack for
+// each level of the tree, a sweep of some dozens of pieces would use it up.
 
 import tasks
 import ./board { Report }
 import ./job { SweepJob }
 import ./ledger { Ledger }
-import ./pieces { Count, Plan, Span }
+import ./pieces { Count, Plan, Span, most_halvings }
 import ./places { Places }
 import ./signals { Signal }
 import ./stretches { Stretches }
@@ -21,7 +24,11 @@ pub type Sweeper<J: SweepJob> {
   pool_size: Int,
   bell: tasks.Notify,
   report: Report = Report {},
-  in_hand: Count? = none,  // the piece that it will work out next
+
+  // The runs above the one that the walk is at, outermost first. For each whose cut the walk has
+  // crossed, there's also the earlier part's total, unless that was left to another worker.
+  path: List<Span>,
+  earlier_totals: List<J.Share?>,
 
   // Results that haven't been stored yet. They're of consecutive items, from `first_gathered` on.
   gathered: List<J.Result>,
@@ -29,9 +36,11 @@ pub type Sweeper<J: SweepJob> {
 } where 0 <= index < pool_size
 
 pub fn Sweeper.new(index: Int, pool_size: Int, bell: tasks.Notify) -> Sweeper<J> {
-  var gathered = List<J.Result>()
+  var path = List<Span>(), earlier_totals = List<J.Share?>(), gathered = List<J.Result>()
+  path.reserve(most_halvings)
+  earlier_totals.reserve(most_halvings)
   gathered.reserve(results_per_store)
-  Sweeper { index, pool_size, bell, gathered }
+  Sweeper { index, pool_size, bell, path, earlier_totals, gathered }
 }
 
 // Gives each worker an equal stretch. It ignores thieves' marks, so the caller has to wake
@@ -56,33 +65,53 @@ pub fn Sweeper.deal(self, pieces: Span) {
 pub fn Sweeper.run_pieces(edit self, job: J) -> Report {
   plan = Ledger<J.Share>.plan() else return Report {}
   while @find_piece() is some(first) {
-    @in_hand = first
     @first_gathered = plan.items_of(first).start
-    if @total_run(job, plan, plan.pieces()) is some(total) { Ledger<J.Share>.record(total) }
+    if @walk(job, plan, first) is some(total) { Ledger<J.Share>.record(total) }
     if not @gathered.is_empty() { @store_results() }
   }
 
   replace(edit @report, Report {})
 }
 
-// Works out this worker's pieces in a run. Returns the run's total, unless another worker will.
-fn Sweeper.total_run(edit self, job: J, plan: Plan, run: Span) -> J.Share? {
-  decreases run.size()
+// Works out `first` and the rest of this worker's stretch, which follows it. Returns the sweep's
+// total, unless another worker will.
+fn Sweeper.walk(edit self, job: J, plan: Plan, first: Count) -> J.Share? {
+  var run = plan.pieces(), piece = first
+  loop {
+    while run.size() > 1 {
+      @path.push(run)
+      (earlier, later) = run.halves()
+      run = if earlier.has(piece) { earlier } else { later }
+    }
 
-  piece = try @in_hand
-  if not run.has(piece) { return none }
-  if run.size() == 1 {
-    total = @total_piece(job, plan.items_of(piece), plan.keeps_results)
+    var total = some(@total_piece(job, plan.items_of(piece), plan.keeps_results))
 
     // The next piece stays within the thieves' reach until this one has ended.
-    @in_hand = @pop()
-    return total
-  }
+    next = @pop()
 
-  (earlier, later) = run.halves()
-  left = @total_run(job, plan, earlier)
-  right = @total_run(job, plan, later)
-  join(job, later.start, left, right)
+    // It climbs until it can cross a cut to that piece.
+    loop {
+      whole = @path.last() else return total
+      (earlier, later) = whole.halves()
+      if next is some(following) and run == earlier {
+        @earlier_totals.push(total)
+        run = later
+        piece = following
+        break
+      }
+
+      total = if run == earlier {
+        join(job, later.start, total, none)
+      } else if first < later.start {
+        join(job, later.start, @earlier_totals.pop() else panic("a walk lost a subtotal"), total)
+      } else {
+        join(job, later.start, none, total)
+      }
+
+      run = whole
+      _ = @path.pop()
+    }
+  }
 }
 
 // Combines the totals of the parts on each side of a cut, as far as this worker has them.

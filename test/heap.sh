@@ -9,18 +9,20 @@ trap 'rm -r "$dir"' EXIT
 stet build --debug heap bench/rounds.stet -o "$dir/rounds"
 stet build --debug heap bench/long.stet -o "$dir/long"
 stet build --debug heap bench/sweep.stet -o "$dir/sweep"
+stet build --debug heap bench/shares.stet -o "$dir/shares"
 
 # Prints how many records a log has, apart from its notes on resident memory. Those come and go with
 # the process's peak, which it inherits from whatever started it.
 #
 # The log's second word is the size of its header. Each record's first byte is its kind: 5 is a
 # stack, whose length comes next, and the others have five words. 6 is such a note. This fails if
-# the records don't end where the log does, as they wouldn't if the format changed.
+# the records don't end where the log does, as they wouldn't if the format changed. A second
+# argument is another kind to leave out.
 count_records() {
   header=$(od -A n -t u8 -j 8 -N 8 "$1")
-  od -A n -t u1 -v -w8 -j $((16 + header)) "$1" | awk '
+  od -A n -t u1 -v -w8 -j $((16 + header)) "$1" | awk -v other="${2:-6}" '
     left > 0 { left--; next }
-    { left = $1 == 5 ? $2 + 256 * $3 + 2 : 4; count += $1 != 6 }
+    { left = $1 == 5 ? $2 + 256 * $3 + 2 : 4; count += $1 != 6 && $1 != other }
     END { print count + 0; exit left != 0 }'
 }
 
@@ -111,6 +113,21 @@ for workers in 1 4; do
   # Editing takes a few bytes of its own, so these are too few to add up to a sample.
   check_sweeps 200 2120 --workers $workers --items 10 --list --mix --edit-job
 done
+
+# A large share would be a record of its own, wherever a sweep made room for one. Stacks are left
+# out, since threads that reserve large blocks at the same moment may each log the same one.
+"$dir/shares" histogram --workers 4 --items 0 --piece-size 100 > /dev/null
+at_startup=$(count_records "$dir"/shares.*.heap 5)
+[ "$at_startup" -gt 0 ]
+rm "$dir"/shares.*.heap
+timeout 100 "$dir/shares" histogram --workers 4 --items 70000 --piece-size 100 > "$dir/out"
+grep -qx "ran 700" "$dir/out"
+records=$(count_records "$dir"/shares.*.heap 5)
+if [ "$records" -ne "$at_startup" ]; then
+  echo "a sweep with large shares allocated after startup" >&2
+  stet profile "$dir"/shares.*.heap >&2
+  exit 1
+fi
 
 # Prints how many blocks were logged after the job's ballast, which is the driver's first. A block's
 # size follows its kind, so that one begins 1 0 0 16 0. Kind 2 frees a block.
