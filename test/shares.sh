@@ -27,6 +27,9 @@ for workers in 1 3 4; do
   check "131072 of 249428946,ran 334" lopsided --workers $workers --items 1000 --piece-size 3
 done
 
+check "131072 of 3564100,ran 100" lopsided --workers 256 --items 100
+check "131072 of 249428946,ran 334" lopsided --workers 256 --items 1000 --piece-size 3
+
 # Whatever the count, size and pool, each place has to get the total that a small share does.
 stet build bench/sweep.stet -o "$dir/sweep"
 for items in 1 2 33 257 2049; do
