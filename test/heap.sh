@@ -129,6 +129,19 @@ if [ "$records" -ne "$at_startup" ]; then
   exit 1
 fi
 
+rm "$dir"/shares.*.heap
+
+# A system may refuse a block that's larger than its memory, even if it's only reserved. So for the
+# largest share on the largest pool, each has to be under 1 GB, whatever this machine would allow.
+# The fourth byte of a block's size counts 16 MB.
+timeout 100 "$dir/shares" lopsided --workers 256 --items 0 > /dev/null
+header=$(od -A n -t u8 -j 8 -N 8 "$dir"/shares.*.heap)
+od -A n -t u1 -v -w8 -j $((16 + header)) "$dir"/shares.*.heap | awk '
+  left > 0 { left--; next }
+  { left = $1 == 5 ? $2 + 256 * $3 + 2 : 4 }
+  $1 == 1 { blocks++; too_large += $5 >= 64 || $6 + $7 + $8 > 0 }
+  END { exit left != 0 || !blocks || too_large }'
+
 # Prints how many blocks were logged after the job's ballast, which is the driver's first. A block's
 # size follows its kind, so that one begins 1 0 0 16 0. Kind 2 frees a block.
 count_blocks_after_ballast() {
