@@ -265,7 +265,9 @@ sweep, and nothing is sized by the count. At startup, each worker reserves room 
 which it stores with one lock, and for 189 shares. That only becomes resident memory when it's used.
 
 **A share can be up to 1 MB, or 1,048,576 bytes,** in an ordinary build, with any count, piece size
-and pool. A thread's stack holds about a dozen shares and a few results, however long the sweep is,
+and pool. On 256 workers that reserves 48 GB of address space, in blocks of 512 MB at most.
+
+A thread's stack holds about a dozen shares and a few results, however long the sweep is,
 along with your own locals. So a larger share, or a result of over 4 MB, may stop with `Depth`. For
 those, build with a larger stack in proportion, such as `--stack 268435456` for a share of 4 MB.
 
@@ -428,7 +430,8 @@ subtotal left over.
   of two large jobs, and 40 drawn batches of one that's at both limits. The frames are the
   compiler's, so the limits leave over half of the stack spare in an ordinary build.
 - That a sweep has enough stack for a share of 1 MB. test/shares.sh runs up to 10,000 pieces with
-  large shares, and a generated test runs a few from anywhere in a sweep of any length.
+  large shares, on pools of up to 256, and a generated test runs a few from anywhere in a sweep of
+  any length.
 - That a long task doesn't hold up a list that fits the backlog, from end to end. That's simulated
   for short lists, and run on real threads for one of 400,000.
 - The demo. Its forces are compared bit for bit with a plain tree and walk, and for accuracy with a

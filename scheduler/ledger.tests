@@ -1,9 +1,9 @@
 with Ledger = LockedLedger<Int>.new(1)
 
 test "the second subtotal to reach a cut takes the first" {
-  expect Ledger<Int>.meet(5, 50) is none and Ledger<Int>.meet(2, 20) is none
-  expect Ledger<Int>.meet(5, 51) == 50 and Ledger<Int>.meet(2, 21) == 20
-  expect Ledger<Int>.meet(5, 52) is none
+  expect Ledger<Int>.meet(1, 5, 50) is none and Ledger<Int>.meet(1, 2, 20) is none
+  expect Ledger<Int>.meet(1, 5, 51) == 50 and Ledger<Int>.meet(1, 2, 21) == 20
+  expect Ledger<Int>.meet(1, 5, 52) is none
 }
 
 test "the plan and the total last for one sweep" {

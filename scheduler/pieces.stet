@@ -23,6 +23,9 @@ pub fn Span.halves(self) -> (Span, Span) {
 // Even the longest run is down to single pieces after this many halvings.
 pub const most_halvings = 63
 
+// How many halvings it takes to get from all of the pieces to a run that has several.
+pub type Level = Size where it < most_halvings
+
 // That's enough to keep the largest pool busy, and few enough to cost little.
 const most_picked_pieces = 10_000
 

@@ -5,7 +5,7 @@
 
 import ./job { Job, SweepJob }
 import ./ledger { Ledger }
-import ./pieces { Count, Span }
+import ./pieces { Count, Level, Span }
 import ./sweeper { Sweeper }
 
 pub port Answers {
@@ -62,10 +62,12 @@ spec fn is_total_so_far(total: Int) -> Bool {
   }
 }
 
-pub fn join(cut: Count, left: Int?, right: Int?) -> Int? {
+pub fn join(level: Level, cut: Count, left: Int?, right: Int?) -> Int? {
   // A part's total goes to the ledger just when the worker lacks the other's.
   claim Ledger<Int>.meet.calls.size == Int((left is none) != (right is none))
-  claim before Ledger<Int>.meet(at, subtotal) { at == cut and subtotal == (left else right) }
+  claim before Ledger<Int>.meet(row, at, subtotal) {
+    row == level and at == cut and subtotal == (left else right)
+  }
 
   // If it then has both, it combines them once, with the earlier on the left.
   claim (result is not none)
@@ -74,7 +76,7 @@ pub fn join(cut: Count, left: Int?, right: Int?) -> Int? {
   claim if result is some(total) { Answers.combine returned total }
   claim before Answers.combine(earlier, later) { is_part(earlier, left) and is_part(later, right) }
 
-  sweeper.join(AnySweep {}, cut, left, right)
+  sweeper.join(AnySweep {}, level, cut, left, right)
 }
 
 spec fn is_part(total: Int, own: Int?) -> Bool {

@@ -11,7 +11,7 @@ import tasks
 import ./board { Report }
 import ./job { SweepJob }
 import ./ledger { Ledger }
-import ./pieces { Count, Plan, Span, most_halvings }
+import ./pieces { Count, Level, Plan, Span, most_halvings }
 import ./places { Places }
 import ./signals { Signal }
 import ./stretches { Stretches }
@@ -100,26 +100,33 @@ fn Sweeper.walk(edit self, job: J, plan: Plan, first: Count) -> J.Share? {
         break
       }
 
+      _ = @path.pop()
+      (level, cut) = (@path.size, later.start)
       total = if run == earlier {
-        join(job, later.start, total, none)
-      } else if first < later.start {
-        join(job, later.start, @earlier_totals.pop() else panic("a walk lost a subtotal"), total)
+        join(job, level, cut, total, none)
+      } else if first < cut {
+        join(job, level, cut, @earlier_totals.pop() else panic("a walk lost a subtotal"), total)
       } else {
-        join(job, later.start, none, total)
+        join(job, level, cut, none, total)
       }
 
       run = whole
-      _ = @path.pop()
     }
   }
 }
 
 // Combines the totals of the parts on each side of a cut, as far as this worker has them.
-internal fn join<J: SweepJob>(job: J, cut: Count, left: J.Share?, right: J.Share?) -> J.Share? {
+internal fn join<J: SweepJob>(
+  job: J,
+  level: Level,
+  cut: Count,
+  left: J.Share?,
+  right: J.Share?,
+) -> J.Share? {
   match (left, right) {
     (some(earlier), some(later)) => job.combine(earlier, later)
-    (some(earlier), none) => job.combine(earlier, try Ledger<J.Share>.meet(cut, earlier))
-    (none, some(later)) => job.combine(try Ledger<J.Share>.meet(cut, later), later)
+    (some(earlier), none) => job.combine(earlier, try Ledger<J.Share>.meet(level, cut, earlier))
+    (none, some(later)) => job.combine(try Ledger<J.Share>.meet(level, cut, later), later)
     (none, none) => none
   }
 }
