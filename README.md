@@ -12,7 +12,7 @@ none, it sleeps until there are. A task that finds its deque full runs on the sp
 - **A worker runs its newest task first, until it has run 1,024 without a rest.** Then it takes its
   oldest, which fills its deque if the tasks form a large tree. Nearly all of the rest then run on
   the spot, with no lock, while the thieves still have a full deque to steal from.
-- **Once 128 generations have run on the spot, the next goes to the backlog,** if that has room.
+- **Once 150 generations have run on the spot, the next goes to the backlog,** if that has room.
   So a long chain doesn't use up the stack. That's all that a pool of one worker uses it for.
 - **A [sweep](#sweeping-a-range-of-items) works out a range of items,** for their results and a
   total that's the same on every run.
@@ -144,7 +144,7 @@ the number of workers. Local data is the variables of `run` and of whatever it c
 Int is 8 bytes. A List or a Box counts as a few words, whatever it holds, and the job's own fields
 don't count.
 
-However large the backlog is, 129 tasks can be on a thread's stack at once, so a larger job may stop
+However large the backlog is, 151 tasks can be on a thread's stack at once, so a larger job may stop
 with `Depth`. Nothing checks the limits, and a short trial may pass. Beyond them:
 - Keep a task's data in the job, and put its index in the task.
 - Keep scratch space in a List or a Box.
@@ -165,7 +165,7 @@ fills.** That's enough for any job within the [limits above](#how-large-a-jobs-d
   task is then within every worker's reach, and none runs on the spot. What doesn't fit stays with
   the calling thread, where a long task holds it up.
 - **For a long chain, make it large enough that it doesn't fill.** Most chains need far less than
-  a place for each task, since only about one generation in 128 goes there. A chain of 400,000
+  a place for each task, since only about one generation in 150 goes there. A chain of 400,000
   links and 105 million tasks is tested with a backlog of 2 million.
 
 Once the backlog is full, the stack may set the limit, and the program then stops with `Depth`. The

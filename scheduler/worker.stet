@@ -17,9 +17,11 @@ pub data Tuning {
   pops_before_filling: Size = 1024,
 
   // A long chain of tasks would then use up the stack. So once they've nested this deep, those that
-  // the deque refuses go to the backlog. That leaves each generation 500 KB of a 64 MiB stack, for
+  // the deque refuses go to the backlog. That leaves each generation 430 KB of a 64 MiB stack, for
   // the job's locals and a few copies of its task. README.md's limits on those depend on this.
-  nesting: Size = 128,
+  //
+  // Careful: how soon a flood fills the backlog swings widely with this. See test/flood.stet.
+  nesting: Size = 150,
 
   // While the backlog is full, this many of a task's children get a turn at room in the deque.
   turns: Turns = 1025,

@@ -42,7 +42,7 @@ Flooded is Job {
 }
 
 // The flood's last task is then at the limit on nesting, so all of its children go to the backlog.
-const flood_length = 126
+const flood_length = 148
 
 Flooded is Driver {
   Job = Flooded

@@ -41,6 +41,8 @@ for workers in 1 4; do
   [ "$status" -eq 102 ]
 done
 
-# The runner makes a development build of this, whose frames differ from an ordinary one's.
-stet build test/large_tasks.stet -o "$dir/large_tasks"
-timeout 120 "$dir/large_tasks"
+# The runner makes a development build of these, whose frames differ from an ordinary one's.
+for name in large_tasks flood; do
+  stet build test/$name.stet -o "$dir/$name"
+  timeout 120 "$dir/$name"
+done
