@@ -167,6 +167,12 @@ fills.** That's enough for any job within the [limits above](#how-large-a-jobs-d
 - **For a long chain, make it large enough that it doesn't fill.** Most chains need far less than
   a place for each task, since only about one generation in 150 goes there. A chain of 400,000
   links and 105 million tasks is tested with a backlog of 2 million.
+- **For a job that spreads through a grid or a graph, give it a place for every cell or node.** Such
+  a job needs far more than a chain, since its tasks branch at every depth, and a large part of them
+  can be waiting at once. So give a flood fill of 2,000 by 2,000 a backlog of 4,000,000. If a node
+  can be spawned more than once, count each time. Don't go by a trial: with the default, a flood of
+  1,400 by 1,400 may finish on two workers, and stops with `Depth` on one. On one worker, even a
+  place for every 16 cells is too few for the larger grid.
 
 Once the backlog is full, the stack may set the limit, and the program then stops with `Depth`. The
 stack is tested to hold 250,000 generations of a task of up to 32 bytes, and may run out soon after
@@ -429,6 +435,7 @@ subtotal left over.
 - That a job within the limits on its data has enough stack. test/large_tasks.stet runs the chains
   of two large jobs, and 40 drawn batches of one that's at both limits. The frames are the
   compiler's, so the limits leave over half of the stack spare in an ordinary build.
+- That a place for each cell is enough for a flood fill. test/flood.stet runs up to 2,000 by 2,000.
 - That a sweep has enough stack for a share of 1 MB. test/shares.sh runs up to 10,000 pieces with
   large shares, on pools of up to 256, and a generated test runs a few from anywhere in a sweep of
   any length.

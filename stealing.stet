@@ -58,7 +58,8 @@ pub data Options {
   // The most tasks that can wait outside the deques. Its room is reserved at startup, and only
   // becomes resident memory when it's used. With a place for each of a batch's tasks, it never
   // fills. A job then has enough stack, if its task is at most 40,000 bytes and its local data at
-  // most 100,000. README.md says what to do beyond that.
+  // most 100,000. README.md says what to do beyond that. The default is too small for a job that
+  // spreads through a large grid or graph, so give that a place for each cell or node.
   backlog: Size = 65_536,
 }
 
