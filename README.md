@@ -128,8 +128,11 @@ fn main() {
 | `Report` | How many of a batch's tasks were popped, stolen and run inline. |
 
 - **Give each task a microsecond of work or more,** unless a batch is a tree of many thousands. A
-  task costs about 50 ns if it goes through a deque, and a few if it runs on the spot. A batch costs
-  about 6 microseconds.
+  task costs about 50 ns if it goes through a deque, and a few if it runs on the spot.
+- **Start one worker for each core, which is `cores.count()`, and no more.** With four workers on
+  four cores, a batch costs about 6 microseconds more than its tasks do. Every batch wakes every
+  worker, so spare ones make that far worse. On those cores, a batch of 100 tasks of a microsecond
+  takes about 40 microseconds with 4 workers, 600 with 64, and nearly 5,000 with 256.
 - **For the same result on every run,** use a sweep, or have each task store its result in a place
   of its own, as the demo does. Floats that are added up as tasks finish depend on the order.
 - **Split a range in halves, and not into a chain,** so that one theft moves a lot of the work.
@@ -310,7 +313,8 @@ The package can't know what an item costs, so a size of your own does better in 
 - **Never work it out from the number of workers or cores.** It decides the order of combining, so
   another size may give another total.
 - **Give each piece a microsecond of work or more.** A piece costs 10 to 40 ns, and a sweep about 10
-  microseconds on four cores. For items of a few nanoseconds, 1,000 is a good size.
+  microseconds with four workers on four cores. For items of a few nanoseconds, 1,000 is a good
+  size.
 - **Leave dozens of pieces for each worker, or more if the items are uneven.** A piece is never
   shared, so a long item holds up the rest of its own piece. With two or more workers it holds up
   nothing else, however many pieces there are. For costly items, 1 is fine.
