@@ -54,8 +54,6 @@
 - Deep in a chain, while the backlog is full, a call of `spawn` may run other waiting tasks before
   the child, even first tasks. They're counted as popped.
 - A task from the backlog is counted as popped or stolen, once it has reached a deque.
-- A cancel or a deadline never cuts a batch short. The helper threads stop once they're idle, and
-  the calling thread runs any later batches alone, so a driver should test `tasks.is_canceled()`.
 - A report counts a task as stolen only if the thief ran it at once. The rest of the loot is counted
   as moved, and each of those tasks is then popped or stolen again.
 - A sweep's pieces don't wait in the deques or the backlog, so neither size affects it, and its

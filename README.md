@@ -139,6 +139,21 @@ fn main() {
 - A task can't wait or fail, and a driver can't fail, so report errors as values. A panic ends the
   program.
 
+### After a deadline or a cancel
+
+The batch or sweep that's under way still finishes. But each of the other threads stops once it's
+idle, so **later batches and sweeps run on the calling thread alone.** Their answers are the same,
+but in a pool of four they take about four times as long. The threads don't come back, and no
+report or failure says that they've gone. So if a pool runs under a deadline, such as that of
+`tasks.limit_waits`, have the driver test for it between batches, and return what it has:
+
+```stet
+for _ in 0..@steps {
+  if tasks.is_canceled() { break }
+  _ = run_batch(job, roots)
+}
+```
+
 ### How large a job's data can be
 
 **Keep a task within 40,000 bytes, and a job's local data within 100,000.** While the backlog has
@@ -255,7 +270,7 @@ fn main() {
 |-|-|
 | `with_sweeping_pool(options, driver)` | `with_pool` for a `SweepDriver`, which can mix sweeps and ordinary batches of one type of job, in any order. |
 | `SweepJob` | A `Job` that also says how to work out an item, and how to combine two shares. `Result` and `Share` are plain types, or `()` if you have no use for one. A share can be up to 1 MB. |
-| `sweep(job, count, piece_size)` | Returns when every item has been worked out, even after a cancel. The results are dropped. |
+| `sweep(job, count, piece_size)` | Returns when every item has been worked out, even after a deadline or a cancel, though later sweeps then [run on one thread](#after-a-deadline-or-a-cancel). The results are dropped. |
 | `sweep_into(job, count, piece_size, edit results)` | The same, but each result goes to its item's place in the list, which is neither copied nor resized. |
 | `auto_sweep`, `auto_sweep_into` | The same two, with the [piece size left out](#leaving-the-piece-size-out). |
 | `Swept` | What they all return: the `total`, which is none if there are no items; the `report`, in which each piece is one task; and the `piece_size` that was used. |

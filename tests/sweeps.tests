@@ -243,6 +243,46 @@ test "a deadline doesn't cut a sweep short" {
   expect answers == [batch, with_squares(expected_answer(31, 2)), batch, expected_answer(10, 2)]
 }
 
+// Sweeps once a minute until it's canceled, as README.md advises. It then sweeps once more, and
+// returns how many sweeps came before that one.
+type UntilCanceled {}
+
+UntilCanceled is SweepDriver {
+  Job = Lopsided
+  Result = Int
+
+  fn drive(
+    self,
+    _run_batch: RunBatch<Lopsided>,
+    sweep: Sweep<Lopsided>,
+    _sweep_into: SweepInto<Lopsided>,
+  ) -> Int {
+    job = Frozen.of(Lopsided {})
+    var sweeps = 0
+    while not tasks.is_canceled() {
+      _ = sweep(job, 0, 1) catch refusal { panic("{refusal}") }
+      sweeps += 1
+      _ = tasks.sleep(1m)
+    }
+
+    // A helper that hadn't had a turn since the deadline would still join one more sweep.
+    _ = as_cleanup(() => tasks.sleep(3s))
+    _ = sweep(job, 40, 1) catch refusal { panic("{refusal}") }
+    sweeps
+  }
+}
+
+test "a driver can notice a deadline, after which the calling thread sweeps alone" {
+  sim.set_max_delay(100ms)
+  sweeps = simulate(only: [], () => {
+    tasks.limit_waits(150s, () => {
+      stealing.with_sweeping_pool(Options { workers: 4 }, UntilCanceled {})
+    })
+  })
+
+  expect sweeps == 3 and Journal.workers() == List.filled(40, 0)
+}
+
 type PieceCount = Int where 1 <= it <= 12
 
 test "long items hold up only their own pieces, while any worker is free" (
