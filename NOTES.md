@@ -1,11 +1,7 @@
 # Notes
 
 ## Open questions
-- Every sweep has to say its piece size, and programs that give one have to compile unchanged. Is a
-  new field in `Swept` close enough to both? It has a default, so code that reads or builds a
-  `Swept` still compiles. But a pattern that lists every field, `Swept { total, report }`, now needs
-  `..`, and comparing or printing a whole `Swept` takes in the size. The other way is a second type
-  of result, and then the calls that exist today wouldn't say their size.
+None.
 
 ## Rules that must always hold
 1. Every task runs exactly once, whether it's popped, stolen or run on the spot, and whatever the
@@ -39,7 +35,8 @@
 16. A sweep with a picked size runs just as if it had been given that size. Every sweep says which
     size it used, and with no items the picked one is 1.
 17. Programs that give a piece size compile unchanged, and keep their answers and their speed. The
-    open question has the one exception.
+    one exception is `Swept`'s field for the size: a pattern that lists the other two needs `..`,
+    and comparing or printing a whole `Swept` takes in the size.
 18. A sweep whose share is at most 1 MB works in an ordinary build, with any count, piece size and
     pool. The stack that it takes doesn't depend on those.
 

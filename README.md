@@ -411,12 +411,12 @@ also assume that a counter only rises, and that an announcement wakes every rest
 - To total a piece, a worker works out each of its items just once, in order and with its own
   number, and combines their shares from left to right.
 - It combines two parts' totals with the earlier on the left. If it has only one, that either waits
-  or is answered with the one that was left at the same cut.
+  or is answered with the one that was left at the same level and cut of the tree.
 - Storing a run of results changes just their places, and not the list's length.
 
 Those that call the job are in scheduler/sweep_conduct.stet, with a stand-in that may give any
 answers. The models leave sweeps out, and putting these parts together is only tested. That includes
-the walk over the pieces, and gathering their results.
+the walk over the pieces, the level and cut that it gives each part, and gathering their results.
 
 **Checked by the compiler:** a task that a worker holds can't be copied or dropped without being
 unwrapped on purpose, and tasks only move through the functions that have those claims. There are no
