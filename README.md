@@ -291,9 +291,9 @@ which it stores with one lock, and for 189 shares. That only becomes resident me
 **A share can be up to 1 MB, or 1,048,576 bytes,** in an ordinary build, with any count, piece size
 and pool. On 256 workers that reserves 48 GB of address space, in blocks of 512 MB at most.
 
-A thread's stack holds about a dozen shares and a few results, however long the sweep is,
-along with your own locals. So a larger share, or a result of over 4 MB, may stop with `Depth`. For
-those, build with a larger stack in proportion, such as `--stack 268435456` for a share of 4 MB.
+A thread's stack holds about a dozen shares and a few results, however long the sweep is, along with
+your own locals. So a larger share, or a result of over 4 MB, may stop with `Depth`. For those,
+build with a larger stack in proportion, such as `--stack 268435456` for a share of 4 MB.
 
 ### Leaving the piece size out
 
@@ -425,8 +425,8 @@ drawing on the backlog don't allocate.
 
 **Checked at run time,** with a panic: a deque has room for its owner's loot, and for a task that it
 has just given up, and a batch doesn't open while another is under way. In a sweep, a worker only
-gets a stretch when it has none, a subtotal has room to wait, and the end finds one total and no
-subtotal left over.
+gets a stretch when it has none, a subtotal has room to wait, a walk finds each that it set aside,
+and the end finds one total and no subtotal left over.
 
 **Only tested:**
 - The pool from end to end: that every task runs exactly once, that a batch returns only when it's
