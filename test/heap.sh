@@ -143,14 +143,16 @@ od -A n -t u1 -v -w8 -j $((16 + header)) "$dir"/shares.*.heap | awk '
   END { exit left != 0 || !blocks || too_large }'
 
 # Prints how many blocks were logged after the job's ballast, which is the driver's first. A block's
-# size follows its kind, so that one begins 1 0 0 16 0. Kind 2 frees a block.
+# size follows its kind, so that one begins 1 0 0 16 0. Kind 2 frees a block. The count stops at the
+# last large one that's freed, which is the pool's backlog, since `main` then allocates to print.
 count_blocks_after_ballast() {
   header=$(od -A n -t u8 -j 8 -N 8 "$1")
   od -A n -t u1 -v -w8 -j $((16 + header)) "$1" | awk '
     left > 0 { left--; next }
     { left = $1 == 5 ? $2 + 256 * $3 + 2 : 4; count += has_begun && $1 !~ /^[256]$/ }
     /^ +1 +0 +0 +16 +0 / { has_begun = 1 }
-    END { print count + 0; exit left != 0 || !has_begun }'
+    $1 == 2 && $4 + $5 > 0 { until_stopped = count }
+    END { print until_stopped + 0; exit left != 0 || !has_begun }'
 }
 
 # How many samples 256 threads leave as they start differs from run to run. So this looks within one
