@@ -435,7 +435,7 @@ and the end finds one total and no subtotal left over.
 - A sweep from end to end: that its total and results are right and the same on every pool, that
   each item is worked out once before it returns, that a long item holds up no other piece, and that
   a deadline doesn't cut it short. Simulated interleavings are compared with a plain version, and
-  test/sweeps.stet runs up to five million pieces on real threads. The tests also check its report,
+  test/large_sweeps.stet runs up to five million pieces on real threads. The tests also check its report,
   and that a refusal comes before any item. test/heap.sh checks that sweeps allocate nothing, and
   copy neither the job nor the list. Both kinds of size are tested, given and picked.
 - Starting and stopping the pool, that idle workers sleep, an even deal, a cancel, the choice of the

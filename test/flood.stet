@@ -1,5 +1,5 @@
-// Fills grids, which needs far more of the backlog than a chain does. long.sh also runs this in an
-// ordinary build.
+// Fills grids, which needs far more of the backlog than a chain does. ordinary_build.sh also runs
+// this.
 
 import stealing { Driver, Job, Options, Report }
 

@@ -6,10 +6,10 @@ set -e
 
 dir=$(mktemp -d)
 trap 'rm -r "$dir"' EXIT
-stet build --debug heap bench/rounds.stet -o "$dir/rounds"
-stet build --debug heap bench/long.stet -o "$dir/long"
+stet build --debug heap fixtures/programs/rounds.stet -o "$dir/rounds"
+stet build --debug heap fixtures/programs/long.stet -o "$dir/long"
 stet build --debug heap bench/sweep.stet -o "$dir/sweep"
-stet build --debug heap bench/shares.stet -o "$dir/shares"
+stet build --debug heap fixtures/programs/shares.stet -o "$dir/shares"
 
 # Prints how many records a log has, apart from its notes on resident memory. Those come and go with
 # the process's peak, which it inherits from whatever started it.

@@ -1,5 +1,5 @@
 // Runs chains whose tasks or local data are large. How much stack those take depends on the machine
-// code, so long.sh also runs this in an ordinary build.
+// code, so ordinary_build.sh also runs this.
 
 import random
 import stealing { Driver, Job, Options, Report, TaskOf }

@@ -4,7 +4,7 @@ set -e
 
 dir=$(mktemp -d)
 trap 'rm -r "$dir"' EXIT
-stet build bench/long.stet -o "$dir/long"
+stet build fixtures/programs/long.stet -o "$dir/long"
 
 # Runs a batch with the given options, and checks that it returns with that many tasks run once.
 check() {
@@ -39,10 +39,4 @@ for workers in 1 4; do
   status=0
   timeout 60 "$dir/long" --workers $workers --backlog $((1 << 56)) 2> /dev/null || status=$?
   [ "$status" -eq 102 ]
-done
-
-# The runner makes a development build of these, whose frames differ from an ordinary one's.
-for name in large_tasks flood; do
-  stet build test/$name.stet -o "$dir/$name"
-  timeout 120 "$dir/$name"
 done

@@ -4,7 +4,7 @@ set -e
 
 dir=$(mktemp -d)
 trap 'rm -r "$dir"' EXIT
-stet build bench/shares.stet -o "$dir/shares"
+stet build fixtures/programs/shares.stet -o "$dir/shares"
 
 # Runs a sweep with the given options, and checks its lines, which are joined by commas.
 check() {

@@ -1,4 +1,4 @@
-// Sweeps from end to end, on simulated threads. test/sweeps.stet has the large ones.
+// Sweeps from end to end, on simulated threads. large_sweeps.stet has the large ones.
 
 import sim
 import stealing {
@@ -55,7 +55,7 @@ fn wait_for_items(count: Int) {
   panic("an item was left waiting")
 }
 
-// The ticket's rule, on lists, with none of the scheduler's code.
+// The order of combining, on lists, with none of the scheduler's code.
 fn plain_total(count: Int, piece_size: Int) -> Int? {
   if count == 0 { return none }
   total_of_pieces(List.filled_by(count, item => item + 1).chunks(piece_size).map(total_of_shares))
