@@ -1,6 +1,7 @@
 import sim
 import tasks
 import ./scheduler/signals { Signal }
+import ./fixtures/drivers { OneBatch, run_one_batch }
 
 // Records which worker ran each task, in the order that they finished.
 locked port Journal = Runs { record, runs }
@@ -11,17 +12,32 @@ type Runs { list: List<Run> = [] }
 fn Runs.record(edit self, run: Run) { @list.push(run) }
 fn Runs.runs(edit self) -> List<Run> { replace(edit @list, []) }
 
-with Journal = Runs {}
+// Follows how many tasks are on each worker's stack.
+locked port Stacks = Depths { enter, leave, deepest }
+
+type Depths { now: [Int; 4] = [0; 4], most: Int = 0 }
+
+fn Depths.enter(edit self, worker: Int) {
+  @now[worker] += 1
+  @most = max(@most, @now[worker])
+}
+
+fn Depths.leave(edit self, worker: Int) { @now[worker] -= 1 }
+fn Depths.deepest(self) -> Int { @most }
+
+with Journal = Runs {}, Stacks = Depths {}
 
 // A forest of tasks, which are numbered from 0. A task with no parent is one of the batch's roots.
-type Forest { parents: List<Int?> }
+type Forest { parents: List<Int?>, follows_depth: Bool = false }
 
 Forest is Job {
   Task = Int
 
   fn run(self, worker: Int, task: Int, spawn: fn(Int)) {
+    if @follows_depth { Stacks.enter(worker) }
     for child in @children_of(task) { spawn(child) }
     Journal.record(Run { task, worker })
+    if @follows_depth { Stacks.leave(worker) }
   }
 }
 
@@ -180,7 +196,7 @@ fn Headcount.arrive(edit self) { @count += 1 }
 fn Headcount.present(self) -> Int { @count }
 
 // No guest leaves until they've all arrived, so a meeting only ends if each gets its own thread.
-type Meeting { guests: Int, roots: List<MeetingTask> = [:invite_everyone] }
+type Meeting { guests: Int }
 type MeetingTask = invite_everyone | attend | pass_by
 
 Meeting is Job {
@@ -210,18 +226,10 @@ fn wait_for_guests(guests: Int) {
   panic("a guest's task was left waiting")
 }
 
-Meeting is Driver {
-  Job = Meeting
-  Result = Report
-
-  fn drive(self, run_batch: fn(Frozen<Meeting>, [MeetingTask]) -> Report) -> Report {
-    run_batch(Frozen.of(self), @roots)
-  }
-}
-
 test "no worker stays at rest while a task is waiting" with Room = Headcount {} {
   workers = each(2, 4)
-  report = simulate(only: [], () => with_pool(Options { workers }, Meeting { guests: workers }))
+  meeting = Meeting { guests: workers }
+  report = simulate(only: [], () => run_one_batch(Options { workers }, meeting, [:invite_everyone]))
   expect Journal.runs().map(run => run.worker).sorted() == List.filled_by(workers, i => i)
   expect report.stolen >= workers - 1
 }
@@ -240,7 +248,7 @@ LateMeeting is Driver {
     before = ProcessCounters.count.calls.size
     _ = tasks.sleep(@pause)
     looks = ProcessCounters.count.calls.size - before
-    _ = run_batch(job, job.roots)
+    _ = run_batch(job, [:invite_everyone])
     looks
   }
 }
@@ -258,7 +266,7 @@ test "a long task doesn't hold up the rest of a long list" with Room = Headcount
   // The first guest is the first root that fits in no deque.
   roots: List<MeetingTask> = [:pass_by, :pass_by, :attend, :pass_by, :pass_by, :attend]
   options = Options { workers: 2, capacity: 1 }
-  _ = simulate(only: [], () => with_pool(options, Meeting { guests: 2, roots }))
+  _ = simulate(only: [], () => run_one_batch(options, Meeting { guests: 2 }, roots))
   expect Journal.runs().map(run => run.worker).sorted() == [0, 1]
 }
 
@@ -282,15 +290,6 @@ Queue is Job {
   }
 }
 
-Queue is Driver {
-  Job = Queue
-  Result = Report
-
-  fn drive(self, run_batch: fn(Frozen<Queue>, [QueueTask]) -> Report) -> Report {
-    run_batch(Frozen.of(self), List.filled_by(@size, number => QueueTask.first(number)))
-  }
-}
-
 type ListSize = Int where 1 <= it <= 12
 
 test "no task holds up a list that's no longer than the backlog, whatever the others spawn" (
@@ -301,9 +300,10 @@ test "no task holds up a list that's no longer than the backlog, whatever the ot
   tree_depth: Few,
 ) with Room = Headcount {} {
   queue = Queue { size, long_task: Int(position) % size, tree_depth }
+  batch = OneBatch { job: queue, roots: List.filled_by(size, number => QueueTask.first(number)) }
   options = Options { workers, capacity, backlog: size }
   report =
-    simulate(only: [], () => with_tuned_pool(options, Tuning { nesting: 0, turns: 1 }, queue))
+    simulate(only: [], () => with_tuned_pool(options, Tuning { nesting: 0, turns: 1 }, batch))
   expect report.tasks_run() == 1 + (size - 1) * (2 << tree_depth)
 }
 
@@ -356,19 +356,6 @@ test "no thread makes room for tasks once the driver has begun, however they int
   expect simulate(only: [], () => with_pool(options, Metered { batches })) < capacity
 }
 
-// Follows how many tasks are on each worker's stack.
-locked port Stacks = Depths { enter, leave, deepest }
-
-type Depths { now: [Int; 4] = [0; 4], most: Int = 0 }
-
-fn Depths.enter(edit self, worker: Int) {
-  @now[worker] += 1
-  @most = max(@most, @now[worker])
-}
-
-fn Depths.leave(edit self, worker: Int) { @now[worker] -= 1 }
-fn Depths.deepest(self) -> Int { @most }
-
 // The rest of a chain. Each link spawns the next, between some older and some younger side tasks.
 // The older ones are short chains themselves.
 data Link { left: Size = 0, sides: Sides = Sides {} }
@@ -378,7 +365,7 @@ fn Link.count_tasks(self) -> Int {
   1 + @left * (1 + @sides.older * (1 + @sides.older_left) + @sides.younger)
 }
 
-type Chains { roots: List<Link> }
+type Chains {}
 
 Chains is Job {
   Task = Link
@@ -395,15 +382,6 @@ Chains is Job {
   }
 }
 
-Chains is Driver {
-  Job = Chains
-  Result = Report
-
-  fn drive(self, run_batch: fn(Frozen<Chains>, [Link]) -> Report) -> Report {
-    run_batch(Frozen.of(self), @roots)
-  }
-}
-
 // Each entry is a chain, or else a single task.
 type ChainShapes = List<Sides?> where it.size <= 6
 
@@ -411,26 +389,27 @@ test "no mix of chains nests half as deep as one is long, whatever room there is
   capacity: SmallCapacity,
   limits: (Few, Few),
   shapes: ChainShapes,
-) with Stacks = Depths {} {
+) {
   length = 64
   roots = shapes.map(shape => shape.map(sides => Link { left: length, sides }) else Link {})
 
   // Each of a link's seven children gets a turn of its own, as up to 1,025 do in a real pool.
   tuning = Tuning { pops_before_filling: limits.1, nesting: 6, turns: 7 }
   options = Options { workers: each(1, 2), capacity, backlog: limits.0 }
-  report = simulate(only: [], () => with_tuned_pool(options, tuning, Chains { roots }))
+  batch = OneBatch { job: Chains {}, roots }
+  report = simulate(only: [], () => with_tuned_pool(options, tuning, batch))
   expect report.tasks_run() == roots.sum(root => root.count_tasks())
   expect Stacks.deepest() < length / 2
 }
 
-test "a worker that's alone runs a chain of a hundred on the spot" with Stacks = Depths {} {
+test "a worker that's alone runs a chain of a hundred on the spot" {
   roots = [Link {}, Link { left: 99 }]
-  report = with_pool(Options { workers: 1, capacity: 1 }, Chains { roots })
+  report = run_one_batch(Options { workers: 1, capacity: 1 }, Chains {}, roots)
   expect report == Report { popped: 1, run_inline: 100 } and Stacks.deepest() == 100
 }
 
 // A chain whose links spawn the next after many side tasks. A task is how many links are left.
-type Wide { links: Int, sides: Int }
+type Wide { sides: Int }
 
 Wide is Job {
   Task = Int
@@ -444,63 +423,31 @@ Wide is Job {
   }
 }
 
-Wide is Driver {
-  Job = Wide
-  Result = Report
-
-  fn drive(self, run_batch: fn(Frozen<Wide>, [Int]) -> Report) -> Report {
-    run_batch(Frozen.of(self), [@links])
-  }
-}
-
-test "with no backlog, a link gets its turn after more siblings than the limit on nesting"
-    with Stacks = Depths {} {
-  wide = Wide { links: 300, sides: Tuning {}.nesting + 20 }
-  report = with_pool(Options { workers: 1, capacity: 1, backlog: 0 }, wide)
-  expect report.tasks_run() == 1 + wide.links * (1 + wide.sides)
-  expect Stacks.deepest() < wide.links
-}
-
-// A forest whose tasks follow how deep they nest.
-type Measured { forest: Forest }
-
-Measured is Job {
-  Task = Int
-
-  fn run(self, worker: Int, task: Int, spawn: fn(Int)) {
-    Stacks.enter(worker)
-    @forest.run(worker, task, spawn)
-    Stacks.leave(worker)
-  }
-}
-
-Measured is Driver {
-  Job = Measured
-  Result = Batch
-
-  fn drive(self, run_batch: fn(Frozen<Measured>, [Int]) -> Report) -> Batch {
-    report = run_batch(Frozen.of(self), @forest.children_of(none))
-    Batch { report, runs: Journal.runs() }
-  }
+test "with no backlog, a link gets its turn after more siblings than the limit on nesting" {
+  (links, sides) = (300, Tuning {}.nesting + 20)
+  report = run_one_batch(Options { workers: 1, capacity: 1, backlog: 0 }, Wide { sides }, [links])
+  expect report.tasks_run() == 1 + links * (1 + sides)
+  expect Stacks.deepest() < links
 }
 
 // Each entry picks a task's parent from the four before it, which makes long and bushy chains.
 type DeepShape = List<Few> where it.size <= 30
 
 fn deep_forest_of(shape: DeepShape) -> Forest {
-  Forest { parents: List.filled_by(shape.size, task => Size.of(task - 1 - shape[task])) }
+  parents = List<Int?>.filled_by(shape.size, task => Size.of(task - 1 - shape[task]))
+  Forest { parents, follows_depth: true }
 }
 
 test "no forest nests past the limit, if the backlog has a place for each task" (
   capacity: SmallCapacity,
   limits: (Few, Few),
   shape: DeepShape,
-) with Stacks = Depths {} {
+) {
   forest = deep_forest_of(shape)
   tuning = Tuning { pops_before_filling: limits.0, nesting: limits.1, turns: limits.1 + 1 }
   options = Options { workers: each(1, 2, 4), capacity, backlog: shape.size }
-  batch = simulate(only: [], () => with_tuned_pool(options, tuning, Measured { forest }))
-  expect batch.ran_each_once(forest)
+  batches = simulate(only: [], () => with_tuned_pool(options, tuning, InTurn { forests: [forest] }))
+  expect batches[0].ran_each_once(forest)
 
   // Those that run on the spot are on top of one that was popped or stolen.
   expect Stacks.deepest() <= tuning.nesting + 1

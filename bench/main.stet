@@ -4,6 +4,7 @@ import cli
 import cores
 import random
 import stealing { Driver, Job, Options, Report, WorkerCount }
+import ../fixtures/drivers { run_one_batch }
 
 type Load = tree | batches | flat
 type Percent = Int where 1 <= it <= 100
@@ -35,7 +36,7 @@ fn Checksum.total(self) -> u64 { @sum }
 
 // One batch that grows from a single task. The task for a range stands for its first number, and
 // has a child for each side of a lopsided cut through the rest.
-type Tree { tasks: Int }
+type Tree {}
 data Range { start: Int, end: Int }
 
 Tree is Job {
@@ -46,15 +47,6 @@ Tree is Job {
     if range.start + 1 < cut { spawn(Range { start: range.start + 1, end: cut }) }
     if cut < range.end { spawn(Range { start: cut, end: range.end }) }
     churn(range.start, 15)
-  }
-}
-
-Tree is Driver {
-  Job = Tree
-  Result = Report
-
-  fn drive(self, run_batch: fn(Frozen<Tree>, [Range]) -> Report) -> Report {
-    run_batch(Frozen.of(self), [Range { start: 0, end: @tasks }])
   }
 }
 
@@ -102,7 +94,7 @@ fn main() -> u8 {
   started = Clock.monotonic()
   with Finds = Checksum {} {
     report = match arguments.load {
-      :tree => stealing.with_pool(options, Tree { tasks: 1_000_000 * size })
+      :tree => run_one_batch(options, Tree {}, [Range { start: 0, end: 1_000_000 * size }])
       :batches => {
         stealing.with_pool(options, Lists {
           batches: 500 * size,

@@ -1,7 +1,8 @@
 // Fills grids, which needs far more of the backlog than a chain does. ordinary_build.sh also runs
 // this.
 
-import stealing { Driver, Job, Options, Report }
+import stealing { Job, Options }
+import ../fixtures/drivers { run_one_batch }
 
 locked port Grid = Marks { mark, are_all_marked, enter, leave, deepest }
 
@@ -37,19 +38,10 @@ Flood is Job {
   }
 }
 
-Flood is Driver {
-  Job = Flood
-  Result = Report
-
-  fn drive(self, run_batch: fn(Frozen<Flood>, [Int]) -> Report) -> Report {
-    _ = Grid.mark(0)
-    run_batch(Frozen.of(self), [0])
-  }
-}
-
 fn check(options: Options, side: Size) {
   with Grid = Marks { cells: List.filled(side * side, false) } {
-    report = stealing.with_pool(options, Flood { side })
+    _ = Grid.mark(0)
+    report = run_one_batch(options, Flood { side }, [0])
     if report.tasks_run() != side * side { panic("a flood reported the wrong number of tasks") }
     if not Grid.are_all_marked() { panic("a flood missed a cell") }
 

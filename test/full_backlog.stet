@@ -2,7 +2,8 @@
 // That depends on the machine code, so it needs a real build. Each pool has one worker, since a
 // thief would take a chain off the stack.
 
-import stealing { Driver, Job, Options, Report, TaskOf }
+import stealing { Job, Options, Report }
+import ../fixtures/drivers { run_one_batch }
 
 const generations = 250_000
 
@@ -44,17 +45,6 @@ Flooded is Job {
 // The flood's last task is then at the limit on nesting, so all of its children go to the backlog.
 const flood_length = 148
 
-Flooded is Driver {
-  Job = Flooded
-  Result = Report
-
-  fn drive(self, run_batch: fn(Frozen<Flooded>, [FloodedTask]) -> Report) -> Report {
-    waiting = List.filled(@options.capacity - 1, FloodedTask.side(0))
-    chain = FloodedTask.link(generations, 0)
-    run_batch(Frozen.of(self), waiting + [chain, :flood(flood_length), chain])
-  }
-}
-
 // The same chain with no backlog. A generation's share of the stack depends on the size of a task
 // and on where the job spawns, so these differ in both.
 data Step<Load: Plain> { left: Int, load: Load }
@@ -94,24 +84,11 @@ Looped<Load> is Job {
   }
 }
 
-type OneBatch<J: Job> { job: J, root: TaskOf<J> }
-
-OneBatch<J> is Driver {
-  Job = J
-  Result = Report
-
-  fn drive(self, run_batch: fn(Frozen<J>, [TaskOf<J>]) -> Report) -> Report {
-    run_batch(Frozen.of(@job), [@root])
-  }
-}
-
 fn check_chains<Load: Plain>(load: Load) {
   options = Options { workers: 1, capacity: 1, backlog: 0 }
   root = Step { left: generations + 1, load }
-  straight = OneBatch<Straight<Load>> { job: Straight {}, root }
-  check(stealing.with_pool(options, straight), 1 + 5 * generations)
-  looped = OneBatch<Looped<Load>> { job: Looped { sides: 2 }, root }
-  check(stealing.with_pool(options, looped), 1 + 9 * generations)
+  check(run_one_batch(options, Straight<Load> {}, [root]), 1 + 5 * generations)
+  check(run_one_batch(options, Looped<Load> { sides: 2 }, [root]), 1 + 9 * generations)
 }
 
 fn check(report: Report, expected: Int) {
@@ -131,7 +108,10 @@ fn main() {
     options = Options { workers: 1 }
     in_flood = flood_length + 2 + options.backlog
     in_chain = 1 + 5 * generations
-    report = stealing.with_pool(options, Flooded { options })
+    waiting = List.filled(options.capacity - 1, FloodedTask.side(0))
+    chain = FloodedTask.link(generations, 0)
+    roots = waiting + [chain, :flood(flood_length), chain]
+    report = run_one_batch(options, Flooded { options }, roots)
     check(report, options.capacity - 1 + in_flood + 2 * in_chain)
   }
 }

@@ -2,7 +2,8 @@
 // code, so ordinary_build.sh also runs this.
 
 import random
-import stealing { Driver, Job, Options, Report, TaskOf }
+import stealing { Job, Options, Report, TaskOf }
+import ../fixtures/drivers { run_one_batch }
 
 // Each task adds to the sum, and mixes its number into a hash of the order.
 locked port Sum = Tally { add, take_tally }
@@ -34,17 +35,6 @@ Chain<Load, places> is Job {
   }
 }
 
-type OneBatch<J: Job> { job: J, roots: List<TaskOf<J>> }
-
-OneBatch<J> is Driver {
-  Job = J
-  Result = Report
-
-  fn drive(self, run_batch: fn(Frozen<J>, [TaskOf<J>]) -> Report) -> Report {
-    run_batch(Frozen.of(@job), @roots)
-  }
-}
-
 // Checks that a batch had that many tasks, and returns the hash of their order.
 fn check(report: Report, tasks: Int) -> u64 {
   tally = Sum.take_tally()
@@ -54,15 +44,15 @@ fn check(report: Report, tasks: Int) -> u64 {
 }
 
 fn check_chains<J: Job>(job: J, first_link: fn(Int) -> TaskOf<J>) {
-  one = OneBatch { job, roots: [first_link(1300)] }
-  order = check(stealing.with_pool(Options { workers: 1 }, one), 2601)
-  if check(stealing.with_pool(Options { workers: 1 }, one), 2601) != order {
+  one = [first_link(1300)].list()
+  order = check(run_one_batch(Options { workers: 1 }, job, one), 2601)
+  if check(run_one_batch(Options { workers: 1 }, job, one), 2601) != order {
     panic("one worker didn't repeat its order")
   }
 
-  eight = OneBatch { job, roots: List.filled(8, first_link(2000)) }
+  eight = List.filled(8, first_link(2000))
   for workers in [1, 2, 4] {
-    _ = check(stealing.with_pool(Options { workers }, eight), 32_008)
+    _ = check(run_one_batch(Options { workers }, job, eight), 32_008)
   }
 }
 
@@ -111,7 +101,7 @@ fn check_drawn_batch(edit rng: random.Rng) {
   tasks = singles + chains * job.count_tasks()
   options = Options { workers: 1 + rng.below(4), capacity: 1 << rng.below(9), backlog: tasks }
   Log.line("{options} {job}, {chains} chains after {singles} single tasks")
-  _ = check(stealing.with_pool(options, OneBatch { job, roots }), tasks)
+  _ = check(run_one_batch(options, job, roots), tasks)
 }
 
 fn main() {

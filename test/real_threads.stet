@@ -3,6 +3,7 @@
 
 import runtime
 import stealing { Driver, Job, Options, Report }
+import ../fixtures/drivers { run_one_batch }
 
 const stripes = 64
 
@@ -115,15 +116,6 @@ Chains is Job {
   }
 }
 
-Chains is Driver {
-  Job = Chains
-  Result = Report
-
-  fn drive(self, run_batch: fn(Frozen<Chains>, [ChainTask]) -> Report) -> Report {
-    run_batch(Frozen.of(self), [:split(@count)])
-  }
-}
-
 // Chains in which each link spawns some empty side tasks, and then the next link. The batch lists
 // them after `empty_roots` other tasks. A link may also spawn some `followers` last, each of which
 // has an empty child.
@@ -144,19 +136,11 @@ Walks is Job {
   }
 }
 
-Walks is Driver {
-  Job = Walks
-  Result = Report
-
-  fn drive(self, run_batch: fn(Frozen<Walks>, [WalkTask]) -> Report) -> Report {
-    roots = List.filled(@empty_roots, WalkTask.empty) + List.filled(@count, WalkTask.link(@length))
-    run_batch(Frozen.of(self), roots)
-  }
-}
-
 fn check_walks(options: Options, walks: Walks) {
   with Runs = List.filled_by(options.workers, _ => RunCount {}) {
-    report = stealing.with_pool(options, walks)
+    empties = List.filled(walks.empty_roots, WalkTask.empty)
+    links = List.filled(walks.count, WalkTask.link(walks.length))
+    report = run_one_batch(options, walks, empties + links)
     in_each = walks.length + (walks.sides + 2 * walks.followers) * (walks.length - 1)
     check_count(options.workers, report, walks.empty_roots + walks.count * in_each)
     Console.print("{options} {walks}: {report}")
@@ -218,7 +202,7 @@ fn main() {
   // A worker that has filled its deque on purpose mustn't run a whole chain on its stack.
   chains = Chains { count: 16 * 4096, length: 4_000_000 }
   with Runs = List.filled_by(2, _ => RunCount {}) {
-    report = stealing.with_pool(Options { workers: 2, capacity: 64 }, chains)
+    report = run_one_batch(Options { workers: 2, capacity: 64 }, chains, [:split(chains.count)])
     check_count(2, report, 2 * chains.count - 1 + 16 * chains.length)
     Console.print("{report}")
   }
