@@ -2,7 +2,8 @@
 // Once the first sweep has begun, nothing here allocates but `edit_value`, which takes a few bytes.
 
 import cli
-import stealing { Job, Options, RunBatch, Sweep, SweepDriver, SweepInto, SweepJob, WorkerCount }
+import stealing { Options, RunBatch, Sweep, SweepDriver, SweepInto, WorkerCount }
+import ../fixtures/lopsided { Hooks, Lopsided }
 
 // Runs some sweeps, and prints the last one's total and tasks.
 data Sweeps {
@@ -20,38 +21,25 @@ data Sweeps {
 
 Sweeps is cli.Cli {}
 
-// The ballast is large, so that a copy of the job would be in the heap's log.
-type Lopsided { ballast: List<u8>, just_adds: Bool }
+// This is large, so that a copy of the job would be in the heap's log.
+type Ballast { bytes: List<u8> }
 
-Lopsided is Job {
-  Task = ()
-
-  fn run(self, _worker: Int, _task: (), _spawn: fn(())) {}
-}
-
-Lopsided is SweepJob {
-  Result = Int
-  Share = Int
-
-  fn work_out(self, _worker: Int, item: Int) -> (Int, Int) { (item *% item, item + 1) }
-  fn combine(self, earlier: Int, later: Int) -> Int {
-    if @just_adds { earlier + later } else { (2 * earlier + 3 * later) % 1_000_000_007 }
-  }
-}
+Ballast is Hooks {}
 
 data Summary { total: Int? = none, tasks: Int = 0, time: Duration = 0s }
 
 Sweeps is SweepDriver {
-  Job = Lopsided
+  Job = Lopsided<Ballast>
   Result = Summary
 
   fn drive(
     self,
-    run_batch: RunBatch<Lopsided>,
-    sweep: Sweep<Lopsided>,
-    sweep_into: SweepInto<Lopsided>,
+    run_batch: RunBatch<Lopsided<Ballast>>,
+    sweep: Sweep<Lopsided<Ballast>>,
+    sweep_into: SweepInto<Lopsided<Ballast>>,
   ) -> Summary {
-    var job = Frozen.of(Lopsided { ballast: List.filled(1 << 20, u8(0)), just_adds: @just_add })
+    ballast = Ballast { bytes: List.filled(1 << 20, u8(0)) }
+    var job = Frozen.of(Lopsided { hooks: ballast, just_adds: @just_add })
     var results = List.filled(if @list { @items } else { 0 }, -1), summary = Summary {}
     started = Clock.monotonic()
     for _ in 0..@rounds {
@@ -66,7 +54,7 @@ Sweeps is SweepDriver {
       }
 
       if @edit_job {
-        job.edit_value(value => { value.ballast[0] +%= 1 })
+        job.edit_value(value => { value.hooks.bytes[0] +%= 1 })
       }
 
       time = Clock.monotonic() - started

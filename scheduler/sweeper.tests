@@ -1,5 +1,6 @@
 // These play the workers of a sweep by hand, a step at a time.
 
+import ../fixtures/lopsided { Lopsided }
 import ./job { Job }
 import ./ledger { LockedLedger }
 import ./stretches { LockedStretch }
@@ -18,23 +19,6 @@ with Stretches = List.filled_by(workers, _ => LockedStretch.new()),
   Ledger = LockedLedger<Int>.new(workers),
   Places = Counted {}
 
-// Its total depends on the order of combining.
-type Lopsided {}
-
-Lopsided is Job {
-  Task = ()
-
-  fn run(self, _worker: Int, _task: (), _spawn: fn(())) {}
-}
-
-Lopsided is SweepJob {
-  Result = Int
-  Share = Int
-
-  fn work_out(self, _worker: Int, item: Int) -> (Int, Int) { (item * item, item + 1) }
-  fn combine(self, earlier: Int, later: Int) -> Int { (2 * earlier + 3 * later) % 1_000_000_007 }
-}
-
 fn new_sweeper(index: Int) -> Sweeper<Lopsided> {
   Sweeper<Lopsided>.new(index, workers, tasks.Notify.new())
 }
@@ -50,7 +34,7 @@ test "any one worker can finish a sweep, by robbing the others" {
   plan = Plan.new(10, 2)
   Ledger<Int>.begin(plan)
   sweeper.deal(plan.pieces())
-  report = sweeper.run_pieces(Lopsided {})
+  report = sweeper.run_pieces(lopsided.bare)
   expect report.tasks_run() == 5 and report.stolen >= 3
   expect Ledger<Int>.end() == 2288
 }
@@ -61,7 +45,7 @@ test "a thief works out one piece of its loot, and counts the rest as moved" {
   _ = Stretches.assign(0, Span { end: 4 })
 
   // It takes two of the four, and then one at a time.
-  expect thief.run_pieces(Lopsided {}) == Report { popped: 1, stolen: 3, moved: 1 }
+  expect thief.run_pieces(lopsided.bare) == Report { popped: 1, stolen: 3, moved: 1 }
 }
 
 test "a thief wakes a worker that had found its stretch empty" {
@@ -77,13 +61,13 @@ test "results are stored many at a time, whatever the size of the pieces" {
   plan = Plan.new(2500, each(1, 7, 2500), 2500)
   Ledger<Int>.begin(plan)
   _ = Stretches.assign(0, plan.pieces())
-  with Places = edit places { _ = sweeper.run_pieces(Lopsided {}) }
+  with Places = edit places { _ = sweeper.run_pieces(lopsided.bare) }
   expect places.stores == [(0, 1024), (1024, 1024), (2048, 452)]
 }
 
 test "there's nothing to work out during an ordinary batch" {
   var sweeper = new_sweeper(0)
-  expect sweeper.run_pieces(Lopsided {}) == Report {}
+  expect sweeper.run_pieces(lopsided.bare) == Report {}
   expect Stretches.pop never called
 }
 

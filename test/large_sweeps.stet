@@ -3,6 +3,7 @@
 import arrays
 import stealing { Job, Options, Report, RunBatch, Sweep, SweepDriver, SweepInto, SweepJob }
 import tasks
+import ../fixtures/lopsided { Hooks, Lopsided }
 
 // Counts how often each item has been worked out.
 locked port Runs = Tally { record, count, count_once }
@@ -19,7 +20,8 @@ fn Tally.count_once(self) -> Int { @times_run.count(times => times == 1) }
 
 fn tally(items: Size) -> Tally { Tally { times_run: List.filled(items, u8(0)) } }
 
-data Lopsided {
+// A sweep of the lopsided job, and what its items do besides.
+data Items {
   count: Size,
   piece_size: Int? = none,  // The package picks one if there's none.
   just_adds: Bool = false,
@@ -28,28 +30,20 @@ data Lopsided {
   until: MonotonicTime? = none,  // or else until this time.
 }
 
-Lopsided is Job {
+Items is Hooks {
   Task = Int
 
-  fn run(self, _worker: Int, _task: Int, _spawn: fn(Int)) {}
-}
-
-Lopsided is SweepJob {
-  Result = Int
-  Share = Int
-
-  fn work_out(self, _worker: Int, item: Int) -> (Int, Int) {
+  fn before_item(self, _worker: Int, item: Int) {
     if @long_item == item { @wait() }
     if @is_counted { Runs.record(item) }
-    (item * item, item + 1)
-  }
-
-  fn combine(self, earlier: Int, later: Int) -> Int {
-    if @just_adds { earlier + later } else { (2 * earlier + 3 * later) % 1_000_000_007 }
   }
 }
 
-fn Lopsided.wait(self) {
+fn Items.job(self) -> Frozen<Lopsided<Items>> {
+  Frozen.of(Lopsided { hooks: self, just_adds: @just_adds })
+}
+
+fn Items.wait(self) {
   limit = @until else Clock.monotonic() + 60s
   while Clock.monotonic() < limit {
     if @until is none and Runs.count() == @count - 1 { return }
@@ -58,35 +52,35 @@ fn Lopsided.wait(self) {
   if @until is none { panic("a long item held up other pieces") }
 }
 
-// Sweeps the job with a list and without, and checks the total and the number of tasks each time.
-data Repeat { job: Lopsided, total: Int, pieces: Int, lists: List<Bool> = [true, false] }
+// Sweeps the items with a list and without, and checks the total and the number of tasks each time.
+data Repeat { items: Items, total: Int, pieces: Int, lists: List<Bool> = [true, false] }
 
 Repeat is SweepDriver {
-  Job = Lopsided
+  Job = Lopsided<Items>
   Result = ()
 
   fn drive(
     self,
-    _run_batch: RunBatch<Lopsided>,
-    sweep: Sweep<Lopsided>,
-    sweep_into: SweepInto<Lopsided>,
+    _run_batch: RunBatch<Lopsided<Items>>,
+    sweep: Sweep<Lopsided<Items>>,
+    sweep_into: SweepInto<Lopsided<Items>>,
   ) {
-    job = Frozen.of(@job)
+    (job, count) = (@items.job(), @items.count)
     for has_list in @lists {
-      var results = List.filled(if has_list { job.count } else { 0 }, -1)
-      swept = match (has_list, job.piece_size) {
-        (true, some(size)) => sweep_into(job, job.count, size, edit results)
-        (false, some(size)) => sweep(job, job.count, size)
-        (true, none) => stealing.auto_sweep_into(sweep_into, job, job.count, edit results)
-        (false, none) => stealing.auto_sweep(sweep, job, job.count)
+      var results = List.filled(if has_list { count } else { 0 }, -1)
+      swept = match (has_list, @items.piece_size) {
+        (true, some(size)) => sweep_into(job, count, size, edit results)
+        (false, some(size)) => sweep(job, count, size)
+        (true, none) => stealing.auto_sweep_into(sweep_into, job, count, edit results)
+        (false, none) => stealing.auto_sweep(sweep, job, count)
       } catch refusal {
         panic("a sweep was refused: {refusal}")
       }
 
       if swept.total != @total { panic("a sweep's total wasn't {@total}") }
       if swept.report.tasks_run() != @pieces { panic("a sweep didn't report {@pieces} tasks") }
-      if job.count.ceil_div(swept.piece_size) != @pieces { panic("a sweep misreported its size") }
-      if has_list and not are_squares(results, job.count) { panic("a result is out of place") }
+      if count.ceil_div(swept.piece_size) != @pieces { panic("a sweep misreported its size") }
+      if has_list and not are_squares(results, count) { panic("a result is out of place") }
     }
   }
 }
@@ -96,9 +90,9 @@ fn are_squares(results: [Int], count: Size) -> Bool {
 }
 
 fn check_once_each(options: Options, repeat: Repeat) {
-  with Runs = tally(repeat.job.count) {
+  with Runs = tally(repeat.items.count) {
     stealing.with_sweeping_pool(options, repeat)
-    if Runs.count_once() != repeat.job.count { panic("an item wasn't worked out exactly once") }
+    if Runs.count_once() != repeat.items.count { panic("an item wasn't worked out exactly once") }
   }
 }
 
@@ -148,26 +142,27 @@ data Mix { until: MonotonicTime }
 data Mixed { tasks: [Int; 4], totals: [Int?; 2], has_squares: Bool, is_canceled: Bool }
 
 Mix is SweepDriver {
-  Job = Lopsided
+  Job = Lopsided<Items>
   Result = Mixed?
 
   fn drive(
     self,
-    run_batch: RunBatch<Lopsided>,
-    sweep: Sweep<Lopsided>,
-    sweep_into: SweepInto<Lopsided>,
+    run_batch: RunBatch<Lopsided<Items>>,
+    sweep: Sweep<Lopsided<Items>>,
+    sweep_into: SweepInto<Lopsided<Items>>,
   ) -> Mixed? {
-    job = Frozen.of(Lopsided { count: 100_003, long_item: 50_000, until: @until })
-    var results = List.filled(job.count, -1)
+    count = 100_003
+    job = Items { count, long_item: 50_000, until: @until }.job()
+    var results = List.filled(count, -1)
     before = run_batch(job, [0; 1000])
-    large = sweep_into(job, job.count, 64, edit results) catch _ { return none }
+    large = sweep_into(job, count, 64, edit results) catch _ { return none }
     is_canceled = tasks.is_canceled()
     after = run_batch(job, [0; 1000])
     small = sweep(job, 10, 2) catch _ { return none }
     Mixed {
       tasks: arrays.map([before, large.report, after, small.report], Report.tasks_run),
       totals: [large.total, small.total],
-      has_squares: are_squares(results, job.count),
+      has_squares: are_squares(results, count),
       is_canceled,
     }
   }
@@ -190,37 +185,37 @@ fn check_mix(deadline: Duration, pause: Duration) {
 
 fn check_pool(options: Options) {
   if not stealing.with_sweeping_pool(options, Harmonic {}) { panic("a sum of floats was off") }
-  job = Lopsided { count: 100_003, piece_size: 64 }
-  repeat = Repeat { job, total: 715_502_489, pieces: 1563 }
+  items = Items { count: 100_003, piece_size: 64 }
+  repeat = Repeat { items, total: 715_502_489, pieces: 1563 }
   stealing.with_sweeping_pool(options, repeat)
   check_once_each(options, Repeat {
     ..repeat,
-    job: Lopsided { ..job, is_counted: true },
+    items: Items { ..items, is_counted: true },
     lists: [true],
   })
 
   // This total depends on the size, so it shows that every pool picks the same one.
-  picked = Repeat { job: Lopsided { count: 100_003 }, total: 356_023_070, pieces: 9092 }
+  picked = Repeat { items: Items { count: 100_003 }, total: 356_023_070, pieces: 9092 }
   stealing.with_sweeping_pool(options, picked)
 }
 
 fn check_picked_sizes() {
-  million = Lopsided { count: 1_000_000, just_adds: true }
+  million = Items { count: 1_000_000, just_adds: true }
   for workers in [1, 4, 64] {
-    repeat = Repeat { job: million, total: 500_000_500_000, pieces: 10_000 }
+    repeat = Repeat { items: million, total: 500_000_500_000, pieces: 10_000 }
     stealing.with_sweeping_pool(Options { workers }, repeat)
   }
 
-  uneven = Lopsided { count: 100_003, just_adds: true, is_counted: true }
-  listed = Repeat { job: uneven, total: 5_000_350_006, pieces: 9092, lists: [true] }
+  uneven = Items { count: 100_003, just_adds: true, is_counted: true }
+  listed = Repeat { items: uneven, total: 5_000_350_006, pieces: 9092, lists: [true] }
   check_once_each(Options { workers: 4 }, listed)
 
-  few = Lopsided { count: 60, just_adds: true, is_counted: true, long_item: 0 }
-  held_up = Repeat { job: few, total: 1830, pieces: 60, lists: [false] }
+  few = Items { count: 60, just_adds: true, is_counted: true, long_item: 0 }
+  held_up = Repeat { items: few, total: 1830, pieces: 60, lists: [false] }
   check_once_each(Options { workers: 4 }, held_up)
 
-  many = Lopsided { count: 5_000_000, just_adds: true }
-  largest = Repeat { job: many, total: 12_500_002_500_000, pieces: 10_000 }
+  many = Items { count: 5_000_000, just_adds: true }
+  largest = Repeat { items: many, total: 12_500_002_500_000, pieces: 10_000 }
   stealing.with_sweeping_pool(Options { workers: 256 }, largest)
 }
 
@@ -232,13 +227,13 @@ fn check_all() {
   }
 
   for long_item in [0, 30_000, 59_999] {
-    job = Lopsided { count: 60_000, piece_size: 1, is_counted: true, long_item }
-    repeat = Repeat { job, total: 288_648_785, pieces: 60_000, lists: [false] }
+    items = Items { count: 60_000, piece_size: 1, is_counted: true, long_item }
+    repeat = Repeat { items, total: 288_648_785, pieces: 60_000, lists: [false] }
     check_once_each(Options { workers: 4 }, repeat)
   }
 
-  job = Lopsided { count: 5_000_000, piece_size: 1 }
-  many_pieces = Repeat { job, total: 30_029_899, pieces: 5_000_000 }
+  items = Items { count: 5_000_000, piece_size: 1 }
+  many_pieces = Repeat { items, total: 30_029_899, pieces: 5_000_000 }
   for workers in [1, 4, 256] {
     stealing.with_sweeping_pool(Options { workers }, many_pieces)
     stealing.with_sweeping_pool(Options { workers, backlog: 1000 }, many_pieces)

@@ -1,10 +1,9 @@
 // Sweeps from end to end, on simulated threads. large_sweeps.stet has the large ones.
 
 import sim
-import stealing {
-  Job, Options, Refusal, Report, RunBatch, Sweep, SweepDriver, SweepInto, SweepJob, Swept,
-}
+import stealing { Options, Refusal, Report, RunBatch, Sweep, SweepDriver, SweepInto, Swept }
 import tasks
+import ../fixtures/lopsided { Hooks, Lopsided }
 
 // Records what the job is asked to do.
 locked port Journal = Calls { note_item, note_combining, items, item_count, workers, combinings }
@@ -20,30 +19,23 @@ fn Calls.combinings(self) -> List<(Int, Int)> { @combined.sorted() }
 
 with Journal = Calls {}
 
-// Each of the long items doesn't end until `awaited` items have begun.
-type Lopsided { long_items: List<Int> = [], awaited: Int = 0, just_adds: Bool = false }
+// Keeps the journal. Each of the long items doesn't end until `awaited` items have begun.
+type Watch { long_items: List<Int> = [], awaited: Int = 0 }
 
-Lopsided is Job {
+Watch is Hooks {
   Task = Int
 
-  fn run(self, _worker: Int, _task: Int, _spawn: fn(Int)) {}
-}
-
-Lopsided is SweepJob {
-  Result = Int
-  Share = Int
-
-  fn work_out(self, worker: Int, item: Int) -> (Int, Int) {
+  fn before_item(self, worker: Int, item: Int) {
     Journal.note_item(item, worker)
     if @long_items.has(item) { wait_for_items(@awaited) }
-    (item * item, item + 1)
   }
 
-  fn combine(self, earlier: Int, later: Int) -> Int {
-    Journal.note_combining(earlier, later)
-    if @just_adds { earlier + later } else { (2 * earlier + 3 * later) % 1_000_000_007 }
-  }
+  fn before_combining(self, earlier: Int, later: Int) { Journal.note_combining(earlier, later) }
 }
+
+type Watched = Lopsided<Watch>
+
+const watched = Lopsided { hooks: Watch {} }
 
 // As in stealing.tests, the simulator needs both many looks and the delay.
 fn wait_for_items(count: Int) {
@@ -92,17 +84,17 @@ data Answer {
   refusal: Refusal? = none,
 }
 
-type InTurn { job: Lopsided, calls: List<Call> }
+type InTurn { job: Watched, calls: List<Call> }
 
 InTurn is SweepDriver {
-  Job = Lopsided
+  Job = Watched
   Result = List<Answer>
 
   fn drive(
     self,
-    run_batch: RunBatch<Lopsided>,
-    sweep: Sweep<Lopsided>,
-    sweep_into: SweepInto<Lopsided>,
+    run_batch: RunBatch<Watched>,
+    sweep: Sweep<Watched>,
+    sweep_into: SweepInto<Watched>,
   ) -> List<Answer> {
     job = Frozen.of(@job)
     @calls.map(call => {
@@ -131,7 +123,7 @@ InTurn is SweepDriver {
   }
 }
 
-fn run_in_turn(options: Options, calls: [Call], job: Lopsided = Lopsided {}) -> List<Answer> {
+fn run_in_turn(options: Options, calls: [Call], job: Watched = watched) -> List<Answer> {
   stealing.with_sweeping_pool(options, InTurn { job, calls })
 }
 
@@ -248,16 +240,16 @@ test "a deadline doesn't cut a sweep short" {
 type UntilCanceled {}
 
 UntilCanceled is SweepDriver {
-  Job = Lopsided
+  Job = Watched
   Result = Int
 
   fn drive(
     self,
-    _run_batch: RunBatch<Lopsided>,
-    sweep: Sweep<Lopsided>,
-    _sweep_into: SweepInto<Lopsided>,
+    _run_batch: RunBatch<Watched>,
+    sweep: Sweep<Watched>,
+    _sweep_into: SweepInto<Watched>,
   ) -> Int {
-    job = Frozen.of(Lopsided {})
+    job = Frozen.of(watched)
     var sweeps = 0
     while not tasks.is_canceled() {
       _ = sweep(job, 0, 1) catch refusal { panic("{refusal}") }
@@ -292,25 +284,26 @@ test "long items hold up only their own pieces, while any worker is free" (
 ) {
   // Each is the first of a piece's two items, so the second is all that can't begin.
   long_items = Set.of(picks[..workers - 1].map(pick => Int(pick) % pieces * 2)).keys()
-  job = Lopsided { long_items, awaited: 2 * pieces - long_items.size }
+  job = Lopsided { hooks: Watch { long_items, awaited: 2 * pieces - long_items.size } }
   options = Options { workers, capacity: 1, backlog: 0 }
   answers = simulate(only: [], () => run_in_turn(options, [:sweep(2 * pieces, 2)], job))
   expect answers == [expected_answer(2 * pieces, 2)]
 }
 
 test "each item is told its own worker's number" {
-  job = Lopsided { long_items: [0, 1, 2], awaited: 3 }
+  job = Lopsided { hooks: Watch { long_items: [0, 1, 2], awaited: 3 } }
   _ = simulate(only: [], () => run_in_turn(Options { workers: 3 }, [:sweep(3, 1)], job))
   expect Journal.workers() == [0, 1, 2]
 }
 
 test "a few items get a piece each" {
-  answers = run_in_turn(Options { workers: 4 }, [:auto_sweep(65)], Lopsided { just_adds: true })
+  job = Lopsided { hooks: Watch {}, just_adds: true }
+  answers = run_in_turn(Options { workers: 4 }, [:auto_sweep(65)], job)
   expect answers == [Answer { total: 2145, tasks: 65, items: 65, piece_size: 1 }]
 }
 
 test "a long item holds up none of a few others, if the size is picked" {
-  job = Lopsided { long_items: [0], awaited: 60, just_adds: true }
+  job = Lopsided { hooks: Watch { long_items: [0], awaited: 60 }, just_adds: true }
   answers = simulate(only: [], () => run_in_turn(Options { workers: 4 }, [:auto_sweep(60)], job))
   expect answers == [Answer { total: 1830, tasks: 60, items: 60, piece_size: 1 }]
 }
@@ -352,16 +345,16 @@ test "a bad count or list is refused with a picked size too" {
 type SpelledOut {}
 
 SpelledOut is SweepDriver {
-  Job = Lopsided
+  Job = Watched
   Result = Int?
 
   fn drive(
     self,
-    _run_batch: fn(Frozen<Lopsided>, [Int]) -> Report,
-    sweep: fn(Frozen<Lopsided>, Int, Int) -> Swept<Int> fails Refusal,
-    _sweep_into: fn(Frozen<Lopsided>, Int, Int, edit List<Int>) -> Swept<Int> fails Refusal,
+    _run_batch: fn(Frozen<Watched>, [Int]) -> Report,
+    sweep: fn(Frozen<Watched>, Int, Int) -> Swept<Int> fails Refusal,
+    _sweep_into: fn(Frozen<Watched>, Int, Int, edit List<Int>) -> Swept<Int> fails Refusal,
   ) -> Int? {
-    sweep(Frozen.of(Lopsided {}), 10, 3).total catch _ { none }
+    sweep(Frozen.of(watched), 10, 3).total catch _ { none }
   }
 }
 
