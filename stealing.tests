@@ -1,7 +1,8 @@
 import sim
 import tasks
-import ./scheduler/signals { Signal }
 import ./fixtures/drivers { OneBatch, run_one_batch }
+import ./fixtures/waiting { spin_until }
+import ./scheduler/signals { Signal }
 
 // Records which worker ran each task, in the order that they finished.
 locked port Journal = Runs { record, runs }
@@ -208,22 +209,11 @@ Meeting is Job {
       :pass_by => {}
       :attend => {
         Room.arrive()
-        wait_for_guests(@guests)
+        spin_until(() => Room.present() == @guests)
         Journal.record(Run { task: 0, worker })
       }
     }
   }
-}
-
-// The simulator lets a spinning core make about 1,000 calls before it switches to another, and may
-// hold that one back until some time has passed. So this needs both many looks and the delay.
-fn wait_for_guests(guests: Int) {
-  for _ in 0..20_000 {
-    if Room.present() == guests { return }
-    sim.block_core(1s)
-  }
-
-  panic("a guest's task was left waiting")
 }
 
 test "no worker stays at rest while a task is waiting" with Room = Headcount {} {
@@ -282,7 +272,11 @@ Queue is Job {
     match task {
       :first(number) => {
         Room.arrive()
-        if number == @long_task { wait_for_guests(@size) } else { spawn(:fork(@tree_depth)) }
+        if number == @long_task {
+          spin_until(() => Room.present() == @size)
+        } else {
+          spawn(:fork(@tree_depth))
+        }
       }
       :fork(0) => {}
       :fork(depth) => for _ in 0..2 { spawn(:fork(depth - 1)) }

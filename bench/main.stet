@@ -5,6 +5,7 @@ import cores
 import random
 import stealing { Driver, Job, Options, Report, WorkerCount }
 import ../fixtures/drivers { run_one_batch }
+import ../fixtures/tree { Range }
 
 type Load = tree | batches | flat
 type Percent = Int where 1 <= it <= 100
@@ -34,18 +35,14 @@ type Checksum { sum: u64 = 0 }
 fn Checksum.add(edit self, find: u64) { @sum +%= find }
 fn Checksum.total(self) -> u64 { @sum }
 
-// One batch that grows from a single task. The task for a range stands for its first number, and
-// has a child for each side of a lopsided cut through the rest.
+// One batch that grows from a single task.
 type Tree {}
-data Range { start: Int, end: Int }
 
 Tree is Job {
   Task = Range
 
   fn run(self, _worker: Int, range: Range, spawn: fn(Range)) {
-    cut = range.start + 1 + (range.end - range.start - 1) / 5
-    if range.start + 1 < cut { spawn(Range { start: range.start + 1, end: cut }) }
-    if cut < range.end { spawn(Range { start: cut, end: range.end }) }
+    range.spawn_children(spawn)
     churn(range.start, 15)
   }
 }

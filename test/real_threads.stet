@@ -4,6 +4,7 @@
 import runtime
 import stealing { Driver, Job, Options, Report }
 import ../fixtures/drivers { run_one_batch }
+import ../fixtures/tree { Range }
 
 const stripes = 64
 
@@ -23,18 +24,13 @@ MarkStripe is Marks {
   fn remove_mark(edit self, task: Int) -> Bool { replace(edit @counts[task / stripes], 0) == 1 }
 }
 
-// The task for a range stands for its first number, and has a child for each side of a lopsided cut
-// through the rest. So every number is exactly one task's.
-data Range { start: Int, end: Int }
-type Lopsided {}
+type Tree {}
 
-Lopsided is Job {
+Tree is Job {
   Task = Range
 
   fn run(self, _worker: Int, range: Range, spawn: fn(Range)) {
-    cut = range.start + 1 + (range.end - range.start - 1) / 5
-    if range.start + 1 < cut { spawn(Range { start: range.start + 1, end: cut }) }
-    if cut < range.end { spawn(Range { start: cut, end: range.end }) }
+    range.spawn_children(spawn)
     Marks.mark(range.start)
   }
 }
@@ -42,11 +38,11 @@ Lopsided is Job {
 data Load { batches: Int, roots: Int, tasks_per_root: Int }
 
 Load is Driver {
-  Job = Lopsided
+  Job = Tree
   Result = Report
 
-  fn drive(self, run_batch: fn(Frozen<Lopsided>, [Range]) -> Report) -> Report {
-    job = Frozen.of(Lopsided {})
+  fn drive(self, run_batch: fn(Frozen<Tree>, [Range]) -> Report) -> Report {
+    job = Frozen.of(Tree {})
     size = @tasks_per_root
     roots = List.filled_by(@roots, i => Range { start: i * size, end: (i + 1) * size })
     var total = Report {}

@@ -4,6 +4,7 @@ import sim
 import stealing { Options, Refusal, Report, RunBatch, Sweep, SweepDriver, SweepInto, Swept }
 import tasks
 import ../fixtures/lopsided { Hooks, Lopsided }
+import ../fixtures/waiting { spin_until }
 
 // Records what the job is asked to do.
 locked port Journal = Calls { note_item, note_combining, items, item_count, workers, combinings }
@@ -27,7 +28,7 @@ Watch is Hooks {
 
   fn before_item(self, worker: Int, item: Int) {
     Journal.note_item(item, worker)
-    if @long_items.has(item) { wait_for_items(@awaited) }
+    if @long_items.has(item) { spin_until(() => Journal.item_count() >= @awaited) }
   }
 
   fn before_combining(self, earlier: Int, later: Int) { Journal.note_combining(earlier, later) }
@@ -36,16 +37,6 @@ Watch is Hooks {
 type Watched = Lopsided<Watch>
 
 const watched = Lopsided { hooks: Watch {} }
-
-// As in stealing.tests, the simulator needs both many looks and the delay.
-fn wait_for_items(count: Int) {
-  for _ in 0..20_000 {
-    if Journal.item_count() >= count { return }
-    sim.block_core(1s)
-  }
-
-  panic("an item was left waiting")
-}
 
 // The order of combining, on lists, with none of the scheduler's code.
 fn plain_total(count: Int, piece_size: Int) -> Int? {
