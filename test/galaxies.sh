@@ -42,11 +42,20 @@ for workers in 1 3 16; do
   cmp "$dir/energies-1" "$dir/energies-$workers"
 done
 
+# The last of these stars is alone in its group, and in its piece of the sweep.
+for workers in 1 3 256; do
+  options="--stars 2049 --steps 3 --energy --verify --workers $workers"
+  timeout 60 "$dir/galaxies" $options > "$dir/odd"
+  [ "$(awk '$1 ~ /^[0-9]+$/ { print $2 + $3 + $4 }' "$dir/odd" | paste -s -d " ")" = "129 129 129" ]
+  [ "$(energies "$dir/odd" | paste -s -d " ")" = \
+    "0.56335055573162129 0.56752655541639840 0.57091696174874029" ]
+done
+
 "$dir/galaxies" --energy --verify | grep -q 'So does the energy'
 "$dir/galaxies" --stars 1 --energy --verify | grep -q 'So does the energy'
 "$dir/galaxies" --stars 1 --verify | grep -q 'bit for bit'
 
-for options in "--stars 0" "--workers 257" "--capacity 0"; do
+for options in "--stars 0" "--steps 0" "--workers 257" "--capacity 0"; do
   status=0
   "$dir/galaxies" $options 2> /dev/null || status=$?
   [ "$status" -eq 2 ]

@@ -6,7 +6,7 @@ set -e
 dir=$(mktemp -d)
 trap 'rm -r "$dir"' EXIT
 
-for program in test/large_tasks.stet test/flood.stet; do
+for program in test/large_tasks.stet test/flood.stet fixtures/programs/large_results.stet; do
   stet build $program -o "$dir/program"
   timeout 120 "$dir/program"
 done

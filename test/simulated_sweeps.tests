@@ -6,17 +6,32 @@ import tasks
 import ../fixtures/lopsided { Hooks, Lopsided }
 import ../fixtures/waiting { spin_until }
 
-// Records what the job is asked to do.
-locked port Journal = Calls { note_item, note_combining, items, item_count, workers, combinings }
+// Records what the job is asked to do, and the report of the latest batch or sweep.
+locked port Journal = Calls {
+  note_item,
+  note_combining,
+  note_report,
+  items,
+  item_count,
+  workers,
+  combinings,
+  last_report,
+}
 
-type Calls { worked_out: List<(Int, Int)> = [], combined: List<(Int, Int)> = [] }
+type Calls {
+  worked_out: List<(Int, Int)> = [],
+  combined: List<(Int, Int)> = [],
+  report: Report? = none,
+}
 
 fn Calls.note_item(edit self, item: Int, worker: Int) { @worked_out.push((item, worker)) }
 fn Calls.note_combining(edit self, earlier: Int, later: Int) { @combined.push((earlier, later)) }
+fn Calls.note_report(edit self, report: Report) { @report = report }
 fn Calls.items(self) -> List<Int> { @worked_out.map(call => call.0).sorted() }
 fn Calls.item_count(self) -> Int { @worked_out.size }
 fn Calls.workers(self) -> List<Int> { @worked_out.map(call => call.1).sorted() }
 fn Calls.combinings(self) -> List<(Int, Int)> { @combined.sorted() }
+fn Calls.last_report(self) -> Report? { @report }
 
 with Journal = Calls {}
 
@@ -109,6 +124,7 @@ InTurn is SweepDriver {
 
       items = Journal.item_count() - before
       Swept { total, report, piece_size } = swept
+      Journal.note_report(report)
       Answer { total, tasks: report.tasks_run(), items, piece_size, results }
     })
   }
@@ -214,6 +230,21 @@ test "any sweeps and batches mix, however the threads interleave" (
   expect answers[1] == Answer { tasks: 5 }
   expect answers[2] == expected_answer(second.0, second.1)
   expect Journal.items() == (numbers_below(first.0) + numbers_below(second.0)).sorted()
+}
+
+test "a pool that has swept still keeps a long list in its backlog" {
+  options = Options { workers: 4, capacity: 1, backlog: 5000 }
+  _ = run_in_turn(options, [:sweep(10, 2), :batch(5000)])
+  expect Journal.last_report() is some(report)
+    and report.tasks_run() == 5000
+    and report.run_inline == 0
+}
+
+test "a sweep's report leaves out the batch before it" {
+  options = Options { workers: 1, capacity: 1, backlog: 0 }
+  answers = run_in_turn(options, [:batch(5), :sweep(10, 3), :sweep_into(3, 0, 2)])
+  expect answers[1].total == 1192 and Journal.last_report() == Report { popped: 4 }
+  expect answers[2].refusal == :piece_size_under_one
 }
 
 test "a deadline doesn't cut a sweep short" {
