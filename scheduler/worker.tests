@@ -1,4 +1,5 @@
-// These play the two workers of a pool by hand, a step at a time.
+// These cover all of the parts in worker/. They play the two workers of a pool by hand, a step at a
+// time.
 
 import cores
 import ./backlog { LockedBacklog }
