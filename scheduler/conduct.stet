@@ -100,7 +100,9 @@ pub fn lead(edit leader: Worker<AnyJob>, job: Frozen<AnyJob>, roots: [Int]) -> R
 
 // `lead` counts each of these calls as giving out a root.
 pub fn spawn_root(edit leader: Worker<AnyJob>, root: Int) {
-  claim any Worker<AnyJob>.spawn(_, _, held, depth) returned _ { held.task == root and depth == 0 }
+  claim any Worker<AnyJob>.spawn(_, _, held, parent_depth) returned _ {
+    held.task == root and parent_depth == 0
+  }
 
   leader.spawn_root(AnyJob {}, root)
 }
@@ -126,19 +128,19 @@ internal fn run_outermost(edit worker: Worker<Childless>, take held: Held<Int>) 
   worker.run_outermost(Childless {}, held)
 }
 
-internal fn spawn(edit worker: Worker<Childless>, take held: Held<Int>, depth: Size) {
+internal fn spawn(edit worker: Worker<Childless>, take held: Held<Int>, parent_depth: Size) {
   // Nothing runs on the spot unless the deque has refused the task, or is known to be still full.
   claim was_offered(held.task) or was_known_full()
   claim before Childless.run(_, _, _, _) { was_refused(held.task) }
 
   // Nor does anything nest past the limit, unless the backlog has refused it too.
   claim before Childless.run(_, _, _, _) {
-    depth < (old worker).tuning.nesting or was_refused_by_backlog(held.task)
+    parent_depth < (old worker).tuning.nesting or was_refused_by_backlog(held.task)
   }
 
   // Short of that limit, the backlog is left alone.
   claim before Backlog<Int>.stock(tasks) {
-    depth >= (old worker).tuning.nesting and was_refused(held.task) and tasks == [held.task]
+    parent_depth >= (old worker).tuning.nesting and was_refused(held.task) and tasks == [held.task]
   }
 
   // A refused task either runs or goes to the backlog, and just once.
@@ -147,7 +149,7 @@ internal fn spawn(edit worker: Worker<Childless>, take held: Held<Int>, depth: S
   claim before Childless.run(_, _, task, _) { task == held.task }
   claim before Childless.run(_, number, _, _) { number == old worker.index }
 
-  worker.spawn(Childless {}, held, depth)
+  worker.spawn(Childless {}, held, parent_depth)
 }
 
 pub fn help(edit helper: Worker<AnyJob>) {

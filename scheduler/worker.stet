@@ -18,14 +18,17 @@ pub data Tuning {
   // breadth until the deque is full, and from then on nearly all of the tasks run on the spot.
   pops_before_filling: Size = 1024,
 
-  // A long chain of tasks would then use up the stack. So once they've nested this deep, those that
-  // the deque refuses go to the backlog. That leaves each generation 430 KB of a 64 MiB stack, for
-  // the job's locals and a few copies of its task. README.md's limits on those depend on this.
+  // The most generations that run on the spot while the backlog has room. That leaves each of them
+  // 430 KB of a 64 MiB stack, for the job's locals and a few copies of its task. README.md's limits
+  // on those depend on this. worker/deep_chains.stet explains both it and `turns`.
   //
   // Careful: how soon a flood fills the backlog swings widely with this. See test/flood.stet.
   nesting: Size = 150,
 
-  // While the backlog is full, this many of a task's children get a turn at room in the deque.
+  // The number of generations in a round, and so of children that get a turn of their own. More
+  // would suit wider links, but a chain could then nest deeper before its link's turn came. This is
+  // enough for a link and 1,024 siblings. It was `nesting + 1` when that was 1,024, and was kept
+  // when `nesting` shrank, so that chains of such wide links would still leave the stack.
   turns: Turns = 1025,
 }
 

@@ -109,13 +109,13 @@ test "a chain stops nesting once its next link is in the backlog" {
 
 test "a task of any depth goes to the backlog as soon as that has room again" {
   var worker = new_worker(0, Tuning { nesting: 10, turns: 11 }), loot = Ring<Int>.new(1)
-  depth = each(10..200)
+  parent_depth = each(10..200)
   expect worker.stock([1; 5]) == 5
   spawn_all(edit worker, [1; 4])
-  worker.spawn(Chain {}, Held { task: 1 }, depth)
+  worker.spawn(Chain {}, Held { task: 1 }, parent_depth)
   expect worker.report == Report { run_inline: 1 }
   Backlog<Int>.draw(edit loot)
-  worker.spawn(Chain {}, Held { task: 1 }, depth)
+  worker.spawn(Chain {}, Held { task: 1 }, parent_depth)
   expect worker.report == Report { run_inline: 1 } and worker.stock([1]) == 0
 }
 

@@ -2,7 +2,7 @@
 //
 // The deques, the backlog and the board are the real ones. Each method is one step of one worker,
 // so the claims hold however the workers interleave. A `require` says when a worker may take that
-// step, and worker.stet or conduct.stet claims the same of the real workers.
+// step, and worker/ or conduct.stet claims the same of the real workers.
 
 import ../backlog { LockedBacklog }
 import ../board { LockedBoard, Report }

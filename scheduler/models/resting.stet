@@ -2,7 +2,7 @@
 //
 // Each type is one worker's watch on one real deque, backlog or board. Its methods are the steps of
 // that worker and of any number of others, in any order. A change and its announcement are separate
-// steps, and `unannounced` counts the changes in between. worker.stet and conduct.stet claim that
+// steps, and `unannounced` counts the changes in between. worker/ and conduct.stet claim that
 // each of those is announced, and that a worker counts the news, then looks, and only then rests.
 
 import ../backlog { LockedBacklog }

@@ -1,25 +1,44 @@
 // Keeping a long chain of tasks off the stack.
+//
+// A chain is made of *links*, each of which spawns the next and perhaps some side tasks. If the
+// deque stays full, every link runs on the spot, inside its parent, until the stack runs out. The
+// stack only unwinds once a link gets to wait somewhere, and nothing says which child is one.
+// So when the deque refuses a child whose depth would be over `Tuning.nesting`:
+//
+// 1. The child goes to the backlog. While that has room, this is all that happens, and nothing
+//    nests any deeper.
+// 2. If the backlog is full too, the child has to run on the spot. But the worker then makes room
+//    in the deque just before one of that task's own children, in the hope that it's the link. Each
+//    generation tries the next child in turn, so a *round* of `Tuning.turns` generations tries them
+//    all. If room were made for every child, the link would be run to make way for its younger
+//    siblings.
+// 3. A round may not help, as when those siblings push the link out of the deque again. The chain
+//    then stays on the stack, and the worker only tries again now and then.
 
 part of worker
+
+// A generation that tries for room takes about three times the stack of one that doesn't. So only
+// the first of every this many rounds does, and a chain that can't be helped gets much further.
+const rounds_per_try = 8
 
 // A task that's run to make room is on top of a chain that it doesn't descend from. Without a limit
 // to those, the stack could grow far deeper than the job has generations.
 const most_runs_for_room = 8
 
-// Finds a child a place to wait, or runs it by `run_deep`, or else gives it back to be run. `depth`
-// is the parent's.
-fn Worker.place(edit self, job: J, take held: Held<J.Task>, depth: Size) -> Held<J.Task>? {
+// Finds a child a place to wait, or runs it by `run_deep`, or else gives it back to be run.
+//
+// Careful: this is on the stack for each generation that tries for room. Splitting it, even with
+// `inline`, made its frame larger.
+fn Worker.place(edit self, job: J, take held: Held<J.Task>, parent_depth: Size) -> Held<J.Task>? {
   refused = try @offer(held)
-  if depth < @tuning.nesting { return refused }
+  if parent_depth < @tuning.nesting { return refused }
 
-  // Deep in a chain, any child may be the next link, so none of them runs on the spot while the
-  // backlog has room.
   child = try @shelve(refused)
-  if not @should_make_room(depth + 1) { return child }
+  if not @should_make_room(parent_depth + 1) { return child }
   @report.run_inline += 1
 
   // allow(may-not-terminate): as in `run`.
-  @run_deep(job, child, depth + 1)
+  @run_deep(job, child, parent_depth + 1)
   none
 }
 
@@ -36,17 +55,12 @@ fn Worker.shelve(self, take held: Held<J.Task>) -> Held<J.Task>? {
   none
 }
 
-// `run_deep` takes about three times the stack that `run` does. So if a round of turns hasn't
-// helped, the worker skips seven before it tries again.
 inline fn Worker.should_make_room(self, depth: Size) -> Bool {
-  (depth - @tuning.nesting - 1) / @tuning.turns % 8 == 0
+  round = (depth - @tuning.nesting - 1) / @tuning.turns
+  round % rounds_per_try == 0
 }
 
-// Runs a task, and makes room for one of its children.
-//
-// While the backlog is full, a chain only leaves the stack if its next link finds room in the
-// deque, and nothing says which child that is. So each generation tries the next child in turn. If
-// room were made for them all, the link would be run to make way for its younger siblings.
+// This is `run`, but it also makes room for the child whose turn it is.
 inline fn Worker.run_deep(edit self, job: J, take held: Held<J.Task>, depth: Size) {
   Held { task } = take held
   turns = @tuning.turns

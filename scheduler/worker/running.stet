@@ -1,5 +1,8 @@
 // Running a task, and spawning its children. A child waits in the deque if there's room, and
-// otherwise runs on the spot. deep_chains.stet takes over once that has gone on for too long.
+// otherwise runs on the spot.
+//
+// A task's depth is how many generations in a row have run on the spot, counting itself. So it's 0
+// for one that has waited anywhere. deep_chains.stet takes over where that would pass the limit.
 
 part of worker
 
@@ -10,7 +13,6 @@ internal inline fn Worker.run_outermost(edit self, job: J, take held: Held<J.Tas
   job.run(@index, task, child => @spawn(job, Held { task: child }, 0))
 }
 
-// `depth` is how many generations in a row have run on the spot, counting this task.
 internal fn Worker.run(edit self, job: J, take held: Held<J.Task>, depth: Size) {
   Held { task } = take held
 
@@ -18,22 +20,21 @@ internal fn Worker.run(edit self, job: J, take held: Held<J.Task>, depth: Size) 
   job.run(@index, task, child => @spawn(job, Held { task: child }, depth))
 }
 
-// `depth` is the parent's.
-//
 // Careful: this is inlined wherever a job spawns, so what it needs is on the stack for every
-// generation of a chain. That's why all but the simplest case is left to `place`.
-internal inline fn Worker.spawn(edit self, job: J, take held: Held<J.Task>, depth: Size) {
-  child = if depth < @tuning.nesting and @is_still_full() {
+// generation of a chain. That's why all but the simplest case is left to `place`, in
+// deep_chains.stet.
+internal inline fn Worker.spawn(edit self, job: J, take held: Held<J.Task>, parent_depth: Size) {
+  child = if parent_depth < @tuning.nesting and @is_still_full() {
     held
   } else {
     // allow(may-not-terminate): as in `run`.
-    @place(job, held, depth) else return
+    @place(job, held, parent_depth) else return
   }
 
   @report.run_inline += 1
 
   // allow(may-not-terminate): as in `run`.
-  @run(job, child, depth + 1)
+  @run(job, child, parent_depth + 1)
 }
 
 // Puts a task in the deque, or gives it back if that's full.
