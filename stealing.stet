@@ -12,6 +12,7 @@ pub module
 import cores
 import tasks
 import ./scheduler/backlog { Backlog, LockedBacklog }
+import ./scheduler/bell { Bell }
 import ./scheduler/board { Board, LockedBoard }
 import ./scheduler/deques { Deques, LockedDeque }
 import ./scheduler/job
@@ -88,7 +89,7 @@ pub fn with_pool<D: Driver>(options: Options, driver: D) -> D.Result uses tasks 
 }
 
 fn with_tuned_pool<D: Driver>(options: Options, tuning: Tuning, driver: D) -> D.Result {
-  bell = tasks.Notify.new()
+  bell = Bell.new()
   with Deques = new_deques<D.Job>(options),
       Backlog = LockedBacklog<TaskOf<D.Job>>.new(options.backlog),
       Board = LockedBoard<D.Job>.new() {
@@ -166,7 +167,7 @@ type ShareOf<J: SweepJob> = J.Share
 
 // This is `with_pool` for a driver that sweeps.
 pub fn with_sweeping_pool<D: SweepDriver>(options: Options, driver: D) -> D.Result uses tasks {
-  bell = tasks.Notify.new()
+  bell = Bell.new()
   with Deques = new_deques<D.Job>(options),
       Backlog = LockedBacklog<TaskOf<D.Job>>.new(options.backlog),
       Board = LockedBoard<D.Job>.new(),

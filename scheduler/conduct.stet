@@ -6,6 +6,7 @@
 // Nothing here is ever run.
 
 import ./backlog { Backlog }
+import ./bell { Bell, has_announced_news }
 import ./board { Board, Report }
 import ./deques { Deques }
 import ./job { Job }
@@ -73,7 +74,7 @@ pub fn lead(edit leader: Worker<AnyJob>, job: Frozen<AnyJob>, roots: [Int]) -> R
 
   // It wakes the helpers before it runs anything itself.
   claim before Worker.hand_out(_, _, _) {
-    after Board<AnyJob>.open(_) returned _ { Worker<AnyJob>.announce(signal: :news) called }
+    after Board<AnyJob>.open(_) returned _ { has_announced_news() }
   }
 
   // It only rests when it has searched in vain and left others at work, since it counted the news.
@@ -232,7 +233,7 @@ spec fn has_run_pieces() -> Bool {
 spec fn has_searched() -> Bool { Worker<AnyJob>.find_task returned none }
 
 spec fn has_announced_finishes() -> Bool {
-  after Board<AnyJob>.leave(_) returned some(_) { Worker<AnyJob>.announce(signal: :finish) called }
+  after Board<AnyJob>.leave(_) returned some(_) { Bell.announce(signal: :finish) called }
 }
 
 spec fn count_given() -> Int {

@@ -7,13 +7,12 @@
 // Careful: a share may be large, so the walk mustn't recurse. With a few shares on the stack for
 // each level of the tree, a sweep of some dozens of pieces would use it up.
 
-import tasks
+import ./bell { Bell, has_announced_news }
 import ./board { Report }
 import ./job { SweepJob }
 import ./ledger { Ledger }
 import ./pieces { Count, Level, Plan, Span, most_halvings }
 import ./places { Places }
-import ./signals { Signal }
 import ./stretches { Stretches }
 
 // A worker gathers this many results before it takes the lock on the driver's list.
@@ -22,7 +21,7 @@ const results_per_store = 1024
 pub type Sweeper<J: SweepJob> {
   pub readonly index: Int,
   pool_size: Int,
-  bell: tasks.Notify,
+  bell: Bell,
   report: Report = Report {},
 
   // The runs above the one that the walk is at, outermost first. For each whose cut the walk has
@@ -35,7 +34,7 @@ pub type Sweeper<J: SweepJob> {
   first_gathered: Count = 0,
 } where 0 <= index < pool_size
 
-pub fn Sweeper.new(index: Int, pool_size: Int, bell: tasks.Notify) -> Sweeper<J> {
+pub fn Sweeper.new(index: Int, pool_size: Int, bell: Bell) -> Sweeper<J> {
   var path = List<Span>(), earlier_totals = List<J.Share?>(), gathered = List<J.Result>()
   path.reserve(most_halvings)
   earlier_totals.reserve(most_halvings)
@@ -207,7 +206,7 @@ fn Sweeper.steal(edit self) -> Count? {
       and rest.end == loot.end
   }
 
-  claim after Stretches.assign(_, _) returned :awaited { Sweeper.wake_thieves called }
+  claim after Stretches.assign(_, _) returned :awaited { has_announced_news() }
 
   for offset in 1..@pool_size {
     invariant every other in 0..@pool_size {
@@ -219,18 +218,13 @@ fn Sweeper.steal(edit self) -> Count? {
     loot = Stretches.steal_half((@index + offset) % @pool_size)
     if loot.size() == 0 { continue }
     rest = Span { ..loot, start: loot.start + 1 }
-    if rest.size() > 0 and Stretches.assign(@index, rest) is :awaited { @wake_thieves() }
+    if rest.size() > 0 { @bell.wake_thieves(Stretches.assign(@index, rest)) }
     @report.stolen += 1
     @report.moved += rest.size()
     return loot.start
   }
 
   none
-}
-
-fn Sweeper.wake_thieves(self) {
-  Signal.news.raise()
-  @bell.wake_all()
 }
 
 spec fn count_assigned() -> Int { Stretches.assign.calls.sum(call => call.args.pieces.size()) }

@@ -3,6 +3,7 @@
 import ../fixtures/lopsided { Lopsided }
 import ./job { Job }
 import ./ledger { LockedLedger }
+import ./signals { Signal }
 import ./stretches { LockedStretch }
 
 const workers = 3
@@ -20,7 +21,7 @@ with Stretches = List.filled_by(workers, _ => LockedStretch.new()),
   Places = Counted {}
 
 fn new_sweeper(index: Int) -> Sweeper<Lopsided> {
-  Sweeper<Lopsided>.new(index, workers, tasks.Notify.new())
+  Sweeper<Lopsided>.new(index, workers, Bell.new())
 }
 
 test "pieces are dealt evenly, and in order" {
@@ -100,7 +101,7 @@ test "a worker has the stack for large shares, anywhere in a sweep of any length
 ) with Ledger = LockedLedger<Bulk>.new(1) {
   count = max(Int.max_value() >> doublings, size)
   start = Int(position >> 1) % (count - size + 1)
-  var sweeper = Sweeper<Bulky>.new(0, 1, tasks.Notify.new())
+  var sweeper = Sweeper<Bulky>.new(0, 1, Bell.new())
   Ledger<Bulk>.begin(Plan.new(count, 1))
   _ = Stretches.assign(0, Span { start, end: start + size })
   expect sweeper.run_pieces(Bulky {}) == Report { popped: size }

@@ -3,7 +3,7 @@
 // A sweep is a batch with no tasks in the deques. So it's opened, joined and finished as any other
 // is, and each worker that joins it works out pieces until it finds none.
 
-import tasks
+import ./bell { Bell }
 import ./board { Report }
 import ./job { SweepJob }
 import ./ledger { Ledger }
@@ -23,7 +23,7 @@ pub data Swept<Share: Plain> {
 
 pub type Member<J: SweepJob> { worker: Worker<J>, sweeper: Sweeper<J> }
 
-pub fn Member.new(index: Int, pool_size: Int, capacity: Capacity, bell: tasks.Notify) -> Member<J> {
+pub fn Member.new(index: Int, pool_size: Int, capacity: Capacity, bell: Bell) -> Member<J> {
   Member {
     worker: Worker<J>.new(index, pool_size, capacity, Tuning {}, bell),
     sweeper: Sweeper<J>.new(index, pool_size, bell),

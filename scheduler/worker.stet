@@ -3,10 +3,10 @@
 part worker/batches, worker/resting, worker/finding, worker/running, worker/deep_chains
 
 import random
-import tasks
 import ./backlog { Backlog }
+import ./bell { Bell, has_announced_news }
 import ./board { Board, Report }
-import ./deques { Deques, Stored }
+import ./deques { Deques }
 import ./job { Job }
 import ./ring { Capacity, Ring }
 import ./signals { Signal }
@@ -45,7 +45,7 @@ pub type Worker<J: Job> {
   pub readonly tuning: Tuning,
   loot: Ring<J.Task>,
   victims: random.Rng,
-  bell: tasks.Notify,  // Resting workers wait on this for a signal.
+  bell: Bell,
   report: Report = Report {},
 
   // Whether the deque has refused a task since the worker's last pop, and the count of
@@ -66,7 +66,7 @@ pub fn Worker.new(
   pool_size: Int,
   capacity: Capacity,
   tuning: Tuning,
-  bell: tasks.Notify,
+  bell: Bell,
 ) -> Worker<J> {
   // It begins as the models' workers do.
   claim not result.was_full and result.drained_stock == 0

@@ -32,7 +32,7 @@ Fork is Job {
 }
 
 fn new_worker(index: Int, tuning: Tuning = Tuning {}) -> Worker<Chain> {
-  Worker<Chain>.new(index, 2, 4, tuning, tasks.Notify.new())
+  Worker<Chain>.new(index, 2, 4, tuning, Bell.new())
 }
 
 fn release(take held: Held<Int>) -> Int {
@@ -63,7 +63,7 @@ test "a task runs on the spot only until a theft or a pop has made room" {
 
 test "a worker with a full deque hears of a theft, whatever the capacity" {
   capacity = each(1..=7)
-  bell = tasks.Notify.new()
+  bell = Bell.new()
   var owner = Worker<Chain>.new(0, 2, capacity, Tuning {}, bell)
   var thief = Worker<Chain>.new(1, 2, capacity, Tuning {}, bell)
   with Deques = List.filled_by(2, _ => LockedDeque<Int>.new(capacity)) {
@@ -139,7 +139,7 @@ test "if the backlog is full, a chain stops nesting once the newest waiting task
 
 test "a task that's run to make room doesn't run the older half for the same reason" {
   // The first that's run overflows the deque again, and so does its second child.
-  var worker = Worker<Fork>.new(0, 2, 4, Tuning { nesting: 0, turns: 1 }, tasks.Notify.new())
+  var worker = Worker<Fork>.new(0, 2, 4, Tuning { nesting: 0, turns: 1 }, Bell.new())
   expect worker.stock([1; 5]) == 5
   for task in [9, 1, 1, 3] { worker.spawn_root(Fork {}, task) }
   worker.make_room(Fork {})
@@ -186,7 +186,7 @@ test "a worker that draws on the backlog wakes a thief that had found its deque 
 
 test "a worker never overlooks a task that's stocked just as it finds the backlog empty" {
   Signal.stock.raise()
-  bell = tasks.Notify.new()
+  bell = Bell.new()
   before = new_worker(0).count_news()
   simulate(only: [], () => cores.each(2, index => {
     var worker = Worker<Chain>.new(index, 2, 4, Tuning {}, bell)

@@ -14,7 +14,7 @@ pub fn Worker.lead(
   dealt = @deal(roots)
   stocked = @stock(roots[dealt..])
   Board<J>.open(job)
-  @announce(:news)
+  @bell.announce(:news)
   var seen = @count_news()
   @hand_out(job.value, roots[dealt + stocked..])
 
@@ -93,13 +93,22 @@ fn Worker.stock(self, tasks: [J.Task]) -> Size {
   count
 }
 
+fn Worker.announce_stock(self) {
+  // A worker that it wakes has to see the new count, or it would skip the backlog.
+  claim has_announced_news()
+  claim before Bell.announce(_, _) { Signal.raise(:stock) returned _ }
+
+  Signal.stock.raise()
+  @bell.announce(:news)
+}
+
 // Tells the helpers that there will be no more batches.
 pub fn Worker.dismiss_helpers(self) {
   claim Board<J>.close called
-  claim after Board<J>.close() returned _ { Worker<J>.announce(signal: :news) called }
+  claim after Board<J>.close() returned _ { has_announced_news() }
 
   Board<J>.close()
-  @announce(:news)
+  @bell.announce(:news)
 }
 
 // Helps with each batch, until the pool is closed or the thread is canceled. It has no tasks when
@@ -121,7 +130,7 @@ pub fn Worker.help(edit self, run_pieces: fn(J) -> Report = no_pieces) {
       :closed => return
     }
 
-    if has_joined and Board<J>.leave(@take_report()) is not none { @announce(:finish) }
+    if has_joined and Board<J>.leave(@take_report()) is not none { @bell.announce(:finish) }
     if not @rest(seen) { return }
   }
 }

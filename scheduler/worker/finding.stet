@@ -76,7 +76,7 @@ fn Worker.draw(edit self) -> Bool {
     owner == old @index and any Backlog<J.Task>.draw(drawn) returned _ { identical(drawn, loot) }
   }
 
-  claim after Deques<J.Task>.unload(_, _) returned :awaited { has_announced<J>() }
+  claim after Deques<J.Task>.unload(_, _) returned :awaited { has_announced_news() }
 
   if @has_drained_backlog() { return false }
   stock = Signal.stock.count()
@@ -86,7 +86,7 @@ fn Worker.draw(edit self) -> Bool {
     return false
   }
 
-  @wake_thieves(Deques<J.Task>.unload(@index, edit @loot))
+  @bell.wake_thieves(Deques<J.Task>.unload(@index, edit @loot))
   true
 }
 
@@ -130,7 +130,7 @@ fn Worker.steal(edit self) -> Held<J.Task>? {
       }
   }
 
-  claim after Deques<J.Task>.unload(_, _) returned :awaited { has_announced<J>() }
+  claim after Deques<J.Task>.unload(_, _) returned :awaited { has_announced_news() }
 
   // If it got as much as a full deque gives, it tells the victim that there may be room.
   claim after Deques<J.Task>.steal_half(_, taken) returned _ {
@@ -152,7 +152,7 @@ fn Worker.steal(edit self) -> Held<J.Task>? {
     task = @loot.pop() else continue
     if @loot.size > 0 {
       @report.moved += @loot.size
-      @wake_thieves(Deques<J.Task>.unload(@index, edit @loot))
+      @bell.wake_thieves(Deques<J.Task>.unload(@index, edit @loot))
     }
 
     return Held { task }

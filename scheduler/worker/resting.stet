@@ -1,4 +1,4 @@
-// Resting while there's nothing to do, and waking the others when there is.
+// Resting while there's nothing to do, until the bell brings news.
 
 part of worker
 
@@ -8,7 +8,7 @@ fn Worker.rest(self, seen: Int) -> Bool {
   claim Worker.has_news called
   claim before Worker<J>.has_news(_, given) { given == seen }
 
-  @bell.wait_until(forever, () => @has_news(seen))
+  @bell.wait_until(() => @has_news(seen))
 }
 
 fn Worker.has_news(self, seen: Int) -> Bool {
@@ -29,29 +29,3 @@ fn Worker.count_news(self) -> Int {
   news = Signal.news.count()
   if @index == 0 { news +% Signal.finish.count() } else { news }
 }
-
-fn Worker.announce(self, signal: Signal) {
-  claim Signal.raise(signal) called
-  claim after Signal.raise(_) returned _ { Worker.ring_bell called }
-
-  signal.raise()
-  @ring_bell()
-}
-
-// A claim can't name `wake_all` itself.
-fn Worker.ring_bell(self) { @bell.wake_all() }
-
-fn Worker.announce_stock(self) {
-  // A worker that it wakes has to see the new count, or it would skip the backlog.
-  claim Worker<J>.announce(signal: :news) called
-  claim before Worker.announce(_, _) { Signal.raise(:stock) returned _ }
-
-  Signal.stock.raise()
-  @announce(:news)
-}
-
-fn Worker.wake_thieves(self, stored: Stored) {
-  if stored is :awaited { @announce(:news) }
-}
-
-spec fn has_announced<J: Job>() -> Bool { Worker<J>.announce(signal: :news) called }

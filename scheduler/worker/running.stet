@@ -65,7 +65,7 @@ inline fn Worker.is_still_full(self) -> Bool {
 
 // Returns false if the deque is full.
 fn Worker.push(edit self, task: J.Task) -> Bool {
-  claim after Deques<J.Task>.push(_, _) returned some(:awaited) { has_announced<J>() }
+  claim after Deques<J.Task>.push(_, _) returned some(:awaited) { has_announced_news() }
 
   // What it remembers is a refusal, and a count from before that.
   claim @was_full == Deques<J.Task>.push returned none
@@ -76,6 +76,6 @@ fn Worker.push(edit self, task: J.Task) -> Bool {
   if @was_full { @seen_room = Signal.room.count() }
   stored = Deques<J.Task>.push(@index, task)
   @was_full = stored is none
-  if stored is some(how) { @wake_thieves(how) }
+  if stored is some(how) { @bell.wake_thieves(how) }
   not @was_full
 }
