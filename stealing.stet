@@ -22,7 +22,7 @@ import ./scheduler/places { LockedPlaces, Places }
 import ./scheduler/ring
 import ./scheduler/stretches { LockedStretch, Stretches }
 import ./scheduler/sweeper { Sweeper }
-import ./scheduler/sweeping { Desk, Member, MemberSlot }
+import ./scheduler/sweeping { Desk, LeaderSlot, SweepingWorker }
 import ./scheduler/worker { Tuning, Worker }
 
 // Tasks only move by way of the functions whose claims account for them.
@@ -89,13 +89,11 @@ pub fn with_pool<D: Driver>(options: Options, driver: D) -> D.Result uses tasks 
 }
 
 fn with_tuned_pool<D: Driver>(options: Options, tuning: Tuning, driver: D) -> D.Result {
-  bell = Bell.new()
-  with Deques = new_deques<D.Job>(options),
-      Backlog = LockedBacklog<TaskOf<D.Job>>.new(options.backlog),
-      Board = LockedBoard<D.Job>.new() {
+  common = Common<D.Job>.new(options)
+  with Deques = take common.deques, Backlog = take common.backlog, Board = take common.board {
     run_threads(
       options.workers,
-      index => Worker<D.Job>.new(index, options.workers, options.capacity, tuning, bell),
+      index => Worker<D.Job>.new(index, options.workers, options.capacity, tuning, common.bell),
       (take worker) => worker.help(),
       (take worker) => {
         outcome = driver.drive((job, roots) => worker.lead(job, roots))
@@ -167,18 +165,18 @@ type ShareOf<J: SweepJob> = J.Share
 
 // This is `with_pool` for a driver that sweeps.
 pub fn with_sweeping_pool<D: SweepDriver>(options: Options, driver: D) -> D.Result uses tasks {
-  bell = Bell.new()
-  with Deques = new_deques<D.Job>(options),
-      Backlog = LockedBacklog<TaskOf<D.Job>>.new(options.backlog),
-      Board = LockedBoard<D.Job>.new(),
+  common = Common<D.Job>.new(options)
+  with Deques = take common.deques,
+      Backlog = take common.backlog,
+      Board = take common.board,
       Stretches = List.filled_by(options.workers, _ => LockedStretch.new()),
       Ledger = LockedLedger<ShareOf<D.Job>>.new(options.workers),
       Places = LockedPlaces<ResultOf<D.Job>>.new() {
     run_threads(
       options.workers,
-      index => Member<D.Job>.new(index, options.workers, options.capacity, bell),
-      (take member) => member.help(),
-      (take member) => with Desk = MemberSlot<D.Job> { member } {
+      index => SweepingWorker<D.Job>.new(index, options.workers, options.capacity, common.bell),
+      (take helper) => helper.help(),
+      (take leader) => with Desk = LeaderSlot<D.Job> { leader } {
         outcome = driver.drive(sweeping.run_batch, sweeping.sweep, sweeping.sweep_into)
         sweeping.dismiss_helpers<D.Job>()
         outcome
@@ -187,8 +185,22 @@ pub fn with_sweeping_pool<D: SweepDriver>(options: Options, driver: D) -> D.Resu
   }
 }
 
-fn new_deques<J: Job>(options: Options) -> List<LockedDeque<J.Task>> {
-  List.filled_by(options.workers, _ => LockedDeque<J.Task>.new(options.capacity))
+// What the threads share in either kind of pool. Each kind has to provide these itself, since a
+// `with` in a helper wouldn't reach the closures that it was passed.
+type Common<J: Job> {
+  bell: Bell,
+  deques: List<LockedDeque<J.Task>>,
+  backlog: LockedBacklog<J.Task>,
+  board: LockedBoard<J>,
+}
+
+fn Common.new(options: Options) -> Common<J> {
+  Common {
+    bell: Bell.new(),
+    deques: List.filled_by(options.workers, _ => LockedDeque<J.Task>.new(options.capacity)),
+    backlog: LockedBacklog<J.Task>.new(options.backlog),
+    board: LockedBoard<J>.new(),
+  }
 }
 
 // Sets up each thread, and has all but the first help. That one leads, once they're all ready.

@@ -21,18 +21,23 @@ pub data Swept<Share: Plain> {
   piece_size: Int = 1,
 }
 
-pub type Member<J: SweepJob> { worker: Worker<J>, sweeper: Sweeper<J> }
+pub type SweepingWorker<J: SweepJob> { worker: Worker<J>, sweeper: Sweeper<J> }
 
-pub fn Member.new(index: Int, pool_size: Int, capacity: Capacity, bell: Bell) -> Member<J> {
-  Member {
+pub fn SweepingWorker.new(
+  index: Int,
+  pool_size: Int,
+  capacity: Capacity,
+  bell: Bell,
+) -> SweepingWorker<J> {
+  SweepingWorker {
     worker: Worker<J>.new(index, pool_size, capacity, Tuning {}, bell),
     sweeper: Sweeper<J>.new(index, pool_size, bell),
   }
 }
 
-pub fn Member.help(take self) { @worker.help(job => @sweeper.run_pieces(job)) }
+pub fn SweepingWorker.help(take self) { @worker.help(job => @sweeper.run_pieces(job)) }
 
-fn Member.sweep(edit self, job: Frozen<J>, plan: Plan) -> Swept<J.Share> {
+fn SweepingWorker.sweep(edit self, job: Frozen<J>, plan: Plan) -> Swept<J.Share> {
   claim result.piece_size == plan.piece_size
 
   piece_size = plan.piece_size
@@ -73,18 +78,18 @@ pub fn dismiss_helpers<J: SweepJob>() {
 // The leader waits here between the driver's calls. The driver is given several functions, and they
 // couldn't all edit one variable.
 pub port Desk<J: SweepJob> {
-  put(take leader: Member<J>)
-  remove() -> Member<J>?
+  put(take leader: SweepingWorker<J>)
+  remove() -> SweepingWorker<J>?
 }
 
-pub data MemberSlot<J: SweepJob> { member: Member<J>? }
+pub data LeaderSlot<J: SweepJob> { leader: SweepingWorker<J>? }
 
-pub MemberSlot<J> is Desk<J> {
-  fn put(edit self, take leader: Member<J>) { @member = leader }
-  fn remove(edit self) -> Member<J>? { @member.take() }
+pub LeaderSlot<J> is Desk<J> {
+  fn put(edit self, take leader: SweepingWorker<J>) { @leader = leader }
+  fn remove(edit self) -> SweepingWorker<J>? { @leader.take() }
 }
 
-fn with_leader<J: SweepJob, R: Owned>(call: fn(edit Member<J>) -> R) -> R {
+fn with_leader<J: SweepJob, R: Owned>(call: fn(edit SweepingWorker<J>) -> R) -> R {
   var leader = Desk<J>.remove() else panic("a batch began before the last one had finished")
   outcome = call(edit leader)
   Desk<J>.put(leader)
