@@ -77,39 +77,55 @@ pub fn Sweeper.run_pieces(edit self, job: J) -> Report {
 fn Sweeper.walk(edit self, job: J, plan: Plan, first: Count) -> J.Share? {
   var run = plan.pieces(), piece = first
   loop {
-    while run.size() > 1 {
-      @path.push(run)
-      (earlier, later) = run.halves()
-      run = if earlier.has(piece) { earlier } else { later }
-    }
-
+    @descend(run, piece)
     var total = some(@total_piece(job, plan.items_of(piece), plan.keeps_results))
 
     // The next piece stays within the thieves' reach until this one has ended.
-    next = @pop()
+    has_next = @pop() is not none
+    run = @climb(job, first, piece, has_next, edit total) else return total
 
-    // It climbs until it can cross a cut to that piece.
-    loop {
-      whole = @path.last() else return total
-      (earlier, later) = whole.halves()
-      if next is some(following) and run == earlier {
-        @earlier_totals.push(total)
-        run = later
-        piece = following
-        break
-      }
+    // It crosses the cut to the next piece, and sets aside the total of what came before.
+    @earlier_totals.push(total)
+    piece = run.start
+  }
+}
 
-      _ = @path.pop()
-      (level, cut) = (@path.size, later.start)
-      total = if run == earlier {
-        join(job, level, cut, total, none)
-      } else if first < cut {
-        join(job, level, cut, @earlier_totals.pop() else panic("a walk lost a subtotal"), total)
-      } else {
-        join(job, level, cut, none, total)
-      }
+// Extends the path from `top` down to one of its pieces.
+inline fn Sweeper.descend(edit self, top: Span, piece: Count) {
+  var run = top
+  while run.size() > 1 {
+    @path.push(run)
+    (earlier, later) = run.halves()
+    run = if earlier.has(piece) { earlier } else { later }
+  }
+}
 
-      run = whole
+// Goes back up the path, and makes `total` that of each run that it leaves. The walk has covered
+// the pieces from `first` to `last`. If it has another, this stops at the cut just before that
+// piece, and returns the part that begins there.
+inline fn Sweeper.climb(
+  edit self,
+  job: J,
+  first: Count,
+  last: Count,
+  has_next: Bool,
+  edit total: J.Share?,
+) -> Span? {
+  loop {
+    (_, later) = (try @path.last()).halves()
+    cut = later.start
+    if has_next and last < cut { return later }
+    _ = @path.pop()
+    level = @path.size
+    total = if last < cut {
+      // The walk ended before the cut, so the later part is another's.
+      join(job, level, cut, total, none)
+    } else if first < cut {
+      // It began before the cut and has passed it, so it set the earlier total aside as it crossed.
+      join(job, level, cut, @earlier_totals.pop() else panic("a walk lost a subtotal"), total)
+    } else {
+      // It began after the cut, so the earlier part is another's.
+      join(job, level, cut, none, total)
     }
   }
 }
