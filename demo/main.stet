@@ -44,13 +44,15 @@ fn main() -> u8 {
 
 // Returns the exit code.
 fn report_differences(steps: [Step]) -> u8 {
-  if steps.find_where(step => not step.is_verified) is some(i) {
+  require steps.all(step => step.forces != :unchecked and step.energy?.verdict != :unchecked)
+
+  if steps.find_where(step => step.forces == :different) is some(i) {
     Log.line("the forces of step {i + 1} differ from a single thread's")
     return 1
   }
 
   Console.print("Every force matches a single thread's, bit for bit.")
-  if steps.find_where(step => step.energy?.is_verified == false) is some(i) {
+  if steps.find_where(step => step.energy?.verdict == :different) is some(i) {
     Log.line("the energy of step {i + 1} differs from a single thread's")
     return 1
   }

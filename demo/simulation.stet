@@ -13,7 +13,7 @@ const time_step: F32 = 0.05
 // There's a part of the tree for each worker, up to this many. Every walk has to step through them.
 const most_parts = 16
 
-// What the tasks read. They have `tree` while they work out the forces, and otherwise `stars`.
+// What the tasks read. It only has `stars` or `tree` during a batch that needs them, as World says.
 type Field { stars: List<Star> = [], order: Order = Order.new(), tree: List<Part> = [] }
 
 type Chore = build(Size) | pull(Groups)
@@ -131,33 +131,6 @@ fn Sky.exchange_part(edit self, number: Size, take part: Part) -> Part {
   replace(edit @tree[number], part)
 }
 
-// Takes a step on this thread alone, and returns the pulls. It has its own stars, order and tree,
-// so nothing that the workers get wrong can reach it.
-fn step_alone(edit stars: List<Star>) -> List<GroupPulls> {
-  var order = Order.new(), parts = tree.parts_for(stars.size, 1)
-  order.sort(stars, Bounds.around(stars))
-  parts[0].rebuild(stars, order)
-  tree.join(edit parts)
-
-  groups = List.filled_by(parts[0].group_count(), number => parts[0].group(number))
-  pulls = groups.map(group => pull_on_group(parts, group))
-  for place, edit star in stars {
-    star = groups[place / group_size][place % group_size]
-    move(edit star, pulls[place / group_size][place % group_size])
-  }
-
-  pulls
-}
-
-fn have_same_bits(a: [GroupPulls], b: [GroupPulls]) -> Bool {
-  a.flat_map(group => group.map(bits_of)) == b.flat_map(group => group.map(bits_of))
-}
-
-fn bits_of(pull: Pull) -> [u32; 4] {
-  a = pull.acceleration
-  [a.x.bits(), a.y.bits(), a.z.bits(), pull.interactions]
-}
-
 pub data Simulation {
   stars: List<Star>,
   steps: Size,
@@ -166,7 +139,14 @@ pub data Simulation {
   sweeps_energy: Bool = false,
 }
 
-pub data Energy { kinetic: F64, is_verified: Bool }
+// How something compares with a run on one thread.
+pub type Verdict = unchecked | same | different
+
+fn Verdict.of(is_same: Bool) -> Verdict {
+  if is_same { :same } else { :different }
+}
+
+pub data Energy { kinetic: F64, verdict: Verdict = :unchecked }
 
 pub data Step {
   report: Report,
@@ -174,8 +154,8 @@ pub data Step {
   busy: Duration,            // the time that all threads together spent on forces and moves
   batch_time: Duration,
   total_time: Duration,  // the batch of forces, and building the tree
-  is_verified: Bool,
-  energy: Energy?,  // after the step's move
+  forces: Verdict = :unchecked,
+  energy: Energy? = none,  // after the step's move
 }
 
 pub data Outcome { stars: List<Star>, steps: List<Step> }
@@ -207,69 +187,94 @@ Stepper is SweepDriver {
     sweep: Sweep<Field>,
     _sweep_into: SweepInto<Field>,
   ) -> Outcome {
-    var field = Frozen.of(Field {}), sky = Results.exchange(Sky {}), steps = List<Step>()
-    var alone = if @verifies { copy sky.stars } else { [] }
-    builds = List.filled_by(sky.tree.size, number => Chore.build(number))
-    pulls = List.filled_by(sky.tree.size, part => {
-      Chore.pull(Groups { part, start: 0, end: sky.tree[part].group_count() })
-    })
-
+    var world = World.new(Results.exchange(Sky {})), steps = List<Step>()
+    var alone = if @verifies { copy world.sky.stars } else { [] }
     for _ in 0..@steps {
-      started = Clock.monotonic()
-      field.edit_value(value => {
-        value.order.sort(sky.stars, sky.tally.bounds)
-        swap(edit value.stars, edit sky.stars)
-      })
-
-      _ = lend(edit sky, () => run_batch(field, builds))
-      tree.join(edit sky.tree)
-
-      // The tree has the stars now, so the tasks can write over them.
-      field.edit_value(value => {
-        swap(edit value.stars, edit sky.stars)
-        swap(edit value.tree, edit sky.tree)
-      })
-
-      sky.tally = Tally {}
-      batch_started = Clock.monotonic()
-      report = lend(edit sky, () => run_batch(field, pulls))
-      ended = Clock.monotonic()
-
-      is_verified = @verifies and have_same_bits(sky.pulls, step_alone(edit alone))
-      kinetic = if @sweeps_energy {
-        some(sweep_energy(edit field, edit sky.stars, sweep))
-      } else {
-        none
-      }
-
-      steps.push(Step {
-        report,
-        interactions: (sky.tally.fewest_interactions, sky.tally.most_interactions),
-        busy: sky.tally.busy,
-        batch_time: ended - batch_started,
-        total_time: ended - started,
-        is_verified,
-        energy: kinetic.map(total => Energy {
-          kinetic: total,
-          is_verified: @verifies and total.bits() == energy.total_alone(alone).bits(),
-        }),
-      })
-
-      field.edit_value(value => swap(edit value.tree, edit sky.tree))
+      var step = world.step(run_batch)
+      if @sweeps_energy { step.energy = Energy { kinetic: world.sweep_energy(sweep) } }
+      if @verifies { step.verify(world.sky.pulls, edit alone) }
+      steps.push(step)
     }
 
-    Outcome { stars: take sky.stars, steps }
+    Outcome { stars: take world.sky.stars, steps }
   }
 }
 
-fn sweep_energy(edit field: Frozen<Field>, edit stars: List<Star>, sweep: Sweep<Field>) -> F64 {
-  field.edit_value(value => swap(edit value.stars, edit stars))
-  swept = sweep(field, field.stars.size, energy.stars_per_piece) catch refusal {
+// What the driver keeps from one step to the next.
+//
+// Between batches, `sky` has both the stars and the tree. Tasks can only read `field`, so each
+// batch borrows one of the two for that, and gives it back when it's over. Nothing is copied.
+//
+// | Batch          | Reads in `field` | Writes to `sky` |
+// | `build_tree`   | the stars        | the tree        |
+// | `move_stars`   | the tree         | the stars       |
+// | `sweep_energy` | the stars        | nothing         |
+type World {
+  sky: Sky,
+  field: Frozen<Field>,
+
+  // Each batch's first tasks, which are one for each part of the tree.
+  builds: List<Chore>,
+  pulls: List<Chore>,
+}
+
+fn World.new(take sky: Sky) -> World {
+  builds = List.filled_by(sky.tree.size, number => Chore.build(number))
+  pulls = List.filled_by(sky.tree.size, part => {
+    Chore.pull(Groups { part, start: 0, end: sky.tree[part].group_count() })
+  })
+
+  World { sky, field: Frozen.of(Field {}), builds, pulls }
+}
+
+fn World.step(edit self, run_batch: RunBatch<Field>) -> Step {
+  started = Clock.monotonic()
+  @build_tree(run_batch)
+  built = Clock.monotonic()
+  report = @move_stars(run_batch)
+  ended = Clock.monotonic()
+  Step {
+    report,
+    interactions: (@sky.tally.fewest_interactions, @sky.tally.most_interactions),
+    busy: @sky.tally.busy,
+    batch_time: ended - built,
+    total_time: ended - started,
+  }
+}
+
+fn World.build_tree(edit self, run_batch: RunBatch<Field>) {
+  @field.edit_value(field => field.order.sort(@sky.stars, @sky.tally.bounds))
+  @swap_stars()
+  _ = lend(edit @sky, () => run_batch(@field, @builds))
+  @swap_stars()
+  tree.join(edit @sky.tree)
+}
+
+// The tree has all there is to know of the stars, so the tasks can write over them.
+fn World.move_stars(edit self, run_batch: RunBatch<Field>) -> Report {
+  @sky.tally = Tally {}
+  @swap_tree()
+  report = lend(edit @sky, () => run_batch(@field, @pulls))
+  @swap_tree()
+  report
+}
+
+fn World.sweep_energy(edit self, sweep: Sweep<Field>) -> F64 {
+  @swap_stars()
+  swept = sweep(@field, @field.stars.size, energy.stars_per_piece) catch refusal {
     panic("the sweep of the stars was refused: {refusal}")
   }
 
-  field.edit_value(value => swap(edit value.stars, edit stars))
+  @swap_stars()
   swept.total else panic("a simulation has no stars")
+}
+
+fn World.swap_stars(edit self) {
+  @field.edit_value(field => swap(edit field.stars, edit @sky.stars))
+}
+
+fn World.swap_tree(edit self) {
+  @field.edit_value(field => swap(edit field.tree, edit @sky.tree))
 }
 
 // Lets the tasks of a batch write to `sky`.
@@ -278,4 +283,39 @@ fn lend(edit sky: Sky, batch: fn() -> Report) -> Report {
   report = batch()
   sky = Results.exchange(Sky {})
   report
+}
+
+// Takes the same step with the stars that are `alone`, and compares the forces and any energy.
+fn Step.verify(edit self, pulls: [GroupPulls], edit alone: List<Star>) {
+  @forces = Verdict.of(have_same_bits(pulls, step_alone(edit alone)))
+  if edit @energy is some(measured) {
+    measured.verdict = Verdict.of(measured.kinetic.bits() == energy.total_alone(alone).bits())
+  }
+}
+
+// Takes a step on this thread alone, and returns the pulls. It has its own stars, order and tree,
+// so nothing that the workers get wrong can reach it.
+fn step_alone(edit stars: List<Star>) -> List<GroupPulls> {
+  var order = Order.new(), parts = tree.parts_for(stars.size, 1)
+  order.sort(stars, Bounds.around(stars))
+  parts[0].rebuild(stars, order)
+  tree.join(edit parts)
+
+  groups = List.filled_by(parts[0].group_count(), number => parts[0].group(number))
+  pulls = groups.map(group => pull_on_group(parts, group))
+  for place, edit star in stars {
+    star = groups[place / group_size][place % group_size]
+    move(edit star, pulls[place / group_size][place % group_size])
+  }
+
+  pulls
+}
+
+fn have_same_bits(a: [GroupPulls], b: [GroupPulls]) -> Bool {
+  a.flat_map(group => group.map(bits_of)) == b.flat_map(group => group.map(bits_of))
+}
+
+fn bits_of(pull: Pull) -> [u32; 4] {
+  a = pull.acceleration
+  [a.x.bits(), a.y.bits(), a.z.bits(), pull.interactions]
 }

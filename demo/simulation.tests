@@ -43,7 +43,7 @@ test "verifying notices a force that's off by one bit" {
 
 test "verifying notices if the workers build a different tree" {
   stars = galaxies.about_to_collide(70)
-  is_wrong = each(false, true)
+  (is_wrong, verdict) = each((false, Verdict.same), (true, Verdict.different))
 
   // In a box that's too large, the stars fall into other cells.
   var bounds = Bounds.around(stars)
@@ -52,8 +52,8 @@ test "verifying notices if the workers build a different tree" {
   with Results = Sky { stars, tree: tree.parts_for(70, 3), pulls, tally: Tally { bounds } } {
     stepper = Stepper { steps: 2, verifies: true, sweeps_energy: true }
     outcome = stealing.with_sweeping_pool(Options { workers: 3 }, stepper)
-    expect outcome.steps.map(step => step.is_verified) == [not is_wrong, not is_wrong]
-    expect outcome.steps.all(step => step.energy?.is_verified == not is_wrong)
+    expect outcome.steps.map(step => step.forces) == [verdict, verdict]
+    expect outcome.steps.all(step => step.energy?.verdict == verdict)
   }
 }
 
@@ -69,6 +69,7 @@ test "the energy is half of each star's mass times its speed squared, after the 
   }
 
   expect outcome.stars == alone
+  expect outcome.steps.all(step => step.forces == :unchecked and step.energy?.verdict == :unchecked)
 }
 
 test "a planet goes around its sun in the time that Kepler gave" {
