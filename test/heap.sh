@@ -1,176 +1,136 @@
 #!/bin/sh
-# The scheduler mustn't allocate after startup, so a pool that runs 60,000 batches has to leave as
-# many records in its heap log as one that runs none. The log has every large block, and a sample
-# for each 128 KB of small ones.
+# Checks that the scheduler allocates nothing after startup, and asks for no block that a system
+# might refuse. It goes by the heap's log, which has every large block, and a sample for each 128 KB
+# of small ones.
 set -e
 
 dir=$(mktemp -d)
 trap 'rm -r "$dir"' EXIT
-stet build --debug heap fixtures/programs/rounds.stet -o "$dir/rounds"
-stet build --debug heap fixtures/programs/long.stet -o "$dir/long"
 stet build --debug heap bench/sweep.stet -o "$dir/sweep"
-stet build --debug heap fixtures/programs/shares.stet -o "$dir/shares"
-
-# Prints how many records a log has, apart from its notes on resident memory. Those come and go with
-# the process's peak, which it inherits from whatever started it.
-#
-# The log's second word is the size of its header. Each record's first byte is its kind: 5 is a
-# stack, whose length comes next, and the others have five words. 6 is such a note. This fails if
-# the records don't end where the log does, as they wouldn't if the format changed. A second
-# argument is another kind to leave out.
-count_records() {
-  header=$(od -A n -t u8 -j 8 -N 8 "$1")
-  od -A n -t u1 -v -w8 -j $((16 + header)) "$1" | awk -v other="${2:-6}" '
-    left > 0 { left--; next }
-    { left = $1 == 5 ? $2 + 256 * $3 + 2 : 4; count += $1 != 6 && $1 != other }
-    END { print count + 0; exit left != 0 }'
-}
-
-# Runs that many rounds on that many workers, and sets `records` from the log.
-measure() {
-  tasks=$(timeout 100 "$dir/rounds" --rounds "$1" --workers "$2")
-  [ "$tasks" -eq $(($1 * 821767)) ]
-  records=$(count_records "$dir"/rounds.*.heap)
-  [ "$records" -gt 0 ]
-}
-
-for workers in 1 4; do
-  measure 0 "$workers"
-  at_startup=$records
-  rm "$dir"/rounds.*.heap
-  measure 30 "$workers"
-  if [ "$records" -ne "$at_startup" ]; then
-    echo "a pool of $workers allocated after startup" >&2
-    stet profile "$dir"/rounds.*.heap >&2
-    exit 1
-  fi
-
-  rm "$dir"/rounds.*.heap
+for program in rounds long shares; do
+  stet build --debug heap fixtures/programs/$program.stet -o "$dir/$program"
 done
 
-# Runs a long batch with the given options, and checks that it has that many tasks and leaves as
-# many records as a dry run.
-check_long() {
-  tasks=$1
-  shift
-  "$dir/long" "$@" --dry-run > /dev/null
-  at_startup=$(count_records "$dir"/long.*.heap)
-  [ "$at_startup" -gt 0 ]
-  rm "$dir"/long.*.heap
-  timeout 100 "$dir/long" "$@" > "$dir/out"
-  grep -q "^ran $tasks," "$dir/out"
-  records=$(count_records "$dir"/long.*.heap)
-  if [ "$records" -ne "$at_startup" ]; then
-    echo "a pool allocated after startup: $*" >&2
-    stet profile "$dir"/long.*.heap >&2
-    exit 1
-  fi
-
-  rm "$dir"/long.*.heap
+# Prints a line for each of a log's records, with its kind and its size.
+#
+# The log's second word is the size of its header. A record's first word has its kind in one byte,
+# and its size in the rest. Four words follow, or for a stack, two and one for each frame. This
+# fails if the records don't end where the log does, as they wouldn't if the format changed.
+decode() {
+  header=$(od -A n -t u8 -j 8 -N 8 "$1")
+  od -A n -t u1 -v -w8 -j $((16 + header)) "$1" | awk '
+    BEGIN { kinds[1] = "block"; kinds[2] = "free"; kinds[5] = "stack"; kinds[6] = "resident" }
+    words_left > 0 { words_left--; next }
+    {
+      kind = $1 in kinds ? kinds[$1] : "other"
+      size = 0
+      for (byte = 8; byte > 1; byte--) size = 256 * size + $byte
+      words_left = kind == "stack" ? 2 + size % 65536 : 4
+      printf "%s %.0f\n", kind, size
+    }
+    END { exit words_left != 0 }'
 }
 
-check_long 10000255 --workers 1 --backlog 10000255 --list 255 --chains 2 --links 1000000
+# Runs one of the programs, and leaves its output in `out` and its decoded log in `records`.
+run() {
+  command=$*
+  rm -f "$dir"/*.heap
+  timeout 100 "$dir"/$command > "$dir/out"
+  decode "$dir"/*.heap > "$dir/records"
+}
+
+# Says what was wrong with the last run, and where it allocated.
+fail() {
+  echo "$command: $1" >&2
+  stet profile "$dir"/*.heap >&2
+  exit 1
+}
+
+check_output() { grep -qx "$1" "$dir/out" || fail "didn't print $1"; }
+
+# Notes on resident memory come and go with the process's peak, which it inherits from whatever
+# started it.
+uncounted=resident
+
+count_records() { grep -cvE "^($uncounted) " "$dir/records"; }
+
+# Runs a program with options that give its pool no work, and then with others. It has to leave as
+# many records both times.
+#
+# usage: compare 'PROGRAM OPTIONS' IDLE_OPTIONS IDLE_OUTPUT BUSY_OPTIONS BUSY_OUTPUT
+compare() {
+  run "$1" "$2"
+  check_output "$3"
+  at_startup=$(count_records) || fail "logged nothing"
+  run "$1" "$4"
+  check_output "$5"
+  [ "$(count_records)" -eq "$at_startup" ] || fail "allocated after startup"
+}
+
+# 60,000 batches allocate nothing.
 for workers in 1 4; do
-  check_long 5000000 --workers $workers --capacity 2 --backlog 5000000 --chains 1 --links 1000000
+  compare "rounds --workers $workers" "--rounds 0" 0 "--rounds 30" $((30 * 821767))
+done
+
+# Nor do long chains or long lists, in large backlogs.
+check_long() { compare "long $2" --dry-run "ran 0,.*" "" "ran $1,.*"; }
+
+check_long 10000255 "--workers 1 --backlog 10000255 --list 255 --chains 2 --links 1000000"
+for workers in 1 4; do
+  check_long 5000000 "--workers $workers --capacity 2 --backlog 5000000 --chains 1 --links 1000000"
 done
 
 for long_task in 66600 0 399999; do
-  check_long 400000 --workers 4 --backlog 400000 --list 400000 --long-task $long_task
+  check_long 400000 "--workers 4 --backlog 400000 --list 400000 --long-task $long_task"
 done
 
-# Runs that many sweeps with the given options, and checks that the last has that total and they
-# leave as many records as none do. A copy of the job or of the list of results would add one.
-check_sweeps() {
-  rounds=$1
-  total=$2
-  shift 2
-  "$dir/sweep" "$@" --rounds 0 > /dev/null
-  at_startup=$(count_records "$dir"/sweep.*.heap)
-  [ "$at_startup" -gt 0 ]
-  rm "$dir"/sweep.*.heap
-  timeout 100 "$dir/sweep" "$@" --rounds "$rounds" > "$dir/out"
-  grep -qx "total $total" "$dir/out"
-  records=$(count_records "$dir"/sweep.*.heap)
-  if [ "$records" -ne "$at_startup" ]; then
-    echo "a sweep allocated after startup: $*" >&2
-    stet profile "$dir"/sweep.*.heap >&2
-    exit 1
-  fi
-
-  rm "$dir"/sweep.*.heap
-}
+# Nor do sweeps, which therefore copy neither the job nor the list of results.
+check_sweeps() { compare "sweep $3" "--rounds 0" "ran 0,.*" "--rounds $1" "total $2"; }
 
 for workers in 1 4; do
   for backlog in 65536 1000; do
-    check_sweeps 1 30029899 --workers $workers --backlog $backlog --items 5000000
-    check_sweeps 1 30029899 --workers $workers --backlog $backlog --items 5000000 --list
+    check_sweeps 1 30029899 "--workers $workers --backlog $backlog --items 5000000"
+    check_sweeps 1 30029899 "--workers $workers --backlog $backlog --items 5000000 --list"
   done
 
-  check_sweeps 30000 2120 --workers $workers --items 10 --list --mix
-  check_sweeps 30000 2120 --workers $workers --items 10 --auto
-  check_sweeps 30000 2120 --workers $workers --items 10 --auto --list
+  check_sweeps 30000 2120 "--workers $workers --items 10 --list --mix"
+  check_sweeps 30000 2120 "--workers $workers --items 10 --auto"
+  check_sweeps 30000 2120 "--workers $workers --items 10 --auto --list"
 
-  # Editing takes a few bytes of its own, so these are too few to add up to a sample.
-  check_sweeps 200 2120 --workers $workers --items 10 --list --mix --edit-job
+  # Careful: each edit takes 40 bytes of its own, so this could fail if a change to startup left the
+  # heap within 8 KB of its next sample.
+  check_sweeps 200 2120 "--workers $workers --items 10 --list --mix --edit-job"
 done
 
-# A large share would be a record of its own, wherever a sweep made room for one. Stacks are left
-# out, since threads that reserve large blocks at the same moment may each log the same one.
-"$dir/shares" histogram --workers 4 --items 0 --piece-size 100 > /dev/null
-at_startup=$(count_records "$dir"/shares.*.heap 5)
-[ "$at_startup" -gt 0 ]
-rm "$dir"/shares.*.heap
-timeout 100 "$dir/shares" histogram --workers 4 --items 70000 --piece-size 100 > "$dir/out"
-grep -qx "ran 700" "$dir/out"
-records=$(count_records "$dir"/shares.*.heap 5)
-if [ "$records" -ne "$at_startup" ]; then
-  echo "a sweep with large shares allocated after startup" >&2
-  stet profile "$dir"/shares.*.heap >&2
-  exit 1
-fi
+# Nor does a sweep with large shares, each of which would be a record. Stacks are left out, since
+# threads that reserve large blocks at the same moment may each log the same one.
+uncounted='resident|stack'
+compare "shares histogram --workers 4 --piece-size 100" \
+  "--items 0" "ran 0" "--items 70000" "ran 700"
 
-rm "$dir"/shares.*.heap
+# Nor does a sweep on 256 workers. How many samples those leave as they start differs from run to
+# run, so this looks within one log. It counts from the driver's first block, which is the job's
+# ballast of 1 MB, until the pool frees its backlog, which is the last large block to go.
+count_blocks_while_driving() {
+  awk '
+    has_begun && ($1 == "block" || $1 == "other") { blocks++ }
+    $1 == "block" && $2 == 2 ^ 20 { has_begun = 1 }
+    $1 == "free" && $2 >= 2 ^ 16 { until_stopped = blocks }
+    END { print has_begun ? until_stopped + 0 : "no ballast" }' "$dir/records"
+}
+
+# The first argument is how many blocks are the driver's own.
+check_largest_pool() {
+  run "sweep --workers 256 --items 5000000 --auto --just-add $2"
+  check_output "total 12500002500000"
+  [ "$(count_blocks_while_driving)" = "$1" ] || fail "allocated after startup"
+}
+
+check_largest_pool 0 ""
+check_largest_pool 1 --list
 
 # A system may refuse a block that's larger than its memory, even if it's only reserved. So for the
 # largest share on the largest pool, each has to be under 1 GB, whatever this machine would allow.
-# The fourth byte of a block's size counts 16 MB.
-timeout 100 "$dir/shares" lopsided --workers 256 --items 0 > /dev/null
-header=$(od -A n -t u8 -j 8 -N 8 "$dir"/shares.*.heap)
-od -A n -t u1 -v -w8 -j $((16 + header)) "$dir"/shares.*.heap | awk '
-  left > 0 { left--; next }
-  { left = $1 == 5 ? $2 + 256 * $3 + 2 : 4 }
-  $1 == 1 { blocks++; too_large += $5 >= 64 || $6 + $7 + $8 > 0 }
-  END { exit left != 0 || !blocks || too_large }'
-
-# Prints how many blocks were logged after the job's ballast, which is the driver's first. A block's
-# size follows its kind, so that one begins 1 0 0 16 0. Kind 2 frees a block. The count stops at the
-# last large one that's freed, which is the pool's backlog, since `main` then allocates to print.
-count_blocks_after_ballast() {
-  header=$(od -A n -t u8 -j 8 -N 8 "$1")
-  od -A n -t u1 -v -w8 -j $((16 + header)) "$1" | awk '
-    left > 0 { left--; next }
-    { left = $1 == 5 ? $2 + 256 * $3 + 2 : 4; count += has_begun && $1 !~ /^[256]$/ }
-    /^ +1 +0 +0 +16 +0 / { has_begun = 1 }
-    $1 == 2 && $4 + $5 > 0 { until_stopped = count }
-    END { print until_stopped + 0; exit left != 0 || !has_begun }'
-}
-
-# How many samples 256 threads leave as they start differs from run to run. So this looks within one
-# log, where only the driver's own blocks may follow the ballast.
-check_largest_pool() {
-  own_blocks=$1
-  shift
-  timeout 100 "$dir/sweep" --workers 256 --items 5000000 --auto --just-add "$@" > "$dir/out"
-  grep -qx "total 12500002500000" "$dir/out"
-  blocks=$(count_blocks_after_ballast "$dir"/sweep.*.heap)
-  if [ "$blocks" -ne "$own_blocks" ]; then
-    echo "a sweep on 256 workers allocated after startup: $*" >&2
-    stet profile "$dir"/sweep.*.heap >&2
-    exit 1
-  fi
-
-  rm "$dir"/sweep.*.heap
-}
-
-check_largest_pool 0
-check_largest_pool 1 --list
+run "shares lopsided --workers 256 --items 0"
+awk '$1 == "block" { blocks++; too_large += $2 >= 2 ^ 30 } END { exit !blocks || too_large }' \
+  "$dir/records" || fail "reserved a block of 1 GB or more, or none at all"
