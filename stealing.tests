@@ -144,7 +144,7 @@ test "a list that overflows the backlog runs exactly once, however the threads i
 
 type Few = Int where 0 <= it <= 3
 
-test "the same goes for any batches, when workers fill their deques and empty them again" (
+test "any batches run exactly once each, even as workers fill their deques and empty them again" (
   workers: FewWorkers,
   capacity: SmallCapacity,
   limits: (Few, Few, Few),

@@ -44,7 +44,7 @@ test "a star in a group gets exactly the pull that it would alone" (seed: u64, c
   expect pulls == stars.map(star => plain_pull(nodes, star.position))
 }
 
-test "so does each star of a deep tree in many parts" {
+test "each star of a deep tree in many parts gets exactly the pull that it would alone" {
   (stars, nodes, pulls) = all_pulls(cluster(2, 600), 16)
   expect pulls == stars.map(star => plain_pull(nodes, star.position))
 }

@@ -61,7 +61,7 @@ test "each cell has the mass and the center of its stars" (places: List<Place>) 
   check_tree(places.map(star_at))
 }
 
-test "the same goes for a deep tree, and for many stars at one point" {
+test "cells have the right mass and center in a deep tree, and with many stars at one point" {
   check_tree(List.filled_by(200, i => star_at((i8(i * 37 % 101), i8(i * i % 23), i % 3 == 0))))
   check_tree(List.filled(20, star_at((1, 2, true))))
 }
@@ -73,6 +73,6 @@ test "stars that only the last bits of their keys tell apart are in the plain tr
   expect is_plain(places.map(star_at) + [Star { position: Vector { x: 4e7 }, mass: 1.0 }])
 }
 
-test "so are the stars of two galaxies" {
+test "the stars of two galaxies are in the plain tree's order" {
   expect is_plain(galaxies.about_to_collide(each(1, 15, 16, 17, 1500)))
 }

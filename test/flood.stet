@@ -1,5 +1,5 @@
-// Fills grids, which needs far more of the backlog than a chain does. ordinary_build.sh also runs
-// this.
+// Runs flood fills, which need far more of the backlog than a chain does. ordinary_build.sh also
+// runs this.
 
 import stealing { Job, Options }
 import ../fixtures/drivers { run_one_batch }

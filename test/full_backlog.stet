@@ -4,6 +4,7 @@
 
 import stealing { Job, Options, Report }
 import ../fixtures/drivers { run_one_batch }
+import ../scheduler/worker { Tuning }
 
 const generations = 250_000
 
@@ -17,21 +18,21 @@ fn Tally.take_count(edit self) -> Int { replace(edit @count, 0) }
 
 // Fills the deque and the backlog, and then runs a chain whose links are between side tasks that
 // have children. Those push each link back out of any room that's made for it.
-type Flooded { options: Options }
+type Crowded { options: Options }
 
-type FloodedTask =
+type CrowdedTask =
   | side(Int)       // how many children it has
-  | flood(Int)      // how many generations are left before the one that fills the backlog
+  | filler(Int)     // how many more of these lead down to the task that fills the backlog
   | link(Int, Int)  // how many links come after it, and how many came before
 
-Flooded is Job {
-  Task = FloodedTask
+Crowded is Job {
+  Task = CrowdedTask
 
-  fn run(self, _worker: Int, task: FloodedTask, spawn: fn(FloodedTask)) {
+  fn run(self, _worker: Int, task: CrowdedTask, spawn: fn(CrowdedTask)) {
     Runs.add()
     match task {
       :side(children) => for _ in 0..children { spawn(:side(0)) }
-      :flood(left) => spawn(if left > 0 { :flood(left - 1) } else { :side(@options.backlog) })
+      :filler(left) => spawn(if left > 0 { :filler(left - 1) } else { :side(@options.backlog) })
       :link(0, _) => {}
       :link(left, done) => {
         spawn(:side(1))
@@ -42,8 +43,9 @@ Flooded is Job {
   }
 }
 
-// The flood's last task is then at the limit on nesting, so all of its children go to the backlog.
-const flood_length = 148
+// The first filler runs on the spot, at a depth of 1, and the last spawns a side task. That one is
+// then at the limit on nesting, so all of its children go to the backlog.
+const later_fillers = Tuning {}.nesting - 2
 
 // The same chain with no backlog. A generation's share of the stack depends on the size of a task
 // and on where the job spawns, so these differ in both.
@@ -106,12 +108,12 @@ fn main() {
     check_chains((1, 2, 3))
 
     options = Options { workers: 1 }
-    in_flood = flood_length + 2 + options.backlog
+    in_filling = later_fillers + 2 + options.backlog
     in_chain = 1 + 5 * generations
-    waiting = List.filled(options.capacity - 1, FloodedTask.side(0))
-    chain = FloodedTask.link(generations, 0)
-    roots = waiting + [chain, :flood(flood_length), chain]
-    report = run_one_batch(options, Flooded { options }, roots)
-    check(report, options.capacity - 1 + in_flood + 2 * in_chain)
+    waiting = List.filled(options.capacity - 1, CrowdedTask.side(0))
+    chain = CrowdedTask.link(generations, 0)
+    roots = waiting + [chain, :filler(later_fillers), chain]
+    report = run_one_batch(options, Crowded { options }, roots)
+    check(report, options.capacity - 1 + in_filling + 2 * in_chain)
   }
 }
