@@ -4,7 +4,13 @@ import tasks
 import ./deques { Stored }
 import ./signals { Signal }
 
-pub type Bell { notify: tasks.Notify }
+pub type Bell {
+  notify: tasks.Notify,
+
+  // With this, a bell is passed by its address. Otherwise `Worker.place` keeps a copy while it
+  // raises a signal, and its larger frame leaves less of the stack for a deep chain.
+  padding: [Int; 4] = [0; 4],
+}
 
 pub fn Bell.new() -> Bell { Bell { notify: tasks.Notify.new() } }
 
